@@ -1,0 +1,42 @@
+// The room that a building asks for, and how much of it a card can give.
+import ./card { Card, grid }
+
+// A box that stands on the ground with its back against the backdrop. `left` and `right` are
+// measured from the middle of the card, `top` from the ground and `front` from the backdrop.
+// `owner` is the position of its building in the design.
+pub data Volume { owner: Int, left: Int, right: Int, top: Int, front: Int }
+  where left < right and top >= grid and front >= grid
+
+// Shutting the card flattens a box until its top front edge is `top + front` from the spine.
+pub spec fn Volume.fits(self, card: Card) -> Bool {
+  @top + @front <= card.reach and -card.half_span <= @left and @right <= card.half_span
+}
+
+// Cuts a volume down until it fits, or returns none if it's wholly off the side. It loses height
+// before depth, so that whatever stands on it still has a roof to stand on.
+pub fn Volume.trimmed(self, card: Card) -> Volume? {
+  claim (result is none) == (@right <= -card.half_span or @left >= card.half_span)
+  claim if @fits(card) { result == self }
+  claim if result is some(kept) {
+    kept.fits(card)
+      and kept.top <= @top
+      and kept.front <= @front
+      and kept.top + kept.front == min(@top + @front, card.reach)
+  }
+
+  left = max(@left, -card.half_span)
+  right = min(@right, card.half_span)
+  if left >= right { return none }
+  front = min(@front, card.reach - grid)
+  Volume { owner: @owner, left, right, top: min(@top, card.reach - front), front }
+}
+
+// The volume and its reflection in the middle of the card, which are one volume if they meet.
+pub fn Volume.with_twin(self) -> List<Volume> {
+  if @left > 0 or @right < 0 {
+    return [self, Volume { ..self, left: -@right, right: -@left }]
+  }
+
+  half = max(-@left, @right)
+  [Volume { ..self, left: -half, right: half }]
+}
