@@ -13,6 +13,9 @@ pub fn creases(strip: Strip) -> List<Crease> {
   claim result.size == 2 * strip.blocks.size + 1
   claim if strip.blocks.is_empty() { result[0] == Crease { at: 0, bend: :inward } }
   claim every i, block in strip.blocks { are_creases_of(block, result, 2 * i) }
+  claim every later in 0..result.size {
+    every earlier in 0..later { result[earlier].at < result[later].at }
+  }
 
   // The paper from a block's lower attachment to its upper one is its height plus its depth.
   claim every i, block in strip.blocks {
@@ -70,7 +73,7 @@ pub proof fn strip_shuts(strip: Strip, limit: Int) {
   if strip.blocks.size > 0 { block_shuts(strip, strip.blocks.size - 1) }
 }
 
-proof fn block_shuts(strip: Strip, i: Int) {
+pub proof fn block_shuts(strip: Strip, i: Int) {
   require 0 <= i < strip.blocks.size
   claim distance_when_shut(creases(strip), 2 * i + 1) == strip.blocks[i].top + strip.blocks[i].front
   claim distance_when_shut(creases(strip), 2 * i + 2) == strip.blocks[i].top + strip.blocks[i].back

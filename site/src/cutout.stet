@@ -1,0 +1,42 @@
+// Shapes that are cut in a block's front or its roof, and the paper that each has to leave.
+import ./strip { Block }
+
+// A window is cut out of a front, and so is a doorway, which goes right down to the fold. A crown
+// is cut from a roof but stays joined to the front, so it stands up above the ridge.
+pub type Role = window | doorway | crown
+
+pub type Shape = square | arched | pointed | round | gable | spire | dome
+
+// `left`, `right`, `low` and `high` are its bounds on the flat sheet. `front` is how far from the
+// backdrop the wall that it belongs to stands.
+pub data Cutout {
+  owner: Int,
+  role: Role,
+  shape: Shape,
+  front: Int,
+  left: Int,
+  right: Int,
+  low: Int,
+  high: Int,
+} where left < right and low < high
+
+// Whether it comes closer than `gap` to the part of the sheet between `left` and `right`.
+pub fn Cutout.is_near(self, left: Int, right: Int, gap: Int) -> Bool {
+  left < @right + gap and @left - gap < right
+}
+
+pub fn Cutout.is_apart_from(self, other: Cutout, gap: Int) -> Bool {
+  not @is_near(other.left, other.right, gap) or @high + gap <= other.low or other.high + gap <= @low
+}
+
+// Whether it lies within the right panel of a block, and leaves `gap` of paper beside the folds.
+pub fn Cutout.is_held_by(self, block: Block, gap: Int) -> Bool {
+  block.front == @front and match @role {
+    :window => block.lower_fold() + gap <= @low and @high + gap <= block.ridge()
+    :doorway => block.lower_fold() == @low and @high + gap <= block.ridge()
+    :crown => block.ridge() == @low and @high + gap <= block.upper_fold()
+  }
+}
+
+// How far above the ground its top is while the card is open.
+pub fn Cutout.top(self) -> Int { @high + @front }

@@ -1,0 +1,100 @@
+// The one sheet that a city is cut from. The preview and the template are both drawn from a Sheet,
+// and only this file can make or change one.
+import ./card { Card }
+import ./cutout { Cutout }
+import ./strip { Strip }
+import ./volume { Volume }
+
+// The narrowest strip of paper that a cutout may leave.
+pub type Gap = Int where 2 <= it <= 6
+
+pub type Sheet {
+  pub readonly card: Card,
+  pub readonly gap: Gap,
+  pub readonly strips: List<Strip>,
+  pub readonly cutouts: List<Cutout>,
+}
+  claim are_side_by_side(@strips, -@card.half_width, @card.half_width)
+  claim every strip in @strips { stays_inside(strip, @card) }
+  claim every cutout in @cutouts { is_held(cutout, @strips, @card, @gap) }
+  claim every later in 0..@cutouts.size {
+    every earlier in 0..later { @cutouts[later].is_apart_from(@cutouts[earlier], @gap) }
+  }
+
+pub spec fn are_side_by_side(strips: [Strip], left: Int, right: Int) -> Bool {
+  if strips.is_empty() { return left == right }
+  strips[0].left == left
+    and strips[strips.size - 1].right == right
+    and (every strip in strips { strip.left < strip.right })
+    and (every i in 1..strips.size { strips[i - 1].right == strips[i].left })
+}
+
+pub spec fn stays_inside(strip: Strip, card: Card) -> Bool {
+  every block in strip.blocks {
+    block.top + block.front <= card.reach
+      and -card.half_span <= strip.left
+      and strip.right <= card.half_span
+  }
+}
+
+// Trims the volumes to the card, and slices the sheet into strips wherever one begins or ends.
+pub fn Sheet.new(card: Card, gap: Gap, wanted: [Volume]) -> Sheet {
+  claim result.card == card and result.gap == gap and result.cutouts.is_empty()
+
+  volumes = wanted.filter_map(volume => volume.trimmed(card))
+  var strips = List<Strip>(), left = -card.half_width
+  while left < card.half_width {
+    invariant left <= card.half_width and are_side_by_side(strips, -card.half_width, left)
+
+    strip = strip_from(left, volumes, card)
+    left = strip.right
+    strips.push(strip)
+  }
+
+  Sheet { card, gap, strips, cutouts: [] }
+}
+
+fn strip_from(left: Int, volumes: [Volume], card: Card) -> Strip {
+  proved require left < card.half_width and every volume in volumes { volume.fits(card) }
+  claim result.left == left and left < result.right <= card.half_width
+  claim stays_inside(result, card)
+
+  var right = card.half_width
+  for volume in volumes {
+    if left < volume.left < right { right = volume.left }
+    if left < volume.right < right { right = volume.right }
+  }
+
+  Strip.settle(left, right, volumes.filter(volume => volume.left <= left and right <= volume.right))
+}
+
+// Makes a cutout, or returns false if it would leave a strip too thin to hold or poke out of the
+// shut card.
+pub fn Sheet.cut(edit self, cutout: Cutout) -> Bool {
+  claim result
+    == (is_held(cutout, @strips, @card, @gap)
+      and every other in old @cutouts { cutout.is_apart_from(other, @gap) })
+  claim if result { @cutouts == old @cutouts + [cutout] } else { @cutouts == old @cutouts }
+  claim identical(self, Sheet { ..old self, cutouts: @cutouts })
+
+  if not is_held(cutout, @strips, @card, @gap) { return false }
+  if not @cutouts.all(other => cutout.is_apart_from(other, @gap)) { return false }
+  @cutouts.push(cutout)
+  true
+}
+
+// Whether there's `gap` of unbroken paper beside a cutout, and it stays inside the shut card.
+pub fn is_held(cutout: Cutout, strips: [Strip], card: Card, gap: Int) -> Bool {
+  -card.half_span <= cutout.left
+    and cutout.right <= card.half_span
+    and cutout.top() + cutout.front <= card.reach
+    and strips.all(strip => {
+      not cutout.is_near(strip.left, strip.right, gap)
+        or strip.blocks.any(block => cutout.is_held_by(block, gap))
+    })
+}
+
+// The strip that has the millimeter to the right of `x`.
+pub fn Sheet.strip_at(self, x: Int) -> read Strip? {
+  @strips.first_where(strip => strip.left <= x < strip.right)
+}

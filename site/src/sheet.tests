@@ -1,0 +1,63 @@
+import ./cutout { Cutout }
+import ./volume { Volume }
+
+// On the sheet, this house's front runs from -15 to 15, and its roof from 15 to 30.
+const house = Volume { owner: 0, left: 0, right: 30, top: 30, front: 15 }
+
+const window = Cutout {
+  owner: 0,
+  role: :window,
+  shape: :square,
+  front: 15,
+  left: 3,
+  right: 27,
+  low: -12,
+  high: 12,
+}
+
+fn can_cut(cutout: Cutout, volumes: [Volume]) -> Bool {
+  var sheet = Sheet(:large, 3, volumes)
+  sheet.cut(cutout)
+}
+
+test "the sheet is sliced wherever a trimmed volume begins or ends" {
+  sheet = Sheet(:large, 3, [house, Volume { owner: 1, left: 21, right: 99, top: 9, front: 24 }])
+  expect sheet.strips.map(strip => (strip.left, strip.blocks.size))
+    == [(-89, 0), (0, 1), (21, 2), (30, 1), (81, 0)]
+}
+
+test "a window needs the whole gap on all four sides" {
+  expect can_cut(window, [house])
+  expect not can_cut(Cutout { ..window, left: 2 }, [house])
+  expect not can_cut(Cutout { ..window, right: 28 }, [house])
+  expect not can_cut(Cutout { ..window, low: -13 }, [house])
+  expect not can_cut(Cutout { ..window, high: 13 }, [house])
+}
+
+test "a window may cross to a neighbor only if their fronts are flush" {
+  wide = Cutout { ..window, right: 40 }
+  expect can_cut(wide, [house, Volume { ..house, left: 30, right: 60, top: 45 }])
+  expect not can_cut(wide, [house, Volume { ..house, left: 30, right: 60, top: 45, front: 18 }])
+}
+
+test "windows keep the gap between them" {
+  var sheet = Sheet(:large, 3, [house])
+  expect sheet.cut(Cutout { ..window, right: 10 })
+  expect not sheet.cut(Cutout { ..window, left: 12 })
+  expect sheet.cut(Cutout { ..window, left: 13 })
+}
+
+test "a doorway goes right down to the fold, and never leaves a sliver of a sill" {
+  expect can_cut(Cutout { ..window, role: :doorway, low: -15 }, [house])
+  expect not can_cut(Cutout { ..window, role: :doorway, low: -14 }, [house])
+}
+
+test "a crown leaves some roof behind it, and stays inside the shut card" {
+  crown = Cutout { ..window, role: :crown, low: 15, high: 27 }
+  expect can_cut(crown, [house])
+  expect not can_cut(Cutout { ..crown, high: 28 }, [house])
+
+  tall = Volume { ..house, top: 102 }
+  expect can_cut(Cutout { ..crown, low: 87, high: 93 }, [tall])
+  expect not can_cut(Cutout { ..crown, low: 87, high: 94 }, [tall])
+}
