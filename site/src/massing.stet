@@ -1,0 +1,69 @@
+// Turns a building's dials into the volumes that it asks for.
+import ./building { Building }
+import ./card { grid, snap }
+import ./volume { Volume }
+
+// A building's tiers, from the ground up. Each is taller and further back than the one before.
+pub fn tiers(building: Building, owner: Int) -> List<Volume> {
+  count = tier_count(building)
+  List.filled_by(count, tier => {
+    inset = inset_of(building, tier, count)
+    middle = building.position + shift(inset, building.lean)
+    half = building.width / 2 - inset
+    Volume {
+      owner,
+      left: middle - half,
+      right: middle + half,
+      top: top_of(building, tier, count),
+      front: building.depth - tier * setback(building, count),
+    }
+  })
+}
+
+// A tier wherever it stands, which is twice if the building has a twin.
+pub fn copies(building: Building, tier: Volume) -> List<Volume> {
+  if building.has_twin { tier.with_twin() } else { [tier] }
+}
+
+pub fn volumes(building: Building, owner: Int) -> List<Volume> {
+  tiers(building, owner).flat_map(tier => copies(building, tier))
+}
+
+// Each tier needs a square of the grid to rise by, and another to step back by.
+pub fn tier_count(building: Building) -> Int {
+  if building.kind == :arch { return 1 }
+  min(building.parts, min(building.height, building.depth) / grid)
+}
+
+// A tower has one tall shaft and then short tiers. The others climb evenly.
+fn top_of(building: Building, tier: Int, count: Int) -> Int {
+  if building.kind != :tower { return snap(building.height * (tier + 1) / count) }
+  building.height - (count - 1 - tier) * whole_squares(building.height / (count + 2))
+}
+
+fn setback(building: Building, count: Int) -> Int {
+  whole_squares(match building.kind {
+    :tower | :arch => building.depth / (3 * count)
+    :terrace => building.depth / (count + 2)
+    :stairs => min(building.height, building.depth) / count
+  })
+}
+
+// How much narrower than the first a tier is, on each side.
+fn inset_of(building: Building, tier: Int, count: Int) -> Int {
+  (each, narrowest) = match building.kind {
+    :tower | :arch => (building.width / (2 * count + 2), 2 * grid)
+    :terrace => (building.width / (3 * count), 2 * grid)
+    :stairs => (grid, building.width / 3)
+  }
+
+  min(tier * whole_squares(each), snap((building.width - narrowest) / 2))
+}
+
+// Leaning moves a tier by some of its inset. It rounds the same way to the left as to the right.
+fn shift(inset: Int, lean: Int) -> Int {
+  distance = snap((inset * lean.abs() + 50 * grid) / 100)
+  if lean < 0 { -distance } else { distance }
+}
+
+fn whole_squares(length: Int) -> Int { max(grid, snap(length)) }
