@@ -1,4 +1,5 @@
 // The sizes of card. Every length in the program is in millimeters.
+import json { Json }
 
 // Buildings are laid out on a grid of this size, so that no panel is too small to fold.
 pub const grid = 3
@@ -11,6 +12,8 @@ pub table Card | label: Str | half_width: Int | leaf: Int | half_span: Int | rea
   a6           | "A6"       | 74              | 105       | 66             | 102
   square       | "Square"   | 62              | 124       | 54             | 120
 }
+
+pub Card is Json
 
 claim every card: Card {
   card.reach + 3 <= card.leaf and card.half_span + 8 <= card.half_width

@@ -1,0 +1,35 @@
+// Everything that someone has chosen for their card. This is what's saved and shared.
+import json { Json }
+import ./building { Building }
+import ./card { Card }
+import ./sheet { Gap }
+
+pub const max_buildings = 16
+pub const max_greeting = 36
+
+pub table Paper | label: Str {
+  midnight      | "Ivory on midnight"
+  lamplight     | "Blue on lamplight"
+  terracotta    | "Sand on terracotta"
+  pine          | "Snow on pine"
+  berry         | "Blush on berry"
+}
+
+pub type Greeting = Text where it.char_count() <= max_greeting
+
+pub data Design {
+  card: Card = :large,
+  paper: Paper = :midnight,
+  gap: Gap = 3,
+  greeting: Greeting = "",
+  buildings: List<Building>,
+} where buildings.size <= max_buildings
+
+pub Paper is Json
+pub Design is Json
+
+// Buildings are numbered among those of their kind, as in "Tower 2".
+pub fn Design.name_of(self, index: Int) -> Text {
+  kind = @buildings[index].kind
+  "{kind.label} {@buildings[..index].count(other => other.kind == kind) + 1}"
+}

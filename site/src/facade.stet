@@ -1,0 +1,186 @@
+// Lays out the windows, doorways and crowns that a building would like. These are only proposals,
+// and the sheet decides which can be cut.
+import ./building { Building, Roof, Windows }
+import ./cutout { Cutout, Role, Shape }
+import ./sheet { Sheet }
+import ./strip { Block }
+import ./volume { Volume }
+
+// Nothing smaller than this is worth cutting.
+const smallest = 4
+
+// The front of one trimmed volume, on the sheet that it was settled into.
+pub data Facade { sheet: read Sheet, building: Building, volume: Volume }
+
+// A window's shape, and its height in halves of its width.
+table window_style(windows: Windows) -> (Shape, Int)? {
+  :blank   => none
+  :square  => (:square, 2)
+  :tall    => (:square, 6)
+  :arched  => (:arched, 4)
+  :pointed => (:pointed, 5)
+  :round   => (:round, 2)
+}
+
+// Rows and columns of windows. There's always at least one of each, even where it won't fit, but
+// those that are behind another building are left out.
+pub fn Facade.windows(self) -> List<Cutout> {
+  (shape, _) = window_style(@building.windows) else return []
+  lowest = @blocks().map(block => block.base).min() else return []
+  base = if @building.kind == :arch { max(lowest, @volume.top - @attic()) } else { lowest }
+  (width, height, gap) = (@building.window_width, @window_height(), @sheet.gap)
+  rows = max(1, (@volume.top - base - gap) / (height + gap))
+  first_sill = (base + @volume.top + gap - rows * (height + gap)) / 2
+
+  var found = List<Cutout>()
+  for row in 0..rows {
+    sill = first_sill + row * (height + gap)
+    for x in @fill_row(width) {
+      if @shows(x, sill + height / 2) {
+        found.push(@cutout(:window, shape, x, width, sill, height))
+      }
+    }
+  }
+
+  found
+}
+
+fn Facade.window_height(self) -> Int {
+  (_, half_widths) = window_style(@building.windows) else return 0
+  @building.window_width * half_widths / 2
+}
+
+// The band above an arch's doorways, which has room for one row of windows.
+fn Facade.attic(self) -> Int {
+  if @building.windows == :blank { @sheet.gap + 1 } else { @window_height() + 2 * @sheet.gap }
+}
+
+pub fn Facade.doorways(self) -> List<Cutout> {
+  if @building.kind != :arch { return [] }
+  count = @arch_count()
+  pitch = max(smallest + @pier(), even((@width() - @sheet.gap) / count))
+  width = pitch - max(@pier(), even(pitch / 3))
+
+  var found = List<Cutout>()
+  for bay, x in @row(count, pitch) {
+    if @shows(x, @volume.top) { found.push(@doorway(x, width, bay)) }
+  }
+
+  found
+}
+
+// As many of the arches that were asked for as fit across.
+pub fn Facade.arch_count(self) -> Int { min(@building.parts, @fill_row(smallest).size) }
+
+// A doorway over uneven ground can't end on one fold, so it's raised and becomes a window.
+fn Facade.doorway(self, x: Int, width: Int, bay: Int) -> Cutout {
+  bases = @blocks_around(x, width).map(block => block.base)
+  base = bases.max() else 0
+  is_level = bases.all(other => other == base)
+  sill = if is_level { base } else { base + @sheet.gap }
+  height = (@volume.top - @attic() - sill) * percent_tall(bay, @arch_count(), @building.lean) / 100
+  @cutout(if is_level { :doorway } else { :window }, :arched, x, width, sill, max(smallest, height))
+}
+
+// An arcade is tallest on the side that it leans to, and falls by up to half.
+fn percent_tall(bay: Int, count: Int, lean: Int) -> Int {
+  if count == 1 { return 100 }
+  bays_away = if lean < 0 { bay } else { count - 1 - bay }
+  100 - lean.abs() * bays_away / (2 * (count - 1))
+}
+
+// The crowns along the ridge, cut down to the roof that they come from and to the shut card.
+pub fn Facade.crowns(self) -> List<Cutout> {
+  (shape, width, _) = @crown_style() else return []
+  @crown_places().map(x => {
+    height = max(smallest - 1, min(@crown_height(x), @headroom()))
+    @cutout(:crown, shape, x, width, @volume.top, height)
+  })
+}
+
+pub fn Facade.would_crown_poke_out(self) -> Bool {
+  @crown_places().any(x => @crown_height(x) > @headroom())
+}
+
+fn Facade.crown_places(self) -> List<Int> {
+  (_, width, _) = @crown_style() else return []
+  @fill_row(width).filter(x => @shows(x, @volume.top))
+}
+
+fn Facade.crown_height(self, x: Int) -> Int {
+  (_, width, wanted) = @crown_style() else return 0
+  roof = @blocks_around(x, width).map(block => block.depth()).min() else 0
+  min(wanted, roof - @sheet.gap)
+}
+
+fn Facade.headroom(self) -> Int { @sheet.card.reach - @volume.top - @volume.front }
+
+// A crown's shape, width and height.
+fn Facade.crown_style(self) -> (Shape, Int, Int)? {
+  widest = max(smallest, even(@width() - 2 * @sheet.gap))
+  match @building.roof {
+    :flat => none
+    :spire => (:spire, min(widest, 12), 18)
+    :dome => (:dome, min(widest, 24), min(widest, 24) * 5 / 6)
+    :gables => (:gable, min(widest, 12), 7)
+    :battlements => (:square, smallest, smallest - 1)
+  }
+}
+
+fn Facade.width(self) -> Int { @volume.right - @volume.left }
+
+// Widths and piers are even, so that a row can be centered exactly.
+fn Facade.pier(self) -> Int { even(@sheet.gap + 1) }
+
+fn even(length: Int) -> Int { length / 2 * 2 }
+
+// The middles of as many cutouts of this width as fit across.
+fn Facade.fill_row(self, width: Int) -> List<Int> {
+  pitch = width + @pier()
+  @row(max(0, @width() - 2 * @sheet.gap - width) / pitch + 1, pitch)
+}
+
+fn Facade.row(self, count: Int, pitch: Int) -> List<Int> {
+  first = (@volume.left + @volume.right - (count - 1) * pitch) / 2
+  List.filled_by(count, i => first + i * pitch)
+}
+
+// A cutout that's centered on `x`, and starts `sill` above the ground.
+fn Facade.cutout(
+  self,
+  role: Role,
+  shape: Shape,
+  x: Int,
+  width: Int,
+  sill: Int,
+  height: Int,
+) -> Cutout {
+  (left, low) = (x - width / 2, sill - @volume.front)
+  Cutout {
+    owner: @volume.owner,
+    role,
+    shape,
+    front: @volume.front,
+    left,
+    right: left + width,
+    low,
+    high: low + height,
+  }
+}
+
+fn Facade.shows(self, x: Int, height: Int) -> Bool {
+  @blocks_between(x - 1, x + 1).any(block => block.base < height <= block.top)
+}
+
+fn Facade.blocks(self) -> List<Block> { @blocks_between(@volume.left, @volume.right) }
+
+fn Facade.blocks_around(self, x: Int, width: Int) -> List<Block> {
+  @blocks_between(x - width / 2 - @sheet.gap, x + width / 2 + @sheet.gap)
+}
+
+fn Facade.blocks_between(self, left: Int, right: Int) -> List<Block> {
+  @sheet.strips.filter_map(strip => {
+    if strip.right <= left or right <= strip.left { return none }
+    strip.blocks.first_where(block => block.owner == @volume.owner and block.front == @volume.front)
+  })
+}

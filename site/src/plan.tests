@@ -1,0 +1,75 @@
+import ./building { Building }
+import ./cutout { Cutout }
+import ./design { Design }
+
+const house = Building { kind: :tower, width: 18, height: 18, depth: 12, windows: :square }
+
+// Each cutout's left, right, sill and top, as the card stands.
+fn standing(cutouts: [Cutout]) -> List<(Int, Int, Int, Int)> {
+  cutouts.map(cutout => (cutout.left, cutout.right, cutout.low + cutout.front, cutout.top()))
+}
+
+test "windows fill a front in centered rows" {
+  plan = Plan(Design { buildings: [house] })
+  expect standing(plan.sheet.cutouts)
+    == [(-6, -2, 3, 7), (2, 6, 3, 7), (-6, -2, 10, 14), (2, 6, 10, 14)]
+  expect plan.omitted.is_empty()
+}
+
+test "a window that's too wide for its tower is omitted" {
+  narrow = Building { ..house, width: 12, window_width: 8 }
+  expect Plan(Design { gap: 2, buildings: [narrow] }).sheet.cutouts.size == 1
+  plan = Plan(Design { gap: 3, buildings: [narrow] })
+  expect plan.sheet.cutouts.is_empty() and plan.omitted.size == 1
+}
+
+test "a window beside a neighbor is omitted, and one behind it isn't counted" {
+  porch = Building { kind: :terrace, position: 6, width: 12, height: 6, depth: 24 }
+  plan = Plan(Design { buildings: [house, porch] })
+  expect standing(plan.sheet.cutouts) == [(-6, -2, 10, 14), (2, 6, 10, 14)]
+  expect standing(plan.omitted) == [(-6, -2, 3, 7)]
+}
+
+test "an arcade's doorways reach the ground, and fall away from its lean" {
+  arcade = Building { kind: :arch, width: 48, height: 24, depth: 12, parts: 3, lean: 100 }
+  expect standing(Plan(Design { buildings: [arcade] }).sheet.cutouts)
+    == [(-19, -9, 0, 10), (-5, 5, 0, 15), (9, 19, 0, 20)]
+}
+
+test "arches that don't fit don't spill onto a twin" {
+  arcade = Building {
+    kind: :arch,
+    position: 15,
+    width: 18,
+    height: 9,
+    depth: 6,
+    parts: 8,
+    has_twin: true,
+  }
+
+  plan = Plan(Design { buildings: [arcade] })
+  expect plan.sheet.cutouts.map(cutout => cutout.left) == [9, 17, -21, -13]
+  expect plan.crowded_arcades.has(0)
+}
+
+test "a doorway over a step is raised clear of it" {
+  gate = Building { kind: :arch, width: 36, height: 36, depth: 12 }
+  step = Building { kind: :stairs, width: 12, height: 6, depth: 24 }
+  expect standing(Plan(Design { buildings: [gate, step] }).sheet.cutouts) == [(-11, 11, 9, 32)]
+}
+
+test "a spire is as tall as its roof and the card allow" {
+  steeple = Building { kind: :tower, width: 18, height: 84, depth: 12, roof: :spire }
+  roomy = Plan(Design { buildings: [steeple] })
+  expect standing(roomy.sheet.cutouts) == [(-6, 6, 84, 93)] and not roomy.trimmed_crowns.has(0)
+  tight = Plan(Design { card: :a6, buildings: [steeple] })
+  expect standing(tight.sheet.cutouts) == [(-6, 6, 84, 90)] and tight.trimmed_crowns.has(0)
+}
+
+test "a city of twins is symmetrical, down to its windows" (design: Design) {
+  twins = design.buildings.map(building => Building { ..building, has_twin: true, lean: 0 })
+  cutouts = Plan(Design { ..design, buildings: twins }).sheet.cutouts
+  for cutout in cutouts {
+    expect cutouts.has(Cutout { ..cutout, left: -cutout.right, right: -cutout.left })
+  }
+}
