@@ -1,0 +1,31 @@
+import ./building { Building }
+import ./design { Design }
+import ./paper_model { PaperModel }
+import ./plan { Plan }
+
+test "a gate has two slits, and folds that stop at its doorway and its two spires" {
+  gate = Building { kind: :arch, width: 36, height: 30, depth: 12, roof: :spire }
+  sheet = Plan(Design { buildings: [gate] }).sheet
+  expect slits(sheet) == [Slit { x: -18, low: -12, high: 30 }, Slit { x: 18, low: -12, high: 30 }]
+  expect fold_lines(sheet).map(fold => "{fold.bend.name} at {fold.at}: {fold.left} to {fold.right}")
+    == [
+      "inward at 0: -89 to -18",
+      "inward at -12: -18 to -11",
+      "inward at -12: 11 to 18",
+      "outward at 18: -18 to -14",
+      "outward at 18: -2 to 2",
+      "outward at 18: 14 to 18",
+      "inward at 30: -18 to 18",
+      "inward at 0: 18 to 89",
+    ]
+}
+
+test "any template, cut and folded as it says, makes a card that works" (design: Design) {
+  set_time_limit(120s)
+  sheet = Plan(design).sheet
+  paper = PaperModel(sheet.card, fold_lines(sheet), slits(sheet), sheet.cutouts)
+  expect paper.do_edges_meet()
+  expect paper.furthest_when_shut() <= sheet.card.leaf - 3
+  expect paper.is_slit_just_where_it_parts()
+  expect paper.is_clear_around_cutouts(design.gap)
+}
