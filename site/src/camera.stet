@@ -1,0 +1,66 @@
+// Where the card's paper appears on the screen. The view has no perspective, so each panel is its
+// own shape on the sheet, moved by one matrix.
+import ./card { Card }
+import ./folds { Plane }
+import ./polygon { Bounds, Point }
+
+// In degrees: how far the camera has gone round to the right, how far it looks down, and how far
+// the card is open.
+pub data Camera { turn: F64 = 20.0, tilt: F64 = 20.0, opening: F64 = 90.0 }
+
+// The point that's `up` along the backdrop and `forward` along the ground.
+pub fn Camera.project(self, x: F64, up: F64, forward: F64) -> Point {
+  (turn, tilt, opening) = (@turn.to_radians(), @tilt.to_radians(), @opening.to_radians())
+  along_table = forward + up * opening.cos()
+  nearness = x * turn.sin() + along_table * turn.cos()
+  Point(
+    x * turn.cos() - along_table * turn.sin(),
+    nearness * tilt.sin() - up * opening.sin() * tilt.cos(),
+  )
+}
+
+// How far up and forward a place on the sheet ends up, if its panel lies in `plane`.
+pub fn lift(plane: Plane, at: F64) -> (F64, F64) {
+  match plane {
+    :upright(front) => (at + F64(front), F64(front))
+    :level(top) => (F64(top), F64(top) - at)
+  }
+}
+
+pub fn Camera.place(self, plane: Plane, on_sheet: Point) -> Point {
+  (up, forward) = lift(plane, on_sheet.y)
+  @project(on_sheet.x, up, forward)
+}
+
+// `place` as an SVG transform.
+pub fn Camera.transform(self, plane: Plane) -> Text {
+  origin = @place(plane, Point(0.0, 0.0))
+  (across, along) = (@place(plane, Point(1.0, 0.0)), @place(plane, Point(0.0, 1.0)))
+  terms = [
+    across.x - origin.x,
+    across.y - origin.y,
+    along.x - origin.x,
+    along.y - origin.y,
+    origin.x,
+    origin.y,
+  ]
+  "matrix({terms.map(term => term.to_fixed(4)).join(" ")})"
+}
+
+// Whether the inside of the backdrop is toward the camera, and not the card's cover.
+pub fn Camera.sees_inside(self) -> Bool {
+  (across, up) = (@project(1.0, 0.0, 0.0), @project(0.0, 1.0, 0.0))
+  across.x * up.y < across.y * up.x
+}
+
+// The part of the screen that holds the card, however far it's open.
+pub fn Camera.frame(self, card: Card) -> Bounds {
+  (side, leaf) = (F64(card.half_width + 8), F64(card.leaf + 6))
+  var corners = [-side, side].map(x => @project(x, 0.0, 0.0))
+  for degrees in 0..91 by 10 {
+    swung = Camera { ..self, opening: F64(degrees) }
+    corners += [-side, side].map(x => swung.project(x, leaf, 0.0))
+  }
+
+  Bounds.around(corners)
+}

@@ -1,0 +1,36 @@
+// The paper that's left in each panel once the cutouts are made.
+import ./cutout { Cutout }
+import ./folds { Panel, panels }
+import ./outline { outline }
+import ./polygon { Bounds, Polygon }
+import ./sheet { Sheet }
+import ./strip { Strip }
+
+// Neighbors overlap by a hair, or the screen would show a seam between them.
+const overlap = 0.15
+
+// The rings of its holes run the other way round from the rest, so that they cancel when filled.
+pub data Piece { panel: Panel, left: Int, right: Int, bounds: Bounds, rings: List<Polygon> }
+
+// A list for each strip, from the ground to the backdrop.
+pub fn pieces(sheet: Sheet) -> List<List<Piece>> {
+  sheet.strips.map(strip => {
+    cutouts = sheet.cutouts.filter(cutout => cutout.is_near(strip.left, strip.right, 1))
+    panels(strip, sheet.card.leaf).map(panel => piece(strip, panel, cutouts))
+  })
+}
+
+fn piece(strip: Strip, panel: Panel, cutouts: [Cutout]) -> Piece {
+  (left, right) = (F64(strip.left) - overlap, F64(strip.right) + overlap)
+  bounds = Bounds { left, right, low: F64(panel.low), high: F64(panel.high) }
+  var rings: List<Polygon> = [bounds.corners()]
+  for cutout in cutouts {
+    is_hole = panel.low <= cutout.low < panel.high
+    is_crown = cutout.role == :crown and cutout.low == panel.high
+    if not is_hole and not is_crown { continue }
+    ring = Bounds { ..bounds, high: F64(cutout.high) }.crop(outline(cutout)) else continue
+    rings.push(if is_hole { ring.reversed() } else { ring })
+  }
+
+  Piece { panel, left: strip.left, right: strip.right, bounds, rings }
+}

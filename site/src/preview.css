@@ -1,0 +1,8 @@
+.preview { display: block; width: 100%; height: 100%; user-select: none; }
+
+.paper { fill: color-mix(in oklab, var(--paper) var(--light), var(--paper-shade)); }
+.edges { fill: none; stroke: var(--paper-shade); stroke-width: 0.25; }
+.cover { fill: var(--cover); }
+.cover.ground { fill: color-mix(in oklab, var(--cover) 88%, black); }
+
+.greeting { font: italic 7px var(--font-heading); text-anchor: middle; fill: var(--cover); }

@@ -1,0 +1,75 @@
+// The folded card, standing on a table.
+import ./camera { Camera }
+import ./folds { Plane }
+import ./opening
+import ./scene { Face, Scene }
+import ./studio
+
+live camera = Camera { opening: F64(opening.degrees) }
+live frame = Camera {}.frame(studio.design.card)
+live sees_inside = @camera.sees_inside()
+live is_from_right = @camera.turn >= 0.0
+live scene = Scene(studio.plan.sheet)
+live faces = @scene.back_to_front(@is_from_right, @sees_inside)
+
+pub view Preview() {
+  <svg
+    class="preview"
+    viewBox="{@frame.left} {@frame.low} {@frame.width()} {@frame.height()}"
+    role="img"
+    aria-label="The folded card"
+  >
+    <Cover plane={:level(0)}/>
+    if @sees_inside { <Cover plane={:upright(0)}/> }
+    for i, face in @faces key i { <PaperFace face={face}/> }
+    <Greeting/>
+    if not @sees_inside { <Cover plane={:upright(0)}/> }
+  </svg>
+}
+
+view PaperFace(face: Face) {
+  <g
+    class="face"
+    transform={@camera.transform(face.plane)}
+    style.--light="{brightness(face.plane)}%"
+  >
+    <path class="paper" d={face.paper}/>
+    <path class="edges" d={face.edges}/>
+  </g>
+}
+
+// Roofs catch the most light, and walls get less the further back they are.
+fn brightness(plane: Plane) -> Int {
+  match plane {
+    :level(0) => 94
+    :level(_) => 100
+    :upright(0) => 68
+    :upright(front) => min(86, 76 + front / 4)
+  }
+}
+
+// One leaf of the colored card that the sheet is glued into.
+view Cover(plane: Plane) {
+  live side = studio.design.card.half_width + 2
+  live leaf = studio.design.card.leaf + 2
+
+  <rect
+    class="cover"
+    class.ground={plane is :level(_)}
+    transform={@camera.transform(plane)}
+    x={-@side}
+    y={if plane is :level(_) { -@leaf } else { 0 }}
+    width={2 * @side}
+    height={@leaf}
+  />
+}
+
+view Greeting() {
+  <text
+    class="greeting"
+    transform="{@camera.transform(:level(0))} scale(1 -1)"
+    y={studio.design.card.leaf - 14}
+  >
+    {studio.design.greeting}
+  </text>
+}

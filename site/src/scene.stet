@@ -1,0 +1,45 @@
+// What the preview paints, and in what order.
+import ./camera { Camera }
+import ./folds { Plane }
+import ./pieces { Piece, pieces }
+import ./polygon { closed_path }
+import ./sheet { Sheet }
+import ./template { Slit, slits }
+
+// A piece of paper, with SVG paths in the sheet's coordinates for itself and its cut edges.
+pub data Face { plane: Plane, owner: Int?, left: Int, paper: Text, edges: Text }
+
+pub type Scene { strips: List<List<Face>> }
+
+pub fn Scene.new(sheet: Sheet) -> Scene {
+  all_slits = slits(sheet)
+  Scene { strips: pieces(sheet).map(strip => strip.map(piece => face(piece, all_slits))) }
+}
+
+fn face(piece: Piece, all_slits: [Slit]) -> Face {
+  Face {
+    plane: piece.panel.plane,
+    owner: piece.panel.owner,
+    left: piece.left,
+    paper: closed_path(piece.rings),
+    edges: edges(piece, all_slits),
+  }
+}
+
+fn edges(piece: Piece, all_slits: [Slit]) -> Text {
+  var path = ""
+  for slit in all_slits {
+    if slit.x != piece.left and slit.x != piece.right { continue }
+    (low, high) = (max(slit.low, piece.panel.low), min(slit.high, piece.panel.high))
+    if low < high { path.add("M{slit.x} {low}V{high}") }
+  }
+
+  path
+}
+
+// The faces from the furthest to the nearest. Strips never cross, and each is a staircase, so this
+// needs no sorting.
+pub fn Scene.back_to_front(self, is_from_right: Bool, sees_inside: Bool) -> List<Face> {
+  ordered = if is_from_right { @strips } else { @strips.reversed() }
+  ordered.flat_map(faces => if sees_inside { faces.reversed() } else { faces })
+}
