@@ -4,12 +4,13 @@
 
 :root {
   --font-heading: "Iowan Old Style", "Palatino Linotype", Palatino, Georgia, serif;
+  --shadow: #1d1a33;
   --table: light-dark(#d9cdbb, #26221f);
   --table-lit: light-dark(#ece3d4, #453d36);
 }
 
 /* The sheet, the color that it turns in shade, and the card that shows through its cuts. */
-.paper-midnight { --paper: #fffcf2; --paper-shade: #a09484; --cover: #1b2a52; }
+.paper-midnight { --paper: #fffcf2; --paper-shade: #ab9877; --cover: #1b2a52; }
 .paper-lamplight { --paper: #46608f; --paper-shade: #060a1c; --cover: #ffc861; }
 .paper-terracotta { --paper: #ffefd2; --paper-shade: #b98252; --cover: #9c3a1e; }
 .paper-pine { --paper: #ffffff; --paper-shade: #7f9aa6; --cover: #17483a; }

@@ -6,7 +6,7 @@ import ./polygon { Bounds, Point }
 
 // In degrees: how far the camera has gone round to the right, how far it looks down, and how far
 // the card is open.
-pub data Camera { turn: F64 = 20.0, tilt: F64 = 20.0, opening: F64 = 90.0 }
+pub data Camera { turn: F64 = 13.0, tilt: F64 = 19.0, opening: F64 = 90.0 }
 
 // The point that's `up` along the backdrop and `forward` along the ground.
 pub fn Camera.project(self, x: F64, up: F64, forward: F64) -> Point {

@@ -60,10 +60,6 @@ pub fn Bounds.corners(self) -> Polygon {
   [Point(@left, @low), Point(@left, @high), Point(@right, @high), Point(@right, @low)]
 }
 
-pub fn Bounds.overlaps(self, other: Bounds) -> Bool {
-  @left < other.right and other.left < @right and @low < other.high and other.low < @high
-}
-
 // The part of a polygon that's within the bounds, if there is one.
 pub fn Bounds.crop(self, polygon: [Point]) -> Polygon? {
   across = clipped(clipped(polygon, point => point.x - @left), point => @right - point.x)

@@ -34,6 +34,7 @@ view PaperFace(face: Face) {
     style.--light="{brightness(face.plane)}%"
   >
     <path class="paper" d={face.paper}/>
+    <path class="shadows" d={face.shadows}/>
     <path class="edges" d={face.edges}/>
   </g>
 }
@@ -41,10 +42,10 @@ view PaperFace(face: Face) {
 // Roofs catch the most light, and walls get less the further back they are.
 fn brightness(plane: Plane) -> Int {
   match plane {
-    :level(0) => 94
+    :level(0) => 88
     :level(_) => 100
-    :upright(0) => 68
-    :upright(front) => min(86, 76 + front / 4)
+    :upright(0) => 62
+    :upright(front) => min(86, 80 + front / 6)
   }
 }
 

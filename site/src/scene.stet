@@ -2,32 +2,36 @@
 import ./camera { Camera }
 import ./folds { Plane }
 import ./pieces { Piece, pieces }
-import ./polygon { closed_path }
+import ./polygon { closed_path, open_path }
+import ./shadows { shadows_on }
 import ./sheet { Sheet }
 import ./template { Slit, slits }
 
-// A piece of paper, with SVG paths in the sheet's coordinates for itself and its cut edges.
-pub data Face { plane: Plane, owner: Int?, left: Int, paper: Text, edges: Text }
+// A piece of paper, the shadows on it and its cut edges, as SVG paths in the sheet's coordinates.
+pub data Face { plane: Plane, owner: Int?, left: Int, paper: Text, shadows: Text, edges: Text }
 
 pub type Scene { strips: List<List<Face>> }
 
 pub fn Scene.new(sheet: Sheet) -> Scene {
   all_slits = slits(sheet)
-  Scene { strips: pieces(sheet).map(strip => strip.map(piece => face(piece, all_slits))) }
+  strips = pieces(sheet)
+  casters = strips.flat_map(strip => strip.filter(piece => piece.panel.owner is not none))
+  Scene { strips: strips.map(strip => strip.map(piece => face(piece, casters, all_slits))) }
 }
 
-fn face(piece: Piece, all_slits: [Slit]) -> Face {
+fn face(piece: Piece, casters: [Piece], all_slits: [Slit]) -> Face {
   Face {
     plane: piece.panel.plane,
     owner: piece.panel.owner,
     left: piece.left,
     paper: closed_path(piece.rings),
+    shadows: closed_path(shadows_on(piece, casters)),
     edges: edges(piece, all_slits),
   }
 }
 
 fn edges(piece: Piece, all_slits: [Slit]) -> Text {
-  var path = ""
+  var path = piece.rims.map(rim => open_path(rim)).join("")
   for slit in all_slits {
     if slit.x != piece.left and slit.x != piece.right { continue }
     (low, high) = (max(slit.low, piece.panel.low), min(slit.high, piece.panel.high))
