@@ -28,7 +28,8 @@ pub fn Facade.windows(self) -> List<Cutout> {
   (shape, _) = window_style(@building.windows) else return []
   lowest = @blocks().map(block => block.base).min() else return []
   base = if @building.kind == :arch { max(lowest, @volume.top - @attic()) } else { lowest }
-  (width, height, gap) = (@building.window_width, @window_height(), @sheet.gap)
+  (width, gap) = (@building.window_width, @sheet.gap)
+  height = (@volume.top - base - 2 * gap).clamp(width, @window_height())
   rows = max(1, (@volume.top - base - gap) / (height + gap))
   first_sill = (base + @volume.top + gap - rows * (height + gap)) / 2
 

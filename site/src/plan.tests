@@ -16,6 +16,12 @@ test "windows fill a front in centered rows" {
   expect plan.omitted.is_empty()
 }
 
+test "a tall window is shortened to fit a low wall, but no further than square" {
+  low = Building { ..house, width: 12, height: 12, windows: :tall }
+  expect standing(Plan(Design { buildings: [low] }).sheet.cutouts) == [(-2, 2, 3, 9)]
+  expect Plan(Design { buildings: [Building { ..low, height: 9 }] }).sheet.cutouts.is_empty()
+}
+
 test "a window that's too wide for its tower is omitted" {
   narrow = Building { ..house, width: 12, window_width: 8 }
   expect Plan(Design { gap: 2, buildings: [narrow] }).sheet.cutouts.size == 1
