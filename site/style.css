@@ -5,8 +5,8 @@
 :root {
   --font-heading: "Iowan Old Style", "Palatino Linotype", Palatino, Georgia, serif;
   --shadow: #1d1a33;
-  --table: light-dark(#d9cdbb, #26221f);
-  --table-lit: light-dark(#ece3d4, #453d36);
+  --table: light-dark(#a9b8c2, #171b21);
+  --table-lit: light-dark(#dbe2e4, #4a5560);
 }
 
 /* The sheet, the color that it turns in shade, and the card that shows through its cuts. */
@@ -16,7 +16,7 @@
 .paper-pine { --paper: #ffffff; --paper-shade: #7f9aa6; --cover: #17483a; }
 .paper-berry { --paper: #ffeeea; --paper-shade: #bd7d85; --cover: #6b1a40; }
 
-.studio { display: grid; grid-template-rows: auto minmax(0, 1fr); height: 100dvh; }
+.studio { display: grid; grid-template: auto minmax(0, 1fr) / minmax(0, 1fr) 24rem; height: 100dvh; }
 
 .stage {
   display: flex;

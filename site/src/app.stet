@@ -1,13 +1,38 @@
+import widgets/shortcuts { Command }
+import widgets/tooltips { Tooltips }
+import ./inspector { Inspector }
 import ./opening { OpeningSlider }
 import ./preview { Preview }
 import ./studio
+import ./toolbar { Toolbar }
+
+type Shortcut = undo | redo
+
+const commands = [
+  Command { id: Shortcut.undo, label: "Undo", keys: "mod+z" },
+  Command { id: Shortcut.redo, label: "Redo", keys: "mod+shift+z" },
+]
+
+var listener = shortcuts.Listener()
+
+fn run(shortcut: Shortcut) {
+  match shortcut {
+    :undo => studio.step_back()
+    :redo => studio.step_forward()
+  }
+}
 
 view Page() {
-  <div class="studio paper-{studio.design.paper.name}">
-    <header><h1>"A City That Opens"</h1></header>
+  <div
+    class="studio paper-{studio.design.paper.name}"
+    on.keydown={if @listener.press(event, commands) is some(shortcut) { run(shortcut) }}
+  >
+    <Toolbar/>
     <main class="stage">
       <div class="picture"><Preview/></div>
       <OpeningSlider/>
     </main>
+    <Inspector/>
+    <Tooltips/>
   </div>
 }

@@ -2,7 +2,9 @@
 import json { Json }
 import ./building { Building }
 import ./card { Card }
+import ./massing
 import ./sheet { Gap }
+import ./volume { Volume }
 
 pub const max_buildings = 16
 pub const max_greeting = 36
@@ -27,6 +29,13 @@ pub data Design {
 
 pub Paper is Json
 pub Design is Json
+
+pub fn Design.volumes(self) -> List<Volume> {
+  var all = List<Volume>()
+  for owner, building in @buildings { all.append(massing.volumes(building, owner)) }
+
+  all
+}
 
 // Buildings are numbered among those of their kind, as in "Tower 2".
 pub fn Design.name_of(self, index: Int) -> Text {

@@ -4,7 +4,6 @@ import ./design { Design }
 import ./facade { Facade }
 import ./massing
 import ./sheet { Sheet }
-import ./volume { Volume }
 
 // `trimmed_crowns` has the buildings whose crowns would have poked out of the shut card, and
 // `crowded_arcades` has those that are too narrow for all of their arches.
@@ -16,10 +15,7 @@ pub data Plan {
 }
 
 pub fn Plan.new(design: Design) -> Plan {
-  var volumes = List<Volume>()
-  for owner, building in design.buildings { volumes.append(massing.volumes(building, owner)) }
-
-  bare = Sheet(design.card, design.gap, volumes)
+  bare = Sheet(design.card, design.gap, design.volumes())
   var plan = Plan { sheet: bare }
   for owner, building in design.buildings {
     for wanted in massing.volumes(building, owner) {

@@ -1,6 +1,13 @@
-.preview { display: block; width: 100%; height: 100%; user-select: none; }
+.preview {
+  --picked: color-mix(in oklab, var(--paper) 72%, #ffb02e);
+  display: block;
+  width: 100%;
+  height: 100%;
+  user-select: none;
+}
 
 .paper { fill: color-mix(in oklab, var(--paper) var(--light), var(--paper-shade)); }
+.selected .paper { fill: color-mix(in oklab, var(--picked) var(--light), var(--paper-shade)); }
 .shadows { fill: var(--shadow); fill-opacity: 0.24; }
 .edges { fill: none; stroke: var(--paper-shade); stroke-width: 0.25; }
 .cover { fill: var(--cover); }

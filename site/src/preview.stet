@@ -30,6 +30,7 @@ pub view Preview() {
 view PaperFace(face: Face) {
   <g
     class="face"
+    class.selected={face.owner is not none and face.owner == studio.selected}
     transform={@camera.transform(face.plane)}
     style.--light="{brightness(face.plane)}%"
   >

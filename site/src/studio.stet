@@ -1,6 +1,71 @@
-// The design that's being worked on.
+// The design that's being worked on, and every way of changing it.
+import extra/undo
+import ./building { Building, Dial, Kind }
 import ./cities
+import ./design { Design, max_buildings }
 import ./plan { Plan }
+import ./siting { new_building }
+
+// A run of changes that Undo takes back all at once.
+pub type Gesture = turning(Dial) | dragging | writing
 
 pub var design = cities.old_town()
+var picked = 0
+var history = undo.History<Design>.new()
+var gesture: Gesture? = none
+
 pub live plan = Plan(@design)
+
+pub live selected: Int? = if @design.buildings.is_empty() {
+  none
+} else {
+  min(@picked, @design.buildings.size - 1)
+}
+
+pub live is_full = @design.buildings.size == max_buildings
+pub live can_undo = @history.can_undo()
+pub live can_redo = @history.can_redo()
+
+pub fn change(take next: Design, part_of: Gesture? = none) {
+  if next == @design { return }
+  if part_of is none or part_of != @gesture { @history.record(@design) }
+  @gesture = part_of
+  @design = next
+}
+
+pub fn end_gesture() { @gesture = none }
+
+pub fn select(index: Int) {
+  end_gesture()
+  @picked = index
+}
+
+pub fn change_building(building: Building, part_of: Gesture? = none) {
+  index = @selected else return
+  var next = @design
+  next.buildings[index] = building
+  change(next, part_of: part_of)
+}
+
+pub fn add(kind: Kind) {
+  if @is_full { return }
+  select(@design.buildings.size)
+  change(Design { ..@design, buildings: @design.buildings + [new_building(kind, @design)] })
+}
+
+pub fn remove_selected() {
+  index = @selected else return
+  var next = @design
+  _ = next.buildings.remove(index)
+  change(next)
+}
+
+pub fn step_back() {
+  end_gesture()
+  @history.undo(edit @design)
+}
+
+pub fn step_forward() {
+  end_gesture()
+  @history.redo(edit @design)
+}

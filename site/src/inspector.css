@@ -1,0 +1,17 @@
+aside { display: flex; flex-direction: column; gap: 0.8rem; padding: 1rem 1.25rem; overflow-y: auto; }
+
+.catalog { display: grid; grid-template-columns: repeat(4, 1fr); gap: 0.5rem; }
+.catalog button { flex-direction: column; gap: 0.2rem; height: auto; padding: 0.5rem 0; font-size: 0.8rem; }
+.catalog svg { width: 2rem; height: 2rem; fill: var(--primary-text); fill-rule: evenodd; }
+
+.picker { display: flex; flex-wrap: wrap; gap: 0.3rem; }
+.picker button { border-radius: 1rem; }
+.picker [aria-pressed="true"] { background: var(--foreground); color: var(--background); }
+
+header { display: flex; align-items: center; gap: 0.5rem; padding-top: 0.6rem; border-top: 1px solid var(--border); }
+h2 { flex: 1; margin: 0; font: 600 1.4rem var(--font-heading); }
+
+.dials { display: grid; grid-template-columns: repeat(3, minmax(0, 1fr)); gap: 0.8rem; }
+.styles { display: grid; grid-column: span 2; align-content: center; gap: 0.5rem; }
+.styles label { display: flex; flex-flow: row; align-items: center; justify-content: space-between; }
+.styles select { width: 66%; }
