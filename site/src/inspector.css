@@ -15,3 +15,8 @@ h2 { flex: 1; margin: 0; font: 600 1.4rem var(--font-heading); }
 .styles { display: grid; grid-column: span 2; align-content: center; gap: 0.5rem; }
 .styles label { display: flex; flex-flow: row; align-items: center; justify-content: space-between; }
 .styles select { width: 66%; }
+
+.notes { display: grid; gap: 0.35rem; margin: 0; padding: 0.75rem 0 0; border-top: 1px solid var(--border); font-size: 0.82rem; }
+.notes li { display: flex; gap: 0.5rem; margin: 0; color: var(--muted-foreground); }
+.notes li.changed { color: var(--primary-text); }
+.notes :global(svg) { flex: none; margin-top: 0.15rem; }

@@ -3,6 +3,7 @@ import icons { Icon }
 import ./building { Building, Dial, Kind, Roof, Windows }
 import ./design { max_buildings }
 import ./dials { DialControl }
+import ./notes { notes_on }
 import ./studio
 
 table silhouette(kind: Kind) -> Str {
@@ -18,6 +19,7 @@ pub view Inspector() {
     if studio.selected is some(index) {
       <Picker/>
       <Controls name={studio.design.name_of(index)} building={studio.design.buildings[index]}/>
+      <Notes owner={index}/>
     } else {
       <p class="empty">"The sheet is blank. Add a building, and it'll rise from the fold."</p>
     }
@@ -92,4 +94,15 @@ view Controls(name: Str, building: Building) {
       </label>
     </div>
   </div>
+}
+
+view Notes(owner: Int) {
+  <ul class="notes" aria-live="polite">
+    for note in notes_on(owner, studio.design, studio.plan) key note.text {
+      <li class.changed={note.is_warning}>
+        <Icon name={if note.is_warning { icons.scissors } else { icons.layers }}/>
+        {note.text}
+      </li>
+    }
+  </ul>
 }

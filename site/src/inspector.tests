@@ -64,3 +64,16 @@ test "one turn of a dial is one step to undo" {
   tab.click("Undo")
   expect tab.value("Height") == heights[0] and tab.is_disabled("Undo")
 }
+
+test "a tower that would poke out is lowered, and grows back when there's room" {
+  tab = open_tab("/")
+  for (label, setting) in [
+    ("Tiers", "1"), ("Roof", "Flat"), ("Windows", "None"), ("Height", "111"), ("Depth", "30"),
+  ] {
+    tab.type(label, setting)
+  }
+
+  expect tab.texts(css(".notes .changed")) == ["Lowered by 18 mm to stay inside the shut card."]
+  tab.type("Depth", "12")
+  expect tab.count(css(".notes .changed")) == 0 and tab.value("Height") == "111"
+}

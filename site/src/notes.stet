@@ -1,0 +1,106 @@
+// Tells a building's maker what the sheet made of it.
+import ./cutout { Cutout, Role }
+import ./design { Design }
+import ./massing
+import ./plan { Plan }
+
+// A warning says that the card differs from what the dials asked for.
+pub data Note { text: Text, is_warning: Bool = true }
+
+pub fn notes_on(owner: Int, design: Design, plan: Plan) -> List<Note> {
+  wanted = massing.volumes(design.buildings[owner], owner)
+  if wanted.all(volume => volume.trimmed(design.card) is none) {
+    return [Note { text: "Off the side of this card. Move it toward the middle." }]
+  }
+
+  support = support_of(owner, design, plan)
+    else return [Note { text: "Hidden inside other buildings. Make it taller or deeper." }]
+
+  warnings = trims(owner, design, plan) + omissions(owner, design, plan)
+  [Note { text: support, is_warning: false }] + warnings.map(text => Note { text })
+}
+
+// Returns none if the building has no blocks.
+fn support_of(owner: Int, design: Design, plan: Plan) -> Text? {
+  var below = Set<Int?>(), behind = Set<Int?>()
+  for strip in plan.sheet.strips {
+    for i, block in strip.blocks {
+      if block.owner != owner { continue }
+      below.add(strip.blocks.get(i - 1)?.owner)
+      behind.add(strip.blocks.get(i + 1)?.owner)
+    }
+  }
+
+  if below.is_empty() { return none }
+  stands_on = listed(below, owner, "the ground", design)
+  "Stands on {stands_on}. Leans on {listed(behind, owner, "the backdrop", design)}."
+}
+
+// Names a building's supports, apart from itself. A support of none is the leaf.
+fn listed(supports: Set<Int?>, owner: Int, leaf: Str, design: Design) -> Text {
+  var names = List<Text>()
+  if supports.has(none) { names.push(leaf) }
+  for other in 0..design.buildings.size {
+    if other != owner and supports.has(other) { names.push(design.name_of(other)) }
+  }
+
+  last = names.pop() else panic("a building's outermost blocks rest on something else")
+  if names.is_empty() { last } else { "{names.join(", ")} and {last}" }
+}
+
+fn trims(owner: Int, design: Design, plan: Plan) -> List<Text> {
+  var lost_height = 0, lost_width = 0
+  for wanted in massing.volumes(design.buildings[owner], owner) {
+    kept = wanted.trimmed(design.card) else continue
+    lost_height = max(lost_height, wanted.top - kept.top)
+    lost_width = max(lost_width, (wanted.right - wanted.left) - (kept.right - kept.left))
+  }
+
+  var found = List<Text>()
+  if lost_height > 0 {
+    found.push("Lowered by {lost_height} mm to stay inside the shut card.")
+  }
+
+  if lost_width > 0 {
+    found.push("Narrowed by {lost_width} mm to keep clear of the card's edge.")
+  }
+
+  if plan.trimmed_crowns.has(owner) {
+    found.push("Roof ornaments trimmed or left off, or they'd poke out.")
+  }
+
+  found
+}
+
+fn omissions(owner: Int, design: Design, plan: Plan) -> List<Text> {
+  var found = List<Text>()
+  for role in Role.all {
+    count = plan.omitted.count(cutout => {
+      cutout.owner == owner and cutout.role == role and not is_trimmed_away(cutout, design)
+    })
+
+    if count > 0 {
+      found.push("{counted(role, count)} omitted, to leave no strip under {design.gap} mm.")
+    }
+  }
+
+  building = design.buildings[owner]
+  lacks_tiers = building.kind != :arch and massing.tier_count(building) < building.parts
+  if lacks_tiers or plan.crowded_arcades.has(owner) {
+    found.push("Too small for all {building.parts} {building.kind.parts.lower_ascii()}.")
+  }
+
+  found
+}
+
+fn is_trimmed_away(cutout: Cutout, design: Design) -> Bool {
+  cutout.role == :crown and cutout.top() + cutout.front > design.card.reach
+}
+
+fn counted(role: Role, count: Int) -> Text {
+  match role {
+    :window => count.with_noun("window", "windows")
+    :doorway => count.with_noun("arch", "arches")
+    :crown => count.with_noun("roof ornament", "roof ornaments")
+  }
+}

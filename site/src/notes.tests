@@ -1,0 +1,36 @@
+import ./building { Building }
+import ./design { Design }
+import ./plan { Plan }
+
+const tower = Building { kind: :tower, width: 24, height: 60, depth: 15 }
+const terrace = Building { kind: :terrace, width: 60, height: 18, depth: 30 }
+
+fn notes_on_first(buildings: List<Building>) -> List<Text> {
+  design = Design { card: :a6, buildings }
+  notes_on(0, design, Plan(design)).map(note => note.text)
+}
+
+test "a building is told what it stands and leans on" {
+  expect notes_on_first([tower, terrace]) == ["Stands on Terrace 1. Leans on the backdrop."]
+  expect notes_on_first([terrace, tower])
+    == ["Stands on the ground. Leans on the backdrop and Tower 1."]
+}
+
+test "a building that can't be seen is told why" {
+  expect notes_on_first([Building { ..tower, height: 18 }, terrace])[0].starts_with("Hidden inside")
+  expect notes_on_first([Building { ..tower, position: 78 }])[0].starts_with("Off the side")
+}
+
+test "a building is told how much it was trimmed" {
+  expect notes_on_first([Building { ..tower, height: 99, position: 60, roof: :spire }])[1..] == [
+    "Lowered by 12 mm to stay inside the shut card.",
+    "Narrowed by 6 mm to keep clear of the card's edge.",
+    "Roof ornaments trimmed or left off, or they'd poke out.",
+  ]
+}
+
+test "a building is told what there was no room for" {
+  slim = Building { ..tower, width: 12, height: 30, windows: :square, window_width: 8 }
+  expect notes_on_first([slim])[1..] == ["2 windows omitted, to leave no strip under 3 mm."]
+  expect notes_on_first([Building { ..tower, parts: 6 }])[1..] == ["Too small for all 6 tiers."]
+}
