@@ -25,4 +25,21 @@
   background: radial-gradient(ellipse at 50% 40%, var(--table-lit), var(--table) 80%);
 }
 
-.picture { flex: 1; min-height: 0; }
+.picture { flex: 1; min-height: 0; margin: 0; padding: 0.25rem 0; }
+
+.stage [role="tablist"] {
+  flex: none;
+  align-self: start;
+  padding-inline: 1rem;
+  border: 0;
+  border-radius: var(--radius);
+  background: var(--background);
+  box-shadow: none;
+}
+
+@page { size: portrait; margin: 6mm; }
+
+@media print {
+  .studio { display: block; height: auto; }
+  .studio > :not(.printout) { display: none !important; }
+}

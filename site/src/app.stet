@@ -1,8 +1,8 @@
 import widgets/shortcuts { Command }
 import widgets/tooltips { Tooltips }
 import ./inspector { Inspector }
-import ./opening { OpeningSlider }
-import ./preview { Preview }
+import ./printout { Printout }
+import ./stage { Stage }
 import ./studio
 import ./toolbar { Toolbar }
 
@@ -28,11 +28,9 @@ view Page() {
     on.keydown={if @listener.press(event, commands) is some(shortcut) { run(shortcut) }}
   >
     <Toolbar/>
-    <main class="stage">
-      <div class="picture"><Preview/></div>
-      <OpeningSlider/>
-    </main>
+    <Stage/>
     <Inspector/>
+    <Printout/>
     <Tooltips/>
   </div>
 }

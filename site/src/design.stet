@@ -42,3 +42,16 @@ pub fn Design.name_of(self, index: Int) -> Text {
   kind = @buildings[index].kind
   "{kind.label} {@buildings[..index].count(other => other.kind == kind) + 1}"
 }
+
+// How far from the spine the greeting is written. That's beyond the deepest building.
+pub fn Design.greeting_line(self) -> Int { @card.leaf - 14 }
+
+// The size of type that fits the greeting across the card, going by a rough width for each letter.
+pub fn Design.greeting_size(self) -> F64 {
+  var ems = 1.0
+  for letter in @greeting.chars {
+    ems += if letter is 'a'..='l' | 'n'..='v' | ' ' { 0.55 } else { 1.0 }
+  }
+
+  min(10.0, F64(2 * @card.half_span) / ems)
+}

@@ -13,4 +13,4 @@
 .cover { fill: var(--cover); }
 .cover.ground { fill: color-mix(in oklab, var(--cover) 88%, black); }
 
-.greeting { font: italic 7px var(--font-heading); text-anchor: middle; fill: var(--cover); }
+.greeting { font-family: var(--font-heading); font-style: italic; text-anchor: middle; fill: var(--cover); }

@@ -70,7 +70,8 @@ view Greeting() {
   <text
     class="greeting"
     transform="{@camera.transform(:level(0))} scale(1 -1)"
-    y={studio.design.card.leaf - 14}
+    y={studio.design.greeting_line()}
+    font-size={studio.design.greeting_size()}
   >
     {studio.design.greeting}
   </text>

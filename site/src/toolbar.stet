@@ -27,6 +27,9 @@ pub view Toolbar() {
       >
         <Icon name={icons.redo_2}/>
       </button>
+      <button class="primary" on.click={Window.print()}>
+        <Icon name={icons.printer}/>"Print template"
+      </button>
     </div>
   </header>
 }

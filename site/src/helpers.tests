@@ -1,0 +1,17 @@
+import test_tabs { BrowserTab, css, open_tab }
+
+pub fn set(tab: BrowserTab, settings: [(Str, Str)]) {
+  for (label, setting) in settings { tab.type(label, setting) }
+}
+
+// A page with just a plain tower. It's 30 mm high and 12 deep, and runs from 18 to 42 mm right of
+// the middle of a sheet that's 178 by 254.
+pub fn open_one_tower() -> BrowserTab {
+  tab = open_tab("/")
+  tab.type("Opening", "90")
+  while tab.texts(css(".picker button")).first() is some(name) { tab.click("Remove {name}") }
+  tab.click("Add tower")
+  set(tab, [("Tiers", "1"), ("Roof", "Flat"), ("Windows", "None")])
+  set(tab, [("Height", "30"), ("Depth", "12"), ("Width", "24"), ("Position", "30")])
+  tab
+}

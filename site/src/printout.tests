@@ -1,0 +1,72 @@
+import test_tabs { BrowserTab, css, role }
+import ./helpers { open_one_tower, set }
+
+with test_tabs
+
+const edge = "M0 0H178V254H0Z"
+const sides = "M107 139L107 97M131 139L131 97"
+
+fn printed(tab: BrowserTab, stroke: Str, attribute: Str = "d") -> Text {
+  tab.attribute(css(".printout [data-lines={stroke}]"), attribute) else ""
+}
+
+test "a block is two slits, two inward folds 30 + 12 mm apart, and an outward one between" {
+  tab = open_one_tower()
+  expect printed(tab, "cut") == edge + sides
+  expect printed(tab, "outward") == "M107 109L131 109"
+  expect printed(tab, "inward") == "M0 127L107 127M107 139L131 139M107 97L131 97M131 127L178 127"
+  expect Set.of(
+    Stroke.all.map(stroke => printed(tab, stroke.name, attribute: "stroke-dasharray"))
+  ).size == 3
+  tab.click(role(:tab, "Template"))
+  expect tab.texts(css(".tally")) == ["178 × 254 mm · 2 slits · 0 shapes · 5 folds"]
+}
+
+test "a window is cut all round, and a gable is left joined and unfolded" {
+  tab = open_one_tower()
+  set(tab, [("Windows", "Square"), ("Window size", "12"), ("Roof", "Gables")])
+  expect printed(tab, "cut")
+    == edge + sides + "M113 130L113 118L125 118L125 130Z" + "M113 109L119 102L119 102L125 109"
+  expect printed(tab, "outward") == "M107 109L113 109M125 109L131 109"
+}
+
+test "an omitted window is shown on the screen, and isn't printed" {
+  tab = open_one_tower()
+  set(tab, [("Width", "12"), ("Height", "18"), ("Windows", "Square"), ("Window size", "8")])
+  tab.click(role(:tab, "Template"))
+  expect tab.attribute(css(".omitted"), "d") == "M115 134L115 126L123 126L123 134"
+  expect printed(tab, "cut") == edge + "M113 139L113 109M125 139L125 109"
+}
+
+test "on the back, the template is mirrored, its folds swap, and it has no greeting" {
+  tab = open_one_tower()
+  tab.click(role(:tab, "Template"))
+  expect tab.texts(css(".proof .greeting")) == ["Wish you were here"]
+  tab.click("Print on the back")
+  expect printed(tab, "cut") == edge + "M71 139L71 97M47 139L47 97"
+  expect printed(tab, "inward") == "M71 109L47 109"
+  expect tab.count(css(".greeting")) == 0
+}
+
+test "the download has the same lines, at their true size" {
+  tab = open_one_tower()
+  tab.click(role(:tab, "Template"))
+  if each(false, true) { tab.click("Print on the back") }
+  tab.click("SVG for a cutting machine")
+  file = tab.downloads()[0].text()
+  expect file.contains(`width="178mm" height="254mm"`) and file.contains(`viewBox="0 0 178 254"`)
+  for stroke in Stroke.all {
+    expect file.contains("\"{stroke.dashes}\" d=\"{printed(tab, stroke.name)}\"")
+  }
+}
+
+test "a printout has only the template, at its true size" {
+  tab = open_one_tower()
+  expect tab.is_visible("Print template") and not tab.is_visible(css(".printout"))
+  tab.set_printing(true)
+  expect not tab.is_visible("Print template")
+  box = tab.bounding_box(css(".printout svg"))
+  expect [box.width, box.height].map(pixels => (pixels * 25.4 / 96.0).to_fixed(1))
+    == ["180.0", "265.0"]
+  expect tab.attribute(css(".printout svg"), "viewBox") == "-1 -1 180 265"
+}

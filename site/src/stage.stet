@@ -1,0 +1,33 @@
+// The large part of the page, which shows the card in one way at a time.
+import widgets/tabs
+import ./opening { OpeningSlider }
+import ./preview { Preview }
+import ./printout { TemplatePanel }
+
+table Showing | label: Str {
+  card        | "Card"
+  template    | "Template"
+}
+
+var showing = Showing.card
+
+pub view Stage() {
+  <main class="stage">
+    <tabs.Tabs
+      id="stage"
+      aria-label="Views"
+      items={Showing.all}
+      selected={@showing}
+      on.select={@showing = value}
+    >
+      view label(tab) { {tab.label} }
+    </tabs.Tabs>
+    <tabs.Panel id="stage" class="picture">
+      match @showing {
+        :card => <Preview/>
+        :template => <TemplatePanel/>
+      }
+    </tabs.Panel>
+    if @showing != :template { <OpeningSlider/> }
+  </main>
+}
