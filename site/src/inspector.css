@@ -1,4 +1,5 @@
-aside { display: flex; flex-direction: column; gap: 0.8rem; padding: 1rem 1.25rem; overflow-y: auto; }
+aside { padding: 0.25rem 1.25rem 1rem; overflow-y: auto; }
+.settings { display: flex; flex-direction: column; gap: 0.75rem; margin: 0; padding: 0.75rem 0 0; }
 
 .catalog { display: grid; grid-template-columns: repeat(4, 1fr); gap: 0.5rem; }
 .catalog button { flex-direction: column; gap: 0.2rem; height: auto; padding: 0.5rem 0; font-size: 0.8rem; }

@@ -1,9 +1,11 @@
 // The panel for adding buildings, picking one and adjusting it.
 import icons { Icon }
+import widgets/tabs
 import ./building { Building, Dial, Kind, Roof, Windows }
 import ./design { max_buildings }
 import ./dials { DialControl }
 import ./notes { notes_on }
+import ./stationery { Stationery }
 import ./studio
 
 table silhouette(kind: Kind) -> Str {
@@ -13,17 +15,42 @@ table silhouette(kind: Kind) -> Str {
   :arch    => "M3 30V9h26v21h-6v-9a7 7 0 0 0-14 0v9Z"
 }
 
+table Topic  | label: Str {
+  buildings  | "Buildings"
+  stationery | "Paper and greeting"
+}
+
+var topic = Topic.buildings
+
 pub view Inspector() {
-  <aside aria-label="Buildings">
-    <Catalog/>
-    if studio.selected is some(index) {
-      <Picker/>
-      <Controls name={studio.design.name_of(index)} building={studio.design.buildings[index]}/>
-      <Notes owner={index}/>
-    } else {
-      <p class="empty">"The sheet is blank. Add a building, and it'll rise from the fold."</p>
-    }
+  <aside>
+    <tabs.Tabs
+      id="topic"
+      aria-label="Settings"
+      items={Topic.all}
+      selected={@topic}
+      on.select={@topic = value}
+    >
+      view label(tab) { {tab.label} }
+    </tabs.Tabs>
+    <tabs.Panel id="topic" class="settings">
+      match @topic {
+        :buildings => <Buildings/>
+        :stationery => <Stationery/>
+      }
+    </tabs.Panel>
   </aside>
+}
+
+view Buildings() {
+  <Catalog/>
+  if studio.selected is some(index) {
+    <Picker/>
+    <Controls name={studio.design.name_of(index)} building={studio.design.buildings[index]}/>
+    <Notes owner={index}/>
+  } else {
+    <p class="empty">"The sheet is blank. Add a building, and it'll rise from the fold."</p>
+  }
 }
 
 view Catalog() {

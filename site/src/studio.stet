@@ -7,7 +7,7 @@ import ./plan { Plan }
 import ./siting { new_building }
 
 // A run of changes that Undo takes back all at once.
-pub type Gesture = turning(Dial) | dragging | writing
+pub type Gesture = turning(Dial) | dragging | writing | setting_gap
 
 pub var design = cities.old_town()
 var picked = 0

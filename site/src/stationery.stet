@@ -1,0 +1,75 @@
+// The choices that are about the whole card.
+import ./card { Card }
+import ./design { Design, Greeting, Paper, max_greeting }
+import ./sheet { Gap }
+import ./studio
+
+pub view Stationery() {
+  <label>
+    "Greeting"
+    <input
+      maxlength={max_greeting}
+      value="{studio.design.greeting}"
+      on.input={write_greeting(value)}
+      on.change={studio.end_gesture()}
+    />
+  </label>
+  <Sizes/>
+  <Papers/>
+  <label>
+    "Thinnest strip: {studio.design.gap} mm"
+    <input
+      type="range"
+      aria-label="Thinnest strip"
+      min="2"
+      max="6"
+      value={Int(studio.design.gap)}
+      on.input={set_gap(value)}
+      on.change={studio.end_gesture()}
+    />
+    <small>
+      "A window is omitted if it would leave less paper than this. Go wider for light paper, or for a first try with a knife."
+    </small>
+  </label>
+}
+
+fn write_greeting(text: Str) {
+  greeting = Greeting.of(text) else return
+  studio.change(Design { ..studio.design, greeting }, part_of: :writing)
+}
+
+fn set_gap(millimeters: Int) {
+  gap = Gap.of(millimeters) else return
+  studio.change(Design { ..studio.design, gap }, part_of: :setting_gap)
+}
+
+view Sizes() {
+  <fieldset class="sizes">
+    <legend>"Size when shut"</legend>
+    for card in Card.all {
+      <button
+        aria-label={card.label}
+        aria-pressed={studio.design.card == card}
+        on.click={studio.change(Design { ..studio.design, card })}
+      >
+        {card.label}
+        <small>"{card.width()} × {card.leaf} mm"</small>
+      </button>
+    }
+  </fieldset>
+}
+
+view Papers() {
+  <fieldset class="papers">
+    <legend>"Paper: {studio.design.paper.label}"</legend>
+    for paper in Paper.all {
+      <button
+        class="paper-{paper.name}"
+        aria-label={paper.label}
+        data-tip={paper.label}
+        aria-pressed={studio.design.paper == paper}
+        on.click={studio.change(Design { ..studio.design, paper })}
+      ></button>
+    }
+  </fieldset>
+}
