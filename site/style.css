@@ -16,6 +16,8 @@
 .paper-pine { --paper: #ffffff; --paper-shade: #7f9aa6; --cover: #17483a; }
 .paper-berry { --paper: #ffeeea; --paper-shade: #bd7d85; --cover: #6b1a40; }
 
+h2 { margin: 0; font: 600 1.4rem var(--font-heading); }
+
 .studio { display: grid; grid-template: auto minmax(0, 1fr) / minmax(0, 1fr) 24rem; height: 100dvh; }
 
 .stage {
@@ -36,6 +38,26 @@
   background: var(--background);
   box-shadow: none;
 }
+
+/* A drawing, with a leaflet beside it that explains it. */
+.workbench { display: grid; grid-template: minmax(0, 1fr) / minmax(0, 1fr) 18.5rem; gap: 1.25rem; height: 100%; }
+
+.leaflet {
+  display: flex;
+  flex-direction: column;
+  align-self: center;
+  gap: 0.6rem;
+  max-height: 100%;
+  padding: 1.1rem;
+  overflow-y: auto;
+  border-radius: var(--radius);
+  background: var(--background);
+  font-size: 0.85rem;
+}
+
+.leaflet > * { flex: none; }
+.leaflet :is(p, li) { margin: 0; }
+.leaflet :is(th, td) { height: auto; padding: 0.3rem; }
 
 @page { size: portrait; margin: 6mm; }
 

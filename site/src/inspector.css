@@ -10,7 +10,7 @@ aside { padding: 0.25rem 1.25rem 1rem; overflow-y: auto; }
 .picker [aria-pressed="true"] { background: var(--foreground); color: var(--background); }
 
 header { display: flex; align-items: center; gap: 0.5rem; padding-top: 0.6rem; border-top: 1px solid var(--border); }
-h2 { flex: 1; margin: 0; font: 600 1.4rem var(--font-heading); }
+h2 { flex: 1; }
 
 .dials { display: grid; grid-template-columns: repeat(3, minmax(0, 1fr)); gap: 0.8rem; }
 .styles { display: grid; grid-column: span 2; align-content: center; gap: 0.5rem; }

@@ -84,7 +84,7 @@ view Key() {
 view Instructions() {
   live sheet = studio.plan.sheet
 
-  <div class="instructions">
+  <div class="leaflet">
     <h2>"Make it"</h2>
     <p class="tally">
       "{@sheet.card.width()} × {2 * @sheet.card.leaf} mm · "

@@ -93,8 +93,3 @@ pub fn is_held(cutout: Cutout, strips: [Strip], card: Card, gap: Int) -> Bool {
         or strip.blocks.any(block => cutout.is_held_by(block, gap))
     })
 }
-
-// The strip that has the millimeter to the right of `x`.
-pub fn Sheet.strip_at(self, x: Int) -> read Strip? {
-  @strips.first_where(strip => strip.left <= x < strip.right)
-}

@@ -3,9 +3,11 @@ import widgets/tabs
 import ./opening { OpeningSlider }
 import ./preview { Preview }
 import ./printout { TemplatePanel }
+import ./side_view { SideView }
 
 table Showing | label: Str {
   card        | "Card"
+  side        | "Side view"
   template    | "Template"
 }
 
@@ -25,6 +27,7 @@ pub view Stage() {
     <tabs.Panel id="stage" class="picture">
       match @showing {
         :card => <Preview/>
+        :side => <SideView/>
         :template => <TemplatePanel/>
       }
     </tabs.Panel>
