@@ -21,12 +21,14 @@ h2 { margin: 0; font: 600 1.4rem var(--font-heading); }
 .studio { display: grid; grid-template: auto minmax(0, 1fr) / minmax(0, 1fr) 24rem; height: 100dvh; }
 
 .stage {
+  position: relative;
   display: flex;
   flex-direction: column;
   padding: 0.75rem 1.25rem;
   background: radial-gradient(ellipse at 50% 40%, var(--table-lit), var(--table) 80%);
 }
 
+.hint { position: absolute; top: 1.3rem; right: 1.25rem; margin: 0; font-size: 0.82rem; }
 .picture { flex: 1; min-height: 0; margin: 0; padding: 0.25rem 0; }
 
 .stage [role="tablist"] {

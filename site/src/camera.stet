@@ -47,6 +47,14 @@ pub fn Camera.transform(self, plane: Plane) -> Text {
   "matrix({terms.map(term => term.to_fixed(4)).join(" ")})"
 }
 
+// A move on the screen, in millimeters to the right and up a wall of the fully open card.
+pub fn Camera.move_on_wall(self, across: F64, down: F64) -> (Int, Int) {
+  (unit_right, unit_up) = (@project(1.0, 0.0, 0.0), @project(0.0, 1.0, 0.0))
+  right = across / unit_right.x
+  rise = (down - right * unit_right.y) / unit_up.y
+  (right.round().to_int_clamped(-1000, 1000), rise.round().to_int_clamped(-1000, 1000))
+}
+
 // Whether the inside of the backdrop is toward the camera, and not the card's cover.
 pub fn Camera.sees_inside(self) -> Bool {
   (across, up) = (@project(1.0, 0.0, 0.0), @project(0.0, 1.0, 0.0))

@@ -22,6 +22,8 @@ table Topic  | label: Str {
 
 var topic = Topic.buildings
 
+pub fn show_buildings() { @topic = :buildings }
+
 pub view Inspector() {
   <aside>
     <tabs.Tabs

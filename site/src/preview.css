@@ -3,8 +3,12 @@
   display: block;
   width: 100%;
   height: 100%;
+  cursor: grab;
+  touch-action: none;
   user-select: none;
 }
+
+.built { cursor: move; }
 
 .paper { fill: color-mix(in oklab, var(--paper) var(--light), var(--paper-shade)); }
 .selected .paper { fill: color-mix(in oklab, var(--picked) var(--light), var(--paper-shade)); }

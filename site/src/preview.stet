@@ -1,23 +1,30 @@
 // The folded card, standing on a table.
 import ./camera { Camera }
 import ./folds { Plane }
+import ./grip
 import ./opening
 import ./scene { Face, Scene }
 import ./studio
 
-live camera = Camera { opening: F64(opening.degrees) }
-live frame = Camera {}.frame(studio.design.card)
+live camera = Camera { ..grip.viewpoint, opening: F64(opening.degrees) }
 live sees_inside = @camera.sees_inside()
 live is_from_right = @camera.turn >= 0.0
 live scene = Scene(studio.plan.sheet)
 live faces = @scene.back_to_front(@is_from_right, @sees_inside)
 
 pub view Preview() {
+  // If another view was chosen in the middle of a drag, the end of that drag was never heard.
+  task start_empty_handed { grip.release() }
+
   <svg
     class="preview"
-    viewBox="{@frame.left} {@frame.low} {@frame.width()} {@frame.height()}"
+    viewBox="{grip.frame.left} {grip.frame.low} {grip.frame.width()} {grip.frame.height()}"
     role="img"
     aria-label="The folded card"
+    on.pointerdown={grip.press(event)}
+    on.pointermove={grip.follow(event)}
+    on.pointerup={grip.release()}
+    on.pointercancel={grip.release()}
   >
     <Cover plane={:level(0)}/>
     if @sees_inside { <Cover plane={:upright(0)}/> }
@@ -30,9 +37,11 @@ pub view Preview() {
 view PaperFace(face: Face) {
   <g
     class="face"
+    class.built={face.owner is not none}
     class.selected={face.owner is not none and face.owner == studio.selected}
     transform={@camera.transform(face.plane)}
     style.--light="{brightness(face.plane)}%"
+    on.pointerdown={grip.touch(face)}
   >
     <path class="paper" d={face.paper}/>
     <path class="shadows" d={face.shadows}/>

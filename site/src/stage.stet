@@ -24,6 +24,9 @@ pub view Stage() {
     >
       view label(tab) { {tab.label} }
     </tabs.Tabs>
+    if @showing == :card {
+      <p class="hint">"Drag a building to move it or raise it. Drag the card to look around."</p>
+    }
     <tabs.Panel id="stage" class="picture">
       match @showing {
         :card => <Preview/>

@@ -1,0 +1,81 @@
+import test_tabs { BrowserTab, css }
+import ./camera { Camera }
+import ./helpers { open_one_tower }
+
+with test_tabs
+
+// Points at a place that's `x` from the middle and `up` from the ground, in the tower's front.
+fn point_at(tab: BrowserTab, x: F64, up: F64) {
+  point = Camera {}.project(x, up, 12.0)
+  tab.point_at(css(".preview"), point.x, point.y)
+}
+
+fn drag(tab: BrowserTab, from: F64, to: F64, rise: F64 = 0.0) {
+  point_at(tab, from, 15.0)
+  tab.pointer_down()
+  point_at(tab, (from + to) / 2.0, 15.0)
+  point_at(tab, to, 15.0 + rise)
+  tab.pointer_up()
+}
+
+test "the preview has the tower's front and roof, and the holes that they leave" {
+  tab = open_one_tower()
+  paths = [5, 6, 7, 8].map(n => tab.attribute(css(".face:nth-child({n}) .paper"), "d") else "")
+  expect paths == [(30, 127), (18, 30), (-12, 18), (-127, -12)].map(((low, high)) => {
+    "M17.85 {low}L17.85 {high}L42.15 {high}L42.15 {low}Z"
+  })
+}
+
+test "once the card is shut, the cover is on top and nothing shows beyond it" {
+  tab = open_one_tower()
+  tab.type("Height", "120")
+  tab.type("Depth", "78")
+  expect tab.count(css(".preview > .cover:last-child")) == 0
+  tab.type("Opening", "0")
+  cover = tab.bounding_box(css(".preview > .cover:last-child"))
+  for face in tab.bounding_boxes(css(".preview .face")) {
+    expect cover.y <= face.y and face.y + face.height <= cover.y + cover.height
+  }
+}
+
+test "a building follows the pointer across and up, as one step to undo" {
+  tab = open_one_tower()
+  drag(tab, 30.0, -12.0, rise: 21.0)
+  point_at(tab, 60.0, 60.0)
+  expect (tab.value("Position"), tab.value("Height")) == ("-12", "51")
+  tab.click("Undo")
+  expect (tab.value("Position"), tab.value("Height")) == ("30", "30")
+}
+
+test "a twin follows the pointer too" {
+  tab = open_one_tower()
+  tab.click("Mirror twin")
+  drag(tab, -30.0, -48.0)
+  expect tab.value("Position") == "48"
+}
+
+test "a click picks a building without moving it, and brings back its dials" {
+  tab = open_one_tower()
+  tab.click("Add stairs")
+  tab.click("Paper and greeting")
+  drag(tab, 30.0, 30.5)
+  expect tab.texts(css("aside h2")) == ["Tower 1"] and tab.value("Position") == "30"
+}
+
+test "dragging the backdrop turns the card, and changes no building" {
+  tab = open_one_tower()
+  before = tab.attribute(css(".cover.ground"), "transform")
+  drag(tab, -50.0, -20.0)
+  expect tab.attribute(css(".cover.ground"), "transform") != before
+    and tab.value("Position") == "30"
+}
+
+test "a touch that's interrupted lets go" {
+  tab = open_one_tower()
+  (from, to) = (Camera {}.project(30.0, 15.0, 12.0), Camera {}.project(45.0, 15.0, 12.0))
+  tab.finger_down(css(".preview"), from.x, from.y)
+  tab.finger_move(css(".preview"), to.x, to.y)
+  tab.cancel_touch()
+  point_at(tab, -40.0, 15.0)
+  expect tab.value("Position") == "45"
+}
