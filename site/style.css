@@ -9,12 +9,12 @@
   --table-lit: light-dark(#dbe2e4, #4a5560);
 }
 
-/* The sheet, the color that it turns in shade, and the card that shows through its cuts. */
-.paper-midnight { --paper: #fffcf2; --paper-shade: #ab9877; --cover: #1b2a52; }
-.paper-lamplight { --paper: #46608f; --paper-shade: #060a1c; --cover: #ffc861; }
-.paper-terracotta { --paper: #ffefd2; --paper-shade: #b98252; --cover: #9c3a1e; }
-.paper-pine { --paper: #ffffff; --paper-shade: #7f9aa6; --cover: #17483a; }
-.paper-berry { --paper: #ffeeea; --paper-shade: #bd7d85; --cover: #6b1a40; }
+/* The sheet, its color in shade, the card that shows through its cuts, and the selected building. */
+.paper-midnight { --paper: #fffcf2; --paper-shade: #ab9877; --cover: #1b2a52; --picked: #ffe3a8; }
+.paper-lamplight { --paper: #46608f; --paper-shade: #060a1c; --cover: #ffc861; --picked: #7594cf; }
+.paper-terracotta { --paper: #ffefd2; --paper-shade: #b98252; --cover: #9c3a1e; --picked: #ffd083; }
+.paper-pine { --paper: #ffffff; --paper-shade: #7f9aa6; --cover: #17483a; --picked: #ffedb8; }
+.paper-berry { --paper: #ffeeea; --paper-shade: #bd7d85; --cover: #6b1a40; --picked: #ffdca8; }
 
 h2 { margin: 0; font: 600 1.4rem var(--font-heading); }
 

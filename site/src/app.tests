@@ -18,3 +18,19 @@ test "the slider takes over from a card that's still swinging" {
   wait(2s)
   expect tab.texts(css(".angle")) == ["30°"]
 }
+
+test "another city keeps the greeting, and Undo brings the last one back" {
+  tab = open_tab("/")
+  cuts = css(".printout [data-lines=cut]")
+  first = tab.attribute(cuts, "d")
+  tab.click("Start from")
+  tab.click("Blank sheet")
+  expect tab.attribute(cuts, "d") == "M0 0H178V254H0Z"
+  tab.click("Surprise me")
+  surprise = tab.attribute(cuts, "d")
+  tab.click("Surprise me")
+  expect Set.of([first, surprise, tab.attribute(cuts, "d")]).size == 3
+  expect tab.texts(css(".preview .greeting")) == ["Wish you were here"]
+  for _ in 0..3 { tab.click("Undo") }
+  expect tab.attribute(cuts, "d") == first
+}

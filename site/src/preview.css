@@ -1,5 +1,4 @@
 .preview {
-  --picked: color-mix(in oklab, var(--paper) 72%, #ffb02e);
   display: block;
   width: 100%;
   height: 100%;

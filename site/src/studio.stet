@@ -1,7 +1,8 @@
 // The design that's being worked on, and every way of changing it.
 import extra/undo
 import ./building { Building, Dial, Kind }
-import ./cities
+import ./cities { City }
+import ./surprise { invent_city }
 import ./design { Design, max_buildings }
 import ./plan { Plan }
 import ./siting { new_building }
@@ -9,7 +10,7 @@ import ./siting { new_building }
 // A run of changes that Undo takes back all at once.
 pub type Gesture = turning(Dial) | dragging | writing | setting_gap
 
-pub var design = cities.old_town()
+pub var design = City.old_town.design()
 var picked = 0
 var history = undo.History<Design>.new()
 var gesture: Gesture? = none
@@ -58,6 +59,16 @@ pub fn remove_selected() {
   var next = @design
   _ = next.buildings.remove(index)
   change(next)
+}
+
+pub fn start_from(city: City) {
+  select(0)
+  change(Design { ..city.design(), greeting: @design.greeting, gap: @design.gap })
+}
+
+pub fn surprise_me() {
+  select(0)
+  change(Design { ..@design, buildings: invent_city(Random.below(1_000_000_000), @design.card) })
 }
 
 pub fn step_back() {

@@ -1,5 +1,6 @@
 import ./building { Building }
-import ./design { Design }
+import ./design { Design, max_buildings }
+import ./surprise { invent_city }
 import ./paper_model { PaperModel }
 import ./plan { Plan }
 
@@ -22,6 +23,19 @@ test "a gate has two slits, and folds that stop at its doorway and its two spire
 
 test "any template, cut and folded as it says, makes a card that works" (design: Design) {
   set_time_limit(120s)
+  try_on_paper(design)
+}
+
+test "so does that of a crowded city, on a card that may be too small" (
+  seed: u32,
+  choices: Design,
+) {
+  set_time_limit(120s)
+  crowd = invent_city(Int(seed), :large) + choices.buildings
+  try_on_paper(Design { ..choices, buildings: crowd[..min(crowd.size, max_buildings)] })
+}
+
+fn try_on_paper(design: Design) {
   sheet = Plan(design).sheet
   paper = PaperModel(sheet.card, fold_lines(sheet), slits(sheet), sheet.cutouts)
   expect paper.do_edges_meet()

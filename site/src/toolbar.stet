@@ -1,5 +1,7 @@
 // The bar along the top of the page.
 import icons { Icon }
+import widgets/menus
+import ./cities { City }
 import ./studio
 
 pub view Toolbar() {
@@ -27,9 +29,24 @@ pub view Toolbar() {
       >
         <Icon name={icons.redo_2}/>
       </button>
+      <CityMenu/>
+      <button class="ghost" aria-label="Surprise me" on.click={studio.surprise_me()}>
+        <Icon name={icons.dices}/><span class="wide-only">"Surprise me"</span>
+      </button>
       <button class="primary" on.click={Window.print()}>
         <Icon name={icons.printer}/>"Print template"
       </button>
     </div>
   </header>
+}
+
+view CityMenu() {
+  <menus.Menu class="ghost" aria-label="Start from">
+    view label() {
+      <Icon name={icons.castle}/><span class="wide-only">"Start from"</span>
+    }
+    for city in City.all {
+      <menus.MenuItem on.click={studio.start_from(city)}>{city.label}</menus.MenuItem>
+    }
+  </menus.Menu>
 }
