@@ -1,20 +1,23 @@
 // The design that's being worked on, and every way of changing it.
+import storage
 import extra/undo
 import ./building { Building, Dial, Kind }
 import ./cities { City }
-import ./surprise { invent_city }
 import ./design { Design, max_buildings }
 import ./plan { Plan }
 import ./siting { new_building }
+import ./surprise { invent_city }
 
 // A run of changes that Undo takes back all at once.
 pub type Gesture = turning(Dial) | dragging | writing | setting_gap
 
-pub var design = City.old_town.design()
 var picked = 0
 var history = undo.History<Design>.new()
 var gesture: Gesture? = none
 
+live saved = storage.slot("city", City.old_town.design(), on.outside_change: forget_history())
+
+pub live design = @saved.value
 pub live plan = Plan(@design)
 
 pub live selected: Int? = if @design.buildings.is_empty() {
@@ -27,11 +30,11 @@ pub live is_full = @design.buildings.size == max_buildings
 pub live can_undo = @history.can_undo()
 pub live can_redo = @history.can_redo()
 
-pub fn change(take next: Design, part_of: Gesture? = none) {
+pub fn change(next: Design, part_of: Gesture? = none) {
   if next == @design { return }
   if part_of is none or part_of != @gesture { @history.record(@design) }
   @gesture = part_of
-  @design = next
+  @saved.set(next)
 }
 
 pub fn end_gesture() { @gesture = none }
@@ -43,7 +46,7 @@ pub fn select(index: Int) {
 
 pub fn change_building(building: Building, part_of: Gesture? = none) {
   index = @selected else return
-  var next = @design
+  var next = copy @design
   next.buildings[index] = building
   change(next, part_of: part_of)
 }
@@ -56,7 +59,7 @@ pub fn add(kind: Kind) {
 
 pub fn remove_selected() {
   index = @selected else return
-  var next = @design
+  var next = copy @design
   _ = next.buildings.remove(index)
   change(next)
 }
@@ -73,10 +76,18 @@ pub fn surprise_me() {
 
 pub fn step_back() {
   end_gesture()
-  @history.undo(edit @design)
+  var restored = copy @design
+  if @history.undo(edit restored) { @saved.set(restored) }
 }
 
 pub fn step_forward() {
   end_gesture()
-  @history.redo(edit @design)
+  var restored = copy @design
+  if @history.redo(edit restored) { @saved.set(restored) }
+}
+
+// Once another tab has changed the design, Undo here would erase that tab's work.
+fn forget_history() {
+  end_gesture()
+  @history.clear()
 }
