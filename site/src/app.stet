@@ -1,4 +1,5 @@
 import widgets/shortcuts { Command }
+import widgets/toasts { ToastList }
 import widgets/tooltips { Tooltips }
 import ./inspector { Inspector }
 import ./printout { Printout }
@@ -31,6 +32,7 @@ view Page() {
     <Stage/>
     <Inspector/>
     <Printout/>
+    <ToastList/>
     <Tooltips/>
   </div>
 }

@@ -1,9 +1,11 @@
 // The design that's being worked on, and every way of changing it.
+import router
 import storage
 import extra/undo
 import ./building { Building, Dial, Kind }
 import ./cities { City }
 import ./design { Design, max_buildings }
+import ./link
 import ./plan { Plan }
 import ./siting { new_building }
 import ./surprise { invent_city }
@@ -17,7 +19,9 @@ var gesture: Gesture? = none
 
 live saved = storage.slot("city", City.old_town.design(), on.outside_change: forget_history())
 
-pub live design = @saved.value
+// A city that's in the address is shown in place of the saved one, until it's changed.
+pub live linked = link.decode(router.fragment())
+pub live design = @linked else @saved.value
 pub live plan = Plan(@design)
 
 pub live selected: Int? = if @design.buildings.is_empty() {
@@ -27,14 +31,20 @@ pub live selected: Int? = if @design.buildings.is_empty() {
 }
 
 pub live is_full = @design.buildings.size == max_buildings
-pub live can_undo = @history.can_undo()
-pub live can_redo = @history.can_redo()
+pub live can_undo = @linked is none and @history.can_undo()
+pub live can_redo = @linked is none and @history.can_redo()
 
 pub fn change(next: Design, part_of: Gesture? = none) {
   if next == @design { return }
+  if @linked is not none { @history.record(@saved.value) }
   if part_of is none or part_of != @gesture { @history.record(@design) }
   @gesture = part_of
   @saved.set(next)
+  leave_link()
+}
+
+pub fn leave_link() {
+  if not router.fragment().is_empty() { router.replace("/") }
 }
 
 pub fn end_gesture() { @gesture = none }
@@ -77,13 +87,13 @@ pub fn surprise_me() {
 pub fn step_back() {
   end_gesture()
   var restored = copy @design
-  if @history.undo(edit restored) { @saved.set(restored) }
+  if @can_undo and @history.undo(edit restored) { @saved.set(restored) }
 }
 
 pub fn step_forward() {
   end_gesture()
   var restored = copy @design
-  if @history.redo(edit restored) { @saved.set(restored) }
+  if @can_redo and @history.redo(edit restored) { @saved.set(restored) }
 }
 
 // Once another tab has changed the design, Undo here would erase that tab's work.

@@ -2,6 +2,7 @@
 import icons { Icon }
 import widgets/menus
 import ./cities { City }
+import ./sharing { LinkNotice, ShareButton }
 import ./studio
 
 pub view Toolbar() {
@@ -33,10 +34,12 @@ pub view Toolbar() {
       <button class="ghost" aria-label="Surprise me" on.click={studio.surprise_me()}>
         <Icon name={icons.dices}/><span class="wide-only">"Surprise me"</span>
       </button>
+      <ShareButton/>
       <button class="primary" on.click={Window.print()}>
         <Icon name={icons.printer}/>"Print template"
       </button>
     </div>
+    <LinkNotice/>
   </header>
 }
 

@@ -1,0 +1,92 @@
+// A design as a short code that fits in a link. It's a header, a byte for each choice about each
+// building, and then the greeting. Old links depend on the order of the cases and the dials.
+import codec
+import ./building { Building, Dial, Kind, Roof, Windows }
+import ./card { Card }
+import ./design { Design, Greeting, Paper, max_buildings }
+import ./sheet { Gap }
+
+const header_size = 5
+const choices = 4
+const building_size = choices + Dial.all.size
+
+pub fn encode(design: Design) -> Text {
+  header: List<Int> = [
+    Int(design.card),
+    Int(design.paper),
+    design.gap,
+    design.buildings.size,
+    design.greeting.size,
+  ]
+  numbers = header + design.buildings.flat_map(building => numbers_for(building))
+  codec.base64_url(concat([numbers.map(number => u8(number)), design.greeting]))
+}
+
+fn numbers_for(building: Building) -> List<Int> {
+  notches = Dial.all.map(dial => (building.reading(dial) - dial.low) / dial.step)
+  twins = if building.has_twin { 1 } else { 0 }
+  [Int(building.kind), Int(building.roof), Int(building.windows), twins] + notches
+}
+
+// Returns none if the code was cut short, or isn't one of ours.
+pub fn decode(code: Str) -> Design? {
+  bytes = try codec.from_base64(code)
+  [card, paper, gap, count, greeting_size, ..] = bytes else return none
+  greeting_start = header_size + Int(count) * building_size
+  if count > max_buildings or bytes.size != greeting_start + greeting_size { return none }
+
+  var buildings = List<Building>()
+  for chunk in bytes[header_size..greeting_start].chunks(building_size) {
+    buildings.push(try read_building(chunk))
+  }
+
+  Design {
+    card: try Card.all.get(card),
+    paper: try Paper.all.get(paper),
+    gap: try Gap.of(gap),
+    greeting: try Greeting.of(try bytes[greeting_start..].utf8()),
+    buildings,
+  }
+}
+
+fn read_building(bytes: [u8]) -> Building? {
+  var building = Building {
+    kind: try Kind.all.get(bytes[0]),
+    roof: try Roof.all.get(bytes[1]),
+    windows: try Windows.all.get(bytes[2]),
+    has_twin: bytes[3] == 1,
+    width: Dial.width.low,
+    height: Dial.height.low,
+    depth: Dial.depth.low,
+  }
+
+  for i, dial in Dial.all {
+    building = building.turned(dial, dial.low + dial.step * bytes[choices + i])
+  }
+
+  building
+}
+
+test "a link reads back, unless it's cut short" (design: Design) {
+  code = encode(design)
+  expect decode(code) == design
+  expect decode(code.first_bytes(code.size - 2)) is none
+}
+
+test "a link that has already been sent still reads the same" {
+  tower = Building {
+    kind: :tower,
+    position: 9,
+    width: 24,
+    height: 36,
+    depth: 15,
+    parts: 2,
+    roof: :dome,
+    windows: :arched,
+    has_twin: true,
+  }
+
+  code = codec.base64_url([1, 3, 4, 1, 2, 0, 2, 3, 1, 10, 3, 4, 2, 30, 1, 0, 'H', 'i'])
+  expect decode(code)
+    == Design { card: :a6, paper: :pine, gap: 4, greeting: "Hi", buildings: [tower] }
+}
