@@ -61,6 +61,26 @@ h2 { margin: 0; font: 600 1.4rem var(--font-heading); }
 .leaflet :is(p, li) { margin: 0; }
 .leaflet :is(th, td) { height: auto; padding: 0.3rem; }
 
+@media screen and (max-width: 70rem) {
+  .hint { position: static; margin-top: 0.3rem; font-size: 0.72rem; text-align: center; }
+  .workbench { grid-template: minmax(24rem, 1fr) auto / minmax(0, 1fr); overflow-y: auto; }
+  .leaflet { max-height: none; overflow: visible; }
+}
+
+/* On a phone, the card stays in view while the dials scroll beneath it. */
+@media screen and (max-width: 50rem) {
+  .studio { display: block; height: auto; }
+  .stage { padding: 0.5rem 0.75rem; }
+  .stage [role="tablist"] { align-self: center; }
+  .picture:has(table) { order: 1; }
+  .picture:has(table) + * { margin-top: 0.5rem; }
+  .picture:has(.preview) { flex: none; height: max(12rem, 32dvh); }
+
+  @media (min-height: 36rem) {
+    .stage:has(.preview) { position: sticky; top: 0; z-index: 1; }
+  }
+}
+
 @page { size: portrait; margin: 6mm; }
 
 @media print {

@@ -1,4 +1,4 @@
-import test_tabs { css, open_tab, wait }
+import test_tabs { css, open_tab, role, wait }
 
 with test_tabs
 
@@ -33,4 +33,19 @@ test "another city keeps the greeting, and Undo brings the last one back" {
   expect tab.texts(css(".preview .greeting")) == ["Wish you were here"]
   for _ in 0..3 { tab.click("Undo") }
   expect tab.attribute(cuts, "d") == first
+}
+
+test "every view fits a phone" {
+  tab = open_tab("/")
+  tab.type("Opening", "90")
+  tab.resize(360, 740)
+  for name in ["Side view", "Template", "Paper and greeting", "Card"] {
+    tab.click(role(:tab, name))
+    expect not tab.overflows_horizontally(css("html"))
+  }
+}
+
+test "nothing that someone does at random breaks the page" {
+  set_time_limit(120s)
+  open_tab("/").run_random_steps(80)
 }

@@ -11,7 +11,7 @@ pub Measure is fields.Fields
 
 // The strip that has the most of a building, and then the most of anything.
 pub fn strip_through(owner: Int?, sheet: Sheet) -> Strip {
-  busiest = sheet.strips.max_by(strip => {
+  busiest: read Strip? = sheet.strips.max_by(strip => {
     (strip.blocks.count(block => block.owner == owner), strip.blocks.size)
   })
 

@@ -16,3 +16,8 @@ h1 { font-size: 1.5rem; }
 @media (max-width: 75rem) {
   hgroup p { display: none; }
 }
+
+@media (max-width: 50rem) {
+  header { justify-content: center; padding-inline: 0.25rem; }
+  .tools { justify-content: center; gap: 0; }
+}
