@@ -1,11 +1,11 @@
 // A building as its maker asks for it, before the sheet has had its say.
 import json { Json }
 
-pub table Kind | label: Str | part: Str | parts: Str {
-  tower        | "Tower"    | "tier"    | "Tiers"
-  terrace      | "Terrace"  | "level"   | "Levels"
-  stairs       | "Stairs"   | "step"    | "Steps"
-  arch         | "Arch"     | "arch"    | "Arches"
+pub table Kind | label: Str | parts: Str {
+  tower        | "Tower"    | "Tiers"
+  terrace      | "Terrace"  | "Levels"
+  stairs       | "Stairs"   | "Steps"
+  arch         | "Arch"     | "Arches"
 }
 
 pub table Roof | label: Str {

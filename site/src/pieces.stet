@@ -6,8 +6,10 @@ import ./polygon { Bounds, Point, Polygon }
 import ./sheet { Sheet }
 import ./strip { Strip }
 
-// Neighbors overlap by a hair, or the screen would show a seam between them.
-const overlap = 0.15
+// Neighbors overlap by a hair, or the screen would show a seam between them. The leaves can
+// overlap by more, since they're behind everything else.
+const block_overlap = 0.2
+const leaf_overlap = 0.5
 
 // The rings of its holes run the other way round from the rest, so that they cancel when filled.
 // `tip` is how far up the sheet it reaches with its crowns, and `rims` are its cutouts' edges.
@@ -30,6 +32,7 @@ pub fn pieces(sheet: Sheet) -> List<List<Piece>> {
 }
 
 fn piece(strip: Strip, panel: Panel, cutouts: [Cutout]) -> Piece {
+  overlap = if panel.owner is none { leaf_overlap } else { block_overlap }
   (left, right) = (F64(strip.left) - overlap, F64(strip.right) + overlap)
   bounds = Bounds { left, right, low: F64(panel.low), high: F64(panel.high) }
   var rings: List<Polygon> = [bounds.corners()]

@@ -14,6 +14,6 @@
 .shadows { fill: var(--shadow); fill-opacity: 0.24; }
 .edges { fill: none; stroke: var(--paper-shade); stroke-width: 0.25; }
 .cover { fill: var(--cover); }
-.cover.ground { fill: color-mix(in oklab, var(--cover) 88%, black); }
+.cover.ground { fill: color-mix(in oklab, var(--cover) 88%, black); filter: drop-shadow(-2px -4px 3px #0006); }
 
 .greeting { font-family: var(--font-heading); font-style: italic; text-anchor: middle; fill: var(--cover); }

@@ -21,9 +21,14 @@ fn drag(tab: BrowserTab, from: F64, to: F64, rise: F64 = 0.0) {
 test "the preview has the tower's front and roof, and the holes that they leave" {
   tab = open_one_tower()
   paths = [5, 6, 7, 8].map(n => tab.attribute(css(".face:nth-child({n}) .paper"), "d") else "")
-  expect paths == [(30, 127), (18, 30), (-12, 18), (-127, -12)].map(((low, high)) => {
-    "M17.85 {low}L17.85 {high}L42.15 {high}L42.15 {low}Z"
-  })
+
+  // Each is a hair wider than the strip, to hide the seams.
+  expect paths == [
+    "M17.50 30L17.50 127L42.50 127L42.50 30Z",
+    "M17.80 18L17.80 30L42.20 30L42.20 18Z",
+    "M17.80 -12L17.80 18L42.20 18L42.20 -12Z",
+    "M17.50 -127L17.50 -12L42.50 -12L42.50 -127Z",
+  ]
 }
 
 test "once the card is shut, the cover is on top and nothing shows beyond it" {

@@ -1,41 +1,51 @@
 // What the preview paints, and in what order.
-import ./camera { Camera }
 import ./folds { Plane }
 import ./pieces { Piece, pieces }
 import ./polygon { closed_path, open_path }
 import ./shadows { shadows_on }
 import ./sheet { Sheet }
-import ./template { Slit, slits }
+import ./template { Fold, Slit, fold_lines, slits }
 
-// A piece of paper, the shadows on it and its cut edges, as SVG paths in the sheet's coordinates.
+// A piece of paper, the shadows on it and its edges, as SVG paths in the sheet's coordinates.
 pub data Face { plane: Plane, owner: Int?, left: Int, paper: Text, shadows: Text, edges: Text }
 
 pub type Scene { strips: List<List<Face>> }
 
 pub fn Scene.new(sheet: Sheet) -> Scene {
-  all_slits = slits(sheet)
-  strips = pieces(sheet)
+  (strips, cuts, folds) = (pieces(sheet), slits(sheet), fold_lines(sheet))
   casters = strips.flat_map(strip => strip.filter(piece => piece.panel.owner is not none))
-  Scene { strips: strips.map(strip => strip.map(piece => face(piece, casters, all_slits))) }
+  Scene { strips: strips.map(strip => strip.map(piece => face(piece, casters, cuts, folds))) }
 }
 
-fn face(piece: Piece, casters: [Piece], all_slits: [Slit]) -> Face {
+fn face(piece: Piece, casters: [Piece], cuts: [Slit], folds: [Fold]) -> Face {
+  rims = piece.rims.map(rim => open_path(rim)).join("")
   Face {
     plane: piece.panel.plane,
     owner: piece.panel.owner,
     left: piece.left,
     paper: closed_path(piece.rings),
     shadows: closed_path(shadows_on(piece, casters)),
-    edges: edges(piece, all_slits),
+    edges: rims + slit_edges(piece, cuts) + folded_edges(piece, folds),
   }
 }
 
-fn edges(piece: Piece, all_slits: [Slit]) -> Text {
-  var path = piece.rims.map(rim => open_path(rim)).join("")
-  for slit in all_slits {
+fn slit_edges(piece: Piece, cuts: [Slit]) -> Text {
+  var path = ""
+  for slit in cuts {
     if slit.x != piece.left and slit.x != piece.right { continue }
     (low, high) = (max(slit.low, piece.panel.low), min(slit.high, piece.panel.high))
     if low < high { path.add("M{slit.x} {low}V{high}") }
+  }
+
+  path
+}
+
+fn folded_edges(piece: Piece, folds: [Fold]) -> Text {
+  var path = ""
+  for fold in folds {
+    if fold.at != piece.panel.low and fold.at != piece.panel.high { continue }
+    (left, right) = (max(fold.left, piece.left), min(fold.right, piece.right))
+    if left < right { path.add("M{left} {fold.at}H{right}") }
   }
 
   path
