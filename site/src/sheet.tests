@@ -1,4 +1,5 @@
 import ./cutout { Cutout }
+import ./design { Design }
 import ./volume { Volume }
 
 // On the sheet, this house's front runs from -15 to 15, and its roof from 15 to 30.
@@ -24,6 +25,26 @@ test "the sheet is sliced wherever a trimmed volume begins or ends" {
   sheet = Sheet(:large, 3, [house, Volume { owner: 1, left: 21, right: 99, top: 9, front: 24 }])
   expect sheet.strips.map(strip => (strip.left, strip.blocks.size))
     == [(-89, 0), (0, 1), (21, 2), (30, 1), (81, 0)]
+}
+
+test "at every millimeter across, the blocks are the outline of what was asked for" (
+  design: Design,
+) {
+  wanted = design.volumes().filter_map(volume => volume.trimmed(design.card))
+  for strip in Sheet(design.card, design.gap, design.volumes()).strips {
+    expect strip.right - strip.left >= 3
+    expect strip.blocks.all(block => block.height() >= 3 and block.depth() >= 3)
+    for x in strip.left..strip.right {
+      here = wanted.filter(volume => volume.left <= x < volume.right)
+      for volume in here {
+        expect strip.blocks.any(block => volume.top <= block.top and volume.front <= block.front)
+      }
+
+      for block in strip.blocks {
+        expect here.any(volume => volume.top == block.top and volume.front == block.front)
+      }
+    }
+  }
 }
 
 test "a window needs the whole gap on all four sides" {
