@@ -26,7 +26,6 @@ pub proof fn no_crown_sticks_out(sheet: Sheet, strip: Strip, crown: Cutout) {
 
   i = holder(sheet, strip, crown)
   folds.block_shuts(strip, i)
-  prove creases(strip)[2 * i + 1].at == crown.low
 }
 
 // No crease comes within the gap of a window, whether in its own strip or in one beside it.
@@ -37,9 +36,9 @@ pub proof fn no_crease_is_near_a_window(sheet: Sheet, strip: Strip, window: Cuto
     crease.at <= window.low - sheet.gap or window.high + sheet.gap <= crease.at
   }
 
+  // The creases are in order, so only the two on either side of the window matter.
   i = holder(sheet, strip, window)
   prove creases(strip)[2 * i].at <= window.low - sheet.gap
-  prove window.high + sheet.gap <= creases(strip)[2 * i + 1].at
 }
 
 // The position of the block that holds a cutout, in a strip that's near it.

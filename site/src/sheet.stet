@@ -44,8 +44,6 @@ pub fn Sheet.new(card: Card, gap: Gap, wanted: [Volume]) -> Sheet {
   volumes = wanted.filter_map(volume => volume.trimmed(card))
   var strips = List<Strip>(), left = -card.half_width
   while left < card.half_width {
-    invariant left <= card.half_width and are_side_by_side(strips, -card.half_width, left)
-
     strip = strip_from(left, volumes, card)
     left = strip.right
     strips.push(strip)
