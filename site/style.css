@@ -84,6 +84,7 @@ h2 { margin: 0; font: 600 1.4rem var(--font-heading); }
 @page { size: portrait; margin: 6mm; }
 
 @media print {
+  html, body { background: white; }
   .studio { display: block; height: auto; }
   .studio > :not(.printout) { display: none !important; }
 }
