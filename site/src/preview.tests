@@ -1,6 +1,6 @@
 import test_tabs { BrowserTab, css }
 import ./camera { Camera }
-import ./helpers { open_one_tower }
+import ./helpers { open_one_tower, set }
 
 with test_tabs
 
@@ -83,4 +83,35 @@ test "a touch that's interrupted lets go" {
   tab.cancel_touch()
   point_at(tab, -40.0, 15.0)
   expect tab.value("Position") == "45"
+}
+
+test "a window is a hole in the front, and a gable moves paper from the roof to the front" {
+  tab = open_one_tower()
+  set(tab, [("Windows", "Square"), ("Window size", "12"), ("Roof", "Gables")])
+  roof = tab.attribute(css(".face:nth-child(6) .paper"), "d") else ""
+  front = tab.attribute(css(".face:nth-child(7) .paper"), "d") else ""
+
+  // Paper goes up its left side first, and a hole up its right.
+  expect roof.ends_with("ZM36 18L30 25L30 25L24 18Z")
+  expect front.ends_with("ZM36 -3L36 9L24 9L24 -3ZM24 18L30 25L30 25L36 18Z")
+}
+
+test "the far side of the card is painted first, whichever side that is" {
+  tab = open_one_tower()
+  first = css(".preview .face:nth-child(3) .paper")
+  expect (tab.attribute(first, "d") else "").starts_with("M-89.50 ")
+  drag(tab, -70.0, 0.0)
+  expect (tab.attribute(first, "d") else "").starts_with("M41.50 ")
+}
+
+test "a building that's undone in the middle of a drag takes no other with it" {
+  tab = open_one_tower()
+  tab.click("Add tower")
+  point_at(tab, 0.0, 15.0)
+  tab.pointer_down()
+  expect tab.texts(css("aside h2")) == ["Tower 2"]
+  tab.press("ctrl+z")
+  point_at(tab, -30.0, 15.0)
+  tab.pointer_up()
+  expect tab.texts(css(".picker button")) == ["Tower 1"] and tab.value("Position") == "30"
 }

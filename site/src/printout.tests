@@ -22,6 +22,14 @@ test "a block is two slits, two inward folds 30 + 12 mm apart, and an outward on
   expect tab.texts(css(".tally")) == ["178 × 254 mm · 2 slits · 0 shapes · 5 folds"]
 }
 
+test "a twin is cut across the middle, for as long as it's switched on" {
+  tab = open_one_tower()
+  tab.click("Mirror twin")
+  expect printed(tab, "cut") == edge + "M47 139L47 97M71 139L71 97" + sides
+  tab.click("Mirror twin")
+  expect printed(tab, "cut") == edge + sides
+}
+
 test "a window is cut all round, and a gable is left joined and unfolded" {
   tab = open_one_tower()
   set(tab, [("Windows", "Square"), ("Window size", "12"), ("Roof", "Gables")])
@@ -69,4 +77,5 @@ test "a printout has only the template, at its true size" {
   expect [box.width, box.height].map(pixels => (pixels * 25.4 / 96.0).to_fixed(1))
     == ["180.0", "265.0"]
   expect tab.attribute(css(".printout svg"), "viewBox") == "-1 -1 180 265"
+  expect tab.attribute(css(".printout .ruler"), "d") == "M0 7v1.5h50v-1.5"
 }
