@@ -24,6 +24,16 @@ pub fn Volume.trimmed(self, card: Card) -> Volume? {
       and kept.top + kept.front == min(@top + @front, card.reach)
   }
 
+  // It's still the same building's, and covers all of its width that's within the card's margins.
+  claim if result is some(kept) {
+    kept.owner == @owner
+      and kept.left == max(@left, -card.half_span)
+      and kept.right == min(@right, card.half_span)
+  }
+
+  // It loses depth only once it's as low as a block can be.
+  claim if result is some(kept) { kept.front == @front or kept.top == grid }
+
   left = max(@left, -card.half_span)
   right = min(@right, card.half_span)
   if left >= right { return none }
