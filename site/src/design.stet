@@ -31,6 +31,15 @@ pub Paper is Json
 pub Design is Json
 
 pub fn Design.volumes(self) -> List<Volume> {
+  // Every building's volumes are here, and no others.
+  claim every owner, building in @buildings {
+    every volume in massing.volumes(building, owner) { result.has(volume) }
+  }
+
+  claim every volume in result {
+    any owner, building in @buildings { massing.volumes(building, owner).has(volume) }
+  }
+
   var all = List<Volume>()
   for owner, building in @buildings { all.append(massing.volumes(building, owner)) }
 

@@ -2,7 +2,7 @@
 // and only this file can make or change one.
 import ./card { Card }
 import ./cutout { Cutout }
-import ./strip { Strip }
+import ./strip { Strip, is_corner_of, is_within }
 import ./volume { Volume }
 
 // The narrowest strip of paper that a cutout may leave.
@@ -37,9 +37,29 @@ pub spec fn stays_inside(strip: Strip, card: Card) -> Bool {
   }
 }
 
+// Each block is the corner of a volume that spans the strip, and each volume that reaches into the
+// strip at all is inside one of its blocks.
+pub spec fn is_outline_of(strip: Strip, volumes: [Volume]) -> Bool {
+  (every block in strip.blocks {
+    any volume in volumes {
+      volume.left <= strip.left and strip.right <= volume.right and is_corner_of(block, volume)
+    }
+  })
+    and every volume in volumes {
+      if volume.left < strip.right and strip.left < volume.right {
+        any block in strip.blocks { is_within(volume, block) }
+      }
+    }
+}
+
 // Trims the volumes to the card, and slices the sheet into strips wherever one begins or ends.
 pub fn Sheet.new(card: Card, gap: Gap, wanted: [Volume]) -> Sheet {
   claim result.card == card and result.gap == gap and result.cutouts.is_empty()
+
+  // All that's left of the volumes after trimming is built, and nothing else is.
+  claim every strip in result.strips {
+    is_outline_of(strip, wanted.filter_map(volume => volume.trimmed(card)))
+  }
 
   volumes = wanted.filter_map(volume => volume.trimmed(card))
   var strips = List<Strip>(), left = -card.half_width
@@ -55,10 +75,14 @@ pub fn Sheet.new(card: Card, gap: Gap, wanted: [Volume]) -> Sheet {
 fn strip_from(left: Int, volumes: [Volume], card: Card) -> Strip {
   proved require left < card.half_width and every volume in volumes { volume.fits(card) }
   claim result.left == left and left < result.right <= card.half_width
-  claim stays_inside(result, card)
+  claim stays_inside(result, card) and is_outline_of(result, volumes)
 
   var right = card.half_width
-  for volume in volumes {
+  for i, volume in volumes {
+    invariant every other in volumes[..i] {
+      not (left < other.left < right) and not (left < other.right < right)
+    }
+
     if left < volume.left < right { right = volume.left }
     if left < volume.right < right { right = volume.right }
   }
