@@ -87,11 +87,40 @@ pub type Plane = upright(front: Int) | level(top: Int)
 // A flat piece of a strip, from `low` to `high` on the sheet. The leaves have no owner.
 pub data Panel { plane: Plane, low: Int, high: Int, owner: Int? = none }
 
+// Two panels meet at a crease, both on the sheet and in the open card, and turn the way it points.
+// A level at `top` and an upright at `front` cross at `top - front` on the sheet.
+pub spec fn are_hinged(before: Panel, crease: Crease, after: Panel) -> Bool {
+  before.high == crease.at and after.low == crease.at and match (before.plane, after.plane) {
+    (:level(top), :upright(front)) => crease.bend == :inward and crease.at == top - front
+    (:upright(front), :level(top)) => crease.bend == :outward and crease.at == top - front
+    else => false
+  }
+}
+
 // A strip's panels, from the ground to the backdrop.
 pub fn panels(strip: Strip, leaf: Int) -> List<Panel> {
+  // They're one unbroken piece of paper from edge to edge, which bends at each crease.
+  claim result.size == creases(strip).size + 1
+  claim result[0].plane == :level(0) and result[0].low == -leaf
+  claim result[result.size - 1].plane == :upright(0) and result[result.size - 1].high == leaf
+  claim every n, crease in creases(strip) { are_hinged(result[n], crease, result[n + 1]) }
+
+  // Between the leaves are each block's front and roof.
+  claim result[0].owner is none and result[result.size - 1].owner is none
+  claim every i, block in strip.blocks {
+    result[2 * i + 1].plane == :upright(block.front)
+      and result[2 * i + 1].owner == block.owner
+      and result[2 * i + 2].plane == :level(block.top)
+      and result[2 * i + 2].owner == block.owner
+  }
+
   at = creases(strip).map(crease => crease.at)
   var found: List<Panel> = [Panel { plane: :level(0), low: -leaf, high: at[0] }]
   for i, block in strip.blocks {
+    invariant found.size == 2 * i + 1 and found[2 * i].high == at[2 * i]
+    invariant found[2 * i].plane == :level(if i == 0 { 0 } else { strip.blocks[i - 1].top })
+    invariant every n in 0..2 * i { are_hinged(found[n], creases(strip)[n], found[n + 1]) }
+
     (foot, ridge, back) = (at[2 * i], at[2 * i + 1], at[2 * i + 2])
     found.push(Panel { plane: :upright(block.front), low: foot, high: ridge, owner: block.owner })
     found.push(Panel { plane: :level(block.top), low: ridge, high: back, owner: block.owner })
