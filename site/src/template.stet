@@ -1,5 +1,6 @@
 // The lines to cut and to fold on a flat sheet.
-import ./folds { Bend, creases, panels }
+import ./cutout { Cutout }
+import ./folds { Bend, Crease, creases, panels }
 import ./sheet { Sheet }
 import ./strip { Strip }
 
@@ -7,26 +8,105 @@ import ./strip { Strip }
 pub data Fold { bend: Bend, at: Int, left: Int, right: Int }
 pub data Slit { x: Int, low: Int, high: Int }
 
-// Creases that continue from one strip to the next are joined, so that each is scored once.
+// These three are about the millimeter of the sheet from `x` to `x + 1`.
+pub spec fn is_scored(folds: [Fold], x: Int, crease: Crease) -> Bool {
+  any fold in folds {
+    fold.at == crease.at and fold.bend == crease.bend and fold.left <= x < fold.right
+  }
+}
+
+pub spec fn is_creased(strips: [Strip], x: Int, crease: Crease) -> Bool {
+  any strip in strips { strip.left <= x < strip.right and creases(strip).has(crease) }
+}
+
+pub spec fn is_foot(cutouts: [Cutout], x: Int, at: Int) -> Bool {
+  any cutout in cutouts {
+    cutout.role != :window and cutout.low == at and cutout.left <= x < cutout.right
+  }
+}
+
 pub fn fold_lines(sheet: Sheet) -> List<Fold> {
-  var found = List<Fold>()
-  for strip in sheet.strips {
-    for crease in creases(strip) {
-      fold = Fold { bend: crease.bend, at: crease.at, left: strip.left, right: strip.right }
-      match found.find_where(other => leads_into(other, fold)) {
-        some(i) => found[i].right = fold.right
-        none => found.push(fold)
-      }
+  // There's a fold just where there's a crease, pointing the same way, but for the foot of a
+  // doorway or a crown.
+  claim every x: Int {
+    every crease: Crease {
+      is_scored(result, x, crease)
+        == (is_creased(sheet.strips, x, crease) and not is_foot(sheet.cutouts, x, crease.at))
     }
   }
 
   // A crown isn't folded where it meets its wall, and a doorway leaves nothing to fold.
-  for cutout in sheet.cutouts {
+  var found = joined_creases(sheet.strips)
+  for i, cutout in sheet.cutouts {
+    invariant every x: Int {
+      every crease: Crease {
+        is_scored(found, x, crease)
+          == (is_creased(sheet.strips, x, crease) and not is_foot(sheet.cutouts[..i], x, crease.at))
+      }
+    }
+
     if cutout.role == :window { continue }
     found = found.flat_map(fold => without(fold, cutout.low, cutout.left, cutout.right))
   }
 
   found
+}
+
+// Creases that continue from one strip to the next are joined, so that each is scored once.
+fn joined_creases(strips: [Strip]) -> List<Fold> {
+  proved require every strip in strips { strip.left < strip.right }
+  claim every x: Int {
+    every crease: Crease {
+      is_scored(result, x, crease) == is_creased(strips, x, crease)
+    }
+  }
+
+  var found = List<Fold>()
+  for i, strip in strips {
+    invariant every fold in found { fold.left < fold.right }
+    invariant every x: Int {
+      every crease: Crease {
+        is_scored(found, x, crease) == is_creased(strips[..i], x, crease)
+      }
+    }
+
+    for n, crease in creases(strip) {
+      invariant every fold in found { fold.left < fold.right }
+      invariant every x: Int {
+        every other: Crease {
+          is_scored(found, x, other)
+            == (is_creased(strips[..i], x, other)
+              or (strip.left <= x < strip.right and creases(strip)[..n].has(other)))
+        }
+      }
+
+      join(edit found, Fold {
+        bend: crease.bend,
+        at: crease.at,
+        left: strip.left,
+        right: strip.right,
+      })
+    }
+  }
+
+  found
+}
+
+fn join(edit folds: List<Fold>, fold: Fold) {
+  proved require fold.left < fold.right and every other in folds { other.left < other.right }
+  claim every other in folds { other.left < other.right }
+  claim every x: Int {
+    every crease: Crease {
+      is_scored(folds, x, crease)
+        == (is_scored(old folds, x, crease)
+          or (fold.at == crease.at and fold.bend == crease.bend and fold.left <= x < fold.right))
+    }
+  }
+
+  match folds.find_where(other => leads_into(other, fold)) {
+    some(i) => folds[i].right = fold.right
+    none => folds.push(fold)
+  }
 }
 
 fn leads_into(a: Fold, b: Fold) -> Bool { a.right == b.left and a.at == b.at and a.bend == b.bend }
