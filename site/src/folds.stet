@@ -97,6 +97,19 @@ pub spec fn are_hinged(before: Panel, crease: Crease, after: Panel) -> Bool {
   }
 }
 
+// The panels go up the sheet in order and end with the backdrop, and no two are in the same plane.
+pub spec fn are_laid_out(all: [Panel], leaf: Int) -> Bool {
+  all.size > 0
+    and all[all.size - 1].plane == :upright(0)
+    and all[all.size - 1].high == leaf
+    and (every panel in all { -leaf <= panel.low < panel.high <= leaf })
+    and every later in 0..all.size {
+      every earlier in 0..later {
+        all[earlier].high <= all[later].low and all[earlier].plane != all[later].plane
+      }
+    }
+}
+
 // A strip's panels, from the ground to the backdrop.
 pub fn panels(strip: Strip, leaf: Int) -> List<Panel> {
   // They're one unbroken piece of paper from edge to edge, which bends at each crease.
@@ -104,6 +117,9 @@ pub fn panels(strip: Strip, leaf: Int) -> List<Panel> {
   claim result[0].plane == :level(0) and result[0].low == -leaf
   claim result[result.size - 1].plane == :upright(0) and result[result.size - 1].high == leaf
   claim every n, crease in creases(strip) { are_hinged(result[n], crease, result[n + 1]) }
+  claim if leaf > 0 and (every block in strip.blocks { block.top + block.front <= leaf }) {
+    are_laid_out(result, leaf)
+  }
 
   // Between the leaves are each block's front and roof.
   claim result[0].owner is none and result[result.size - 1].owner is none
@@ -120,6 +136,17 @@ pub fn panels(strip: Strip, leaf: Int) -> List<Panel> {
     invariant found.size == 2 * i + 1 and found[2 * i].high == at[2 * i]
     invariant found[2 * i].plane == :level(if i == 0 { 0 } else { strip.blocks[i - 1].top })
     invariant every n in 0..2 * i { are_hinged(found[n], creases(strip)[n], found[n + 1]) }
+    invariant every later in 0..found.size {
+      every earlier in 0..later { found[earlier].plane != found[later].plane }
+    }
+
+    // The staircase only climbs and goes back, so it never returns to a plane.
+    invariant every panel in found {
+      match panel.plane {
+        :level(top) => top <= (if i == 0 { 0 } else { strip.blocks[i - 1].top })
+        :upright(front) => i > 0 and front > strip.blocks[i - 1].back
+      }
+    }
 
     (foot, ridge, back) = (at[2 * i], at[2 * i + 1], at[2 * i + 2])
     found.push(Panel { plane: :upright(block.front), low: foot, high: ridge, owner: block.owner })

@@ -1,6 +1,6 @@
 // The lines to cut and to fold on a flat sheet.
 import ./cutout { Cutout }
-import ./folds { Bend, Crease, creases, panels }
+import ./folds { Bend, Crease, Panel, are_laid_out, creases, panels }
 import ./sheet { Sheet }
 import ./strip { Strip }
 
@@ -118,27 +118,74 @@ fn without(fold: Fold, at: Int, left: Int, right: Int) -> List<Fold> {
   [before, after].filter(part => part.left < part.right)
 }
 
+// These two are about the millimeter of the sheet from `at` to `at + 1`.
+pub spec fn is_slit(all: [Slit], x: Int, at: Int) -> Bool {
+  any slit in all { slit.x == x and slit.low <= at < slit.high }
+}
+
+pub spec fn lie_together(ours: [Panel], theirs: [Panel], at: Int) -> Bool {
+  any panel in ours {
+    panel.low <= at < panel.high
+      and any other in theirs { other.plane == panel.plane and other.low <= at < other.high }
+  }
+}
+
 pub fn slits(sheet: Sheet) -> List<Slit> {
+  // Two strips stay joined wherever they lie in the same plane, and are cut apart everywhere else.
+  // Nothing else is slit.
+  claim every x: Int {
+    every at: Int {
+      is_slit(result, x, at) == parts_at(sheet.strips, sheet.card.leaf, x, at)
+    }
+  }
+
+  leaf = sheet.card.leaf
   var found = List<Slit>()
   for i in 1..sheet.strips.size {
-    found.append(slits_between(sheet.strips[i - 1], sheet.strips[i], sheet.card.leaf))
+    invariant every x: Int {
+      every at: Int {
+        is_slit(found, x, at) == parts_at(sheet.strips[..i], leaf, x, at)
+      }
+    }
+
+    (strip, next) = (sheet.strips[i - 1], sheet.strips[i])
+    found.append(slits_between(panels(strip, leaf), panels(next, leaf), next.left, leaf))
   }
 
   found
 }
 
-// Two strips stay joined wherever they lie in the same plane, and are cut apart everywhere else.
-fn slits_between(strip: Strip, next: Strip, leaf: Int) -> List<Slit> {
-  neighbors = panels(next, leaf)
+pub spec fn parts_at(strips: [Strip], leaf: Int, x: Int, at: Int) -> Bool {
+  -leaf <= at < leaf and any i in 1..strips.size {
+    strips[i].left == x
+      and not lie_together(panels(strips[i - 1], leaf), panels(strips[i], leaf), at)
+  }
+}
+
+fn slits_between(ours: [Panel], theirs: [Panel], x: Int, leaf: Int) -> List<Slit> {
+  proved require are_laid_out(ours, leaf) and are_laid_out(theirs, leaf)
+  claim every slit in result { slit.x == x }
+  claim every at: Int {
+    is_slit(result, x, at) == (-leaf <= at < leaf and not lie_together(ours, theirs, at))
+  }
+
   var found = List<Slit>(), joined_until = -leaf
-  for panel in panels(strip, leaf) {
-    neighbor = neighbors.first_where(other => other.plane == panel.plane) else continue
-    (low, high) = (max(panel.low, neighbor.low), min(panel.high, neighbor.high))
-    if low >= high { continue }
-    if joined_until < low {
-      found.push(Slit { x: strip.right, low: joined_until, high: low })
+  for i, panel in ours {
+    invariant -leaf <= joined_until <= (if i == 0 { -leaf } else { ours[i - 1].high })
+    invariant if i == ours.size { joined_until == leaf }
+    invariant every at: Int {
+      is_slit(found, x, at)
+        == (-leaf <= at < joined_until and not lie_together(ours[..i], theirs, at))
     }
 
+    invariant every at: Int {
+      if lie_together(ours[..i], theirs, at) { at < joined_until }
+    }
+
+    neighbor = theirs.first_where(other => other.plane == panel.plane) else continue
+    (low, high) = (max(panel.low, neighbor.low), min(panel.high, neighbor.high))
+    if low >= high { continue }
+    if joined_until < low { found.push(Slit { x, low: joined_until, high: low }) }
     joined_until = high
   }
 
