@@ -90,12 +90,15 @@ fn strip_from(left: Int, volumes: [Volume], card: Card) -> Strip {
   Strip.settle(left, right, volumes.filter(volume => volume.left <= left and right <= volume.right))
 }
 
+pub spec fn Sheet.has_room_for(self, cutout: Cutout) -> Bool {
+  is_held(cutout, @strips, @card, @gap)
+    and every other in @cutouts { cutout.is_apart_from(other, @gap) }
+}
+
 // Makes a cutout, or returns false if it would leave a strip too thin to hold or poke out of the
 // shut card.
 pub fn Sheet.cut(edit self, cutout: Cutout) -> Bool {
-  claim result
-    == (is_held(cutout, @strips, @card, @gap)
-      and every other in old @cutouts { cutout.is_apart_from(other, @gap) })
+  claim result == (old self).has_room_for(cutout)
   claim if result { @cutouts == old @cutouts + [cutout] } else { @cutouts == old @cutouts }
   claim identical(self, Sheet { ..old self, cutouts: @cutouts })
 
