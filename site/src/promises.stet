@@ -1,9 +1,11 @@
-// What someone who cuts out any Sheet can count on. These are said of the creases and the holes in
-// the paper, and not of the blocks that they were worked out from.
+// What someone who cuts out any Sheet can count on. These are said of the paper's creases, panels,
+// slits and holes, and not of the blocks that they were worked out from.
 import ./cutout { Cutout }
-import ./folds { creases, shuts_within, strip_shuts }
-import ./sheet { Sheet }
+import ./folds { Panel, creases, panels, shuts_within, strip_shuts }
+import ./plan { Plan }
+import ./sheet { Gap, Sheet, are_side_by_side, is_held }
 import ./strip { Strip }
+import ./template { is_slit, slits }
 
 // Pressed flat along its creases, every strip stays 3 mm inside the edge of the card.
 pub proof fn nothing_sticks_out(sheet: Sheet, strip: Strip) {
@@ -39,6 +41,106 @@ pub proof fn no_crease_is_near_a_window(sheet: Sheet, strip: Strip, window: Cuto
   // The creases are in order, so only the two on either side of the window matter.
   i = holder(sheet, strip, window)
   prove creases(strip)[2 * i].at <= window.low - sheet.gap
+}
+
+// A cutout lies in one flat panel, in its own strip and in any that's within the gap.
+pub proof fn cutout_has_a_panel(sheet: Sheet, strip: Strip, cutout: Cutout) {
+  require sheet.strips.has(strip)
+    and sheet.cutouts.has(cutout)
+    and is_beside(strip, cutout, sheet.gap)
+  claim any panel in panels(strip, sheet.card.leaf) { surrounds(panel, cutout, sheet.gap) }
+
+  n = 2 * holder(sheet, strip, cutout) + if cutout.role == :crown { 2 } else { 1 }
+  prove surrounds(panels(strip, sheet.card.leaf)[n], cutout, sheet.gap)
+}
+
+// No slit comes within the gap beside or above a cutout, or below a window.
+pub proof fn no_slit_is_near_a_cutout(sheet: Sheet, cutout: Cutout, x: Int, at: Int) {
+  require sheet.cutouts.has(cutout)
+  require cutout.left - sheet.gap < x < cutout.right + sheet.gap
+  require cutout.low - (if cutout.role == :window { sheet.gap } else { 0 }) <= at
+  require at < cutout.high + sheet.gap
+  require every strip in sheet.strips { panels(strip, sheet.card.leaf) returns _ }
+  claim not is_slit(slits(sheet), x, at)
+
+  prove every strip in sheet.strips {
+    if strip.left <= x <= strip.right {
+      any panel in panels(strip, sheet.card.leaf) { surrounds(panel, cutout, sheet.gap) }
+    }
+  } by {
+    cutout_has_a_panel(sheet, strip, cutout)
+  }
+}
+
+pub proof fn cutouts_keep_apart(sheet: Sheet, i: Int, j: Int) {
+  require 0 <= i < j < sheet.cutouts.size
+  claim distance(sheet.cutouts[i], sheet.cutouts[j]) >= sheet.gap
+}
+
+// A cutout isn't omitted if it has flat paper round it, and is clear of the margins and of all that
+// was cut. A crown also has to fit the shut card.
+pub proof fn nothing_is_omitted_needlessly(plan: Plan, cutout: Cutout) {
+  spec sheet = plan.sheet
+
+  require every strip in sheet.strips {
+    if is_beside(strip, cutout, sheet.gap) {
+      any panel in panels(strip, sheet.card.leaf) { surrounds(panel, cutout, sheet.gap) }
+    }
+  }
+
+  require -sheet.card.half_span <= cutout.left and cutout.right <= sheet.card.half_span
+  require every other in sheet.cutouts { distance(cutout, other) >= sheet.gap }
+  require if cutout.role == :crown { cutout.high + 2 * cutout.front <= sheet.card.reach }
+
+  // This only leaves out a cutout whose numbers are so large that they overflow.
+  require is_held(cutout, sheet.strips, sheet.card, sheet.gap) returns _
+
+  claim not plan.omitted.has(cutout)
+
+  prove every strip in sheet.strips {
+    if is_beside(strip, cutout, sheet.gap) {
+      any block in strip.blocks { cutout.is_held_by(block, sheet.gap) }
+    }
+  } by {
+    panel_is_of_a_block(strip, sheet.card.leaf, cutout, sheet.gap)
+  }
+
+  // It's in some strip, whose walls already fit the shut card.
+  strips_cover(sheet.strips, -sheet.card.half_width, sheet.card.half_width, cutout.left)
+  prove cutout.high + 2 * cutout.front <= sheet.card.reach
+}
+
+// These three say what room a cutout needs. They share no code with the sheet's own checks.
+pub spec fn is_beside(strip: Strip, cutout: Cutout, gap: Int) -> Bool {
+  strip.left - cutout.right < gap and cutout.left - strip.right < gap
+}
+
+pub spec fn surrounds(panel: Panel, cutout: Cutout, gap: Int) -> Bool {
+  panel.owner is not none and panel.high - cutout.high >= gap and match cutout.role {
+    :window => panel.plane == :upright(cutout.front) and cutout.low - panel.low >= gap
+    :doorway => panel.plane == :upright(cutout.front) and cutout.low == panel.low
+    :crown =>
+      panel.plane is :level(top) and top == cutout.low + cutout.front and cutout.low == panel.low
+  }
+}
+
+pub spec fn distance(a: Cutout, b: Cutout) -> Int {
+  max(max(a.left - b.right, b.left - a.right), max(a.low - b.high, b.low - a.high))
+}
+
+proof fn panel_is_of_a_block(strip: Strip, leaf: Int, cutout: Cutout, gap: Gap) {
+  require any panel in panels(strip, leaf) { surrounds(panel, cutout, gap) }
+  claim any block in strip.blocks { cutout.is_held_by(block, gap) }
+
+  n = panels(strip, leaf).find_where(panel => surrounds(panel, cutout, gap)) else 0
+  prove cutout.is_held_by(strip.blocks[(n - 1) / 2], gap)
+}
+
+proof fn strips_cover(strips: [Strip], left: Int, right: Int, x: Int) {
+  require are_side_by_side(strips, left, right) and left <= x < right
+  claim any strip in strips { strip.left <= x < strip.right }
+
+  if strips[0].right <= x { strips_cover(strips[1..], strips[0].right, right, x) }
 }
 
 // The position of the block that holds a cutout, in a strip that's near it.
