@@ -8,6 +8,7 @@ import ./volume { Volume }
 
 pub const max_buildings = 16
 pub const max_greeting = 36
+pub const max_greeting_size = 10
 
 pub table Paper | label: Str {
   midnight      | "Ivory on midnight"
@@ -53,14 +54,21 @@ pub fn Design.name_of(self, index: Int) -> Text {
 }
 
 // How far from the spine the greeting is written. That's beyond the deepest building.
-pub fn Design.greeting_line(self) -> Int { @card.leaf - 14 }
+pub fn Design.greeting_line(self) -> Int {
+  // The tails of its letters stay on the card.
+  claim result + max_greeting_size / 2 <= @card.leaf - 3
+
+  @card.leaf - 14
+}
 
 // The size of type that fits the greeting across the card, going by a rough width for each letter.
 pub fn Design.greeting_size(self) -> F64 {
+  claim result <= F64(max_greeting_size)
+
   var ems = 1.0
   for letter in @greeting.chars {
     ems += if letter is 'a'..='l' | 'n'..='v' | ' ' { 0.55 } else { 1.0 }
   }
 
-  min(10.0, F64(2 * @card.half_span) / ems)
+  min(F64(max_greeting_size), F64(2 * @card.half_span) / ems)
 }

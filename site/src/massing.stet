@@ -5,6 +5,19 @@ import ./volume { Volume }
 
 // A building's tiers, from the ground up. Each is taller and further back than the one before.
 pub fn tiers(building: Building, owner: Int) -> List<Volume> {
+  // It has the width, the depth and the height on its dials, and no tier goes beyond them.
+  claim result.size > 0 and result[0].front == building.depth
+  claim result[0].left == building.position - building.width / 2
+  claim result[0].right == building.position + building.width / 2
+  claim result[result.size - 1].top == building.height
+  claim every tier in result {
+    tier.owner == owner and tier.front <= building.depth and tier.top <= building.height
+  }
+
+  claim every tier in result {
+    result[0].left <= tier.left and tier.right <= result[0].right
+  }
+
   count = tier_count(building)
   List.filled_by(count, tier => {
     inset = inset_of(building, tier, count)
@@ -26,6 +39,8 @@ pub fn copies(building: Building, tier: Volume) -> List<Volume> {
 }
 
 pub fn volumes(building: Building, owner: Int) -> List<Volume> {
+  claim every volume in result { volume.owner == owner and volume.front <= building.depth }
+
   tiers(building, owner).flat_map(tier => copies(building, tier))
 }
 
@@ -51,6 +66,9 @@ fn setback(building: Building, count: Int) -> Int {
 
 // How much narrower than the first a tier is, on each side.
 fn inset_of(building: Building, tier: Int, count: Int) -> Int {
+  claim if tier >= 0 { result >= 0 and result % grid == 0 }
+  claim if tier == 0 { result == 0 }
+
   (each, narrowest) = match building.kind {
     :tower | :arch => (building.width / (2 * count + 2), 2 * grid)
     :terrace => (building.width / (3 * count), 2 * grid)
@@ -62,6 +80,8 @@ fn inset_of(building: Building, tier: Int, count: Int) -> Int {
 
 // Leaning moves a tier by some of its inset. It rounds the same way to the left as to the right.
 fn shift(inset: Int, lean: Int) -> Int {
+  claim if inset >= 0 and inset % grid == 0 and -100 <= lean <= 100 { -inset <= result <= inset }
+
   distance = snap((inset * lean.abs() + 50 * grid) / 100)
   if lean < 0 { -distance } else { distance }
 }

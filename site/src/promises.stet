@@ -1,6 +1,7 @@
 // What someone who cuts out any Sheet can count on. These are said of the paper's creases, panels,
 // slits and holes, and not of the blocks that they were worked out from.
 import ./cutout { Cutout }
+import ./design { Design, max_greeting_size }
 import ./folds { Panel, creases, panels, shuts_within, strip_shuts }
 import ./plan { Plan }
 import ./sheet { Gap, Sheet, are_side_by_side, is_held }
@@ -108,6 +109,38 @@ pub proof fn nothing_is_omitted_needlessly(plan: Plan, cutout: Cutout) {
   // It's in some strip, whose walls already fit the shut card.
   strips_cover(sheet.strips, -sheet.card.half_width, sheet.card.half_width, cutout.left)
   prove cutout.high + 2 * cutout.front <= sheet.card.reach
+}
+
+// No fold, slit or cutout comes within 3 mm of the greeting, even in its largest type.
+pub proof fn greeting_is_on_flat_ground(design: Design) {
+  spec sheet = Plan(design).sheet
+  spec clear = -design.greeting_line() + max_greeting_size + 3
+
+  require Sheet(design.card, design.gap, design.volumes()) returns _
+
+  require every strip in sheet.strips { panels(strip, sheet.card.leaf) returns _ }
+
+  claim every strip in sheet.strips {
+    every crease in creases(strip) { crease.at >= clear }
+  }
+
+  claim every cutout in sheet.cutouts { cutout.low >= clear }
+  claim every x: Int {
+    every at: Int {
+      if at < clear { not is_slit(slits(sheet), x, at) }
+    }
+  }
+
+  prove every volume in design.volumes() { volume.front <= -clear }
+  prove every strip in sheet.strips {
+    every block in strip.blocks { block.front <= -clear }
+  }
+
+  prove every strip in sheet.strips { creases(strip)[0].at >= clear }
+  prove every strip in sheet.strips { panels(strip, sheet.card.leaf)[0].high >= clear }
+  prove every cutout in sheet.cutouts { cutout.low >= clear } by {
+    strips_cover(sheet.strips, -sheet.card.half_width, sheet.card.half_width, cutout.left)
+  }
 }
 
 // These three say what room a cutout needs. They share no code with the sheet's own checks.
