@@ -66,9 +66,15 @@ pub fn Design.greeting_size(self) -> F64 {
   claim result <= F64(max_greeting_size)
 
   var ems = 1.0
-  for letter in @greeting.chars {
-    ems += if letter is 'a'..='l' | 'n'..='v' | ' ' { 0.55 } else { 1.0 }
-  }
+  for letter in @greeting.chars { ems += ems_of(letter) }
 
   min(F64(max_greeting_size), F64(2 * @card.half_span) / ems)
+}
+
+fn ems_of(letter: Char) -> F64 {
+  match letter {
+    'a'..='l' | 'n'..='v' | ' ' => 0.55
+    '\u{2190}'..='\u{2bff}' | '\u{1f000}'..='\u{1faff}' => 1.3  // These are emoji and symbols.
+    else => 1.0
+  }
 }

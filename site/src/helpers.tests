@@ -1,4 +1,6 @@
 import test_tabs { BrowserTab, css, open_tab }
+import ./design { Design }
+import ./link
 
 pub fn set(tab: BrowserTab, settings: [(Str, Str)]) {
   for (label, setting) in settings { tab.type(label, setting) }
@@ -15,3 +17,5 @@ pub fn open_one_tower() -> BrowserTab {
   set(tab, [("Height", "30"), ("Depth", "12"), ("Width", "24"), ("Position", "30")])
   tab
 }
+
+pub fn show(tab: BrowserTab, design: Design) { tab.visit("/#{link.encode(design)}") }

@@ -1,5 +1,8 @@
-import test_tabs { BrowserTab, css, role }
-import ./helpers { open_one_tower, set }
+import test_tabs { BrowserTab, css, open_tab, role }
+import ./building { Building }
+import ./card { Card }
+import ./design { Design, max_greeting }
+import ./helpers { open_one_tower, set, show }
 
 with test_tabs
 
@@ -78,4 +81,26 @@ test "a printout has only the template, at its true size" {
     == ["180.0", "265.0"]
   expect tab.attribute(css(".printout svg"), "viewBox") == "-1 -1 180 265"
   expect tab.attribute(css(".printout .ruler"), "d") == "M0 7v1.5h50v-1.5"
+}
+
+test "a greeting of any width is printed on the sheet, and clear of the deepest building" {
+  set_time_limit(120s)
+  deepest = Building { kind: :terrace, width: 162, height: 12, depth: 78 }
+  widest = ["W", "n", "Щ", "🎉", "⭐"].map(letter => letter.repeat(max_greeting))
+  margin = 3.0 * 96.0 / 25.4
+  tab = open_tab("/")
+  tab.set_printing(true)
+  for card in Card.all {
+    for greeting in widest + ["Ångström jumps", "🎉".repeat(18)] {
+      show(tab, Design { card, greeting, buildings: [deepest] })
+      expect tab.texts(css(".printout .greeting")) == [greeting]
+      words = tab.bounding_box(css(".printout .greeting"))
+      sheet = tab.bounding_box(css(".printout [data-lines=cut]"))
+      folds = tab.bounding_box(css(".printout [data-lines=inward]"))
+      expect words.width > sheet.width / 4.0
+      expect sheet.x + margin <= words.x and words.x + words.width + margin <= sheet.x + sheet.width
+      expect folds.y + folds.height < words.y
+      expect words.y + words.height + margin <= sheet.y + sheet.height
+    }
+  }
 }
