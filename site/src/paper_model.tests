@@ -1,34 +1,76 @@
 // A slow, plain sheet of paper to try templates on. It knows nothing of blocks or strips. It folds
 // each millimeter-wide lane of the sheet wherever a fold line crosses it, and sees where that goes.
-import ./card { Card }
-import ./cutout { Cutout }
+import ./design { Design }
+import ./outline { outline }
+import ./plan { Plan }
 import ./template { Fold, Slit }
+import ./tracing { Hole, Tracing }
+import ./volume { Volume }
+
+// Cuts and folds a template, and expects a card that works and is the one that was designed.
+pub fn expect_card_of(design: Design, tracing: Tracing) {
+  expect (tracing.half_width, tracing.leaf) == (design.card.half_width, design.card.leaf)
+  paper = PaperModel(tracing)
+  expect paper.do_edges_meet()
+  expect paper.furthest_when_shut() <= design.card.leaf - 3
+  expect paper.is_slit_just_where_it_parts()
+  expect paper.is_clear_around_cutouts(design.gap)
+  expect paper.has_shape_of(design.volumes().filter_map(volume => volume.trimmed(design.card)))
+
+  planned = Plan(design).sheet.cutouts
+  expect tracing.holes.size == planned.size
+  for i, hole in tracing.holes {
+    edge = outline(planned[i])
+    expect hole.role == planned[i].role and hole.edge.size == edge.size
+    for n, point in hole.edge {
+      expect (point.x - edge[n].x).hypot(point.y - edge[n].y) < 0.01
+    }
+
+    // A crown is joined along the whole of its foot, and nowhere else.
+    if hole.role == :crown {
+      ends = [hole.edge[0], hole.edge[hole.edge.size - 1]]
+      expect ends.all(end => end.y == F64(hole.low))
+      expect (ends[0].x - ends[1].x).abs() == F64(hole.right - hole.left)
+    }
+  }
+}
 
 // How far a point is above the ground and in front of the backdrop, while the card is open.
 data Spot { up: Int, forward: Int }
 
-pub type PaperModel {
-  card: Card,
+type PaperModel {
+  half_width: Int,
+  leaf: Int,
   folds: List<Fold>,
   slits: List<Slit>,
-  cutouts: List<Cutout>,
+  cutouts: List<Hole>,
   lanes: List<List<Spot>>,
 }
 
-pub fn PaperModel.new(card: Card, folds: [Fold], slits: [Slit], cutouts: [Cutout]) -> PaperModel {
+fn PaperModel.new(tracing: Tracing) -> PaperModel {
+  Tracing { half_width, leaf, folds, slits, holes } = tracing
+
   // The paper beyond a doorway or a crown is carried along by the fold on either side of it.
-  carried = cutouts.filter(cutout => cutout.role != :window).map(cutout => {
-    beside = folds.first_where(fold => fold.at == cutout.low and fold.right == cutout.left)
-    Fold { ..beside else panic("nothing carries it"), left: cutout.left, right: cutout.right }
+  carried = holes.filter(hole => hole.role != :window).map(hole => {
+    beside = folds.first_where(fold => fold.at == hole.low and fold.right == hole.left)
+      else panic("nothing carries it")
+
+    // A shape that's left joined at a wall's foot would jam, and one that's closed on a ridge would
+    // fall out.
+    expect (hole.role == :crown) == (beside.bend == :outward)
+    Fold { ..beside, left: hole.left, right: hole.right }
   })
 
   all = folds + carried
-  lanes = List.filled_by(card.width(), i => fold_lane(i - card.half_width, all, card.leaf))
-  PaperModel { card, folds, slits, cutouts, lanes }
+  lanes = List.filled_by(2 * half_width, i => fold_lane(i - half_width, all, leaf))
+  PaperModel { half_width, leaf, folds, slits, cutouts: holes, lanes }
 }
 
 fn fold_lane(x: Int, folds: [Fold], leaf: Int) -> List<Spot> {
-  bends = Map.of(folds.filter(fold => fold.left <= x < fold.right), fold => (fold.at, fold.bend))
+  crossing = folds.filter(fold => fold.left <= x < fold.right)
+  bends = Map.of(crossing, fold => (fold.at, fold.bend))
+  expect bends.size == crossing.size  // Scoring a fold twice could cut through it.
+
   var spot = Spot { up: 0, forward: leaf }, is_rising = false
   var spots: List<Spot> = [spot]
   for at in -leaf..leaf {
@@ -44,12 +86,32 @@ fn fold_lane(x: Int, folds: [Fold], leaf: Int) -> List<Spot> {
   spots
 }
 
-pub fn PaperModel.do_edges_meet(self) -> Bool {
-  @lanes.all(lane => lane.last() == Spot { up: @card.leaf, forward: 0 })
+fn PaperModel.do_edges_meet(self) -> Bool {
+  @lanes.all(lane => lane.last() == Spot { up: @leaf, forward: 0 })
+}
+
+// Whether the open card has the shape of these boxes: each level stretch of paper is as high as the
+// tallest box beneath it, or else lies on the ground.
+fn PaperModel.has_shape_of(self, boxes: [Volume]) -> Bool {
+  for i, lane in @lanes {
+    here = boxes.filter(box => box.left <= i - @half_width < box.right)
+    for n in 1..lane.size {
+      spot = lane[n]
+      if spot.up != lane[n - 1].up { continue }
+      var tallest = 0
+      for box in here {
+        if spot.forward < box.front { tallest = max(tallest, box.top) }
+      }
+
+      if spot.up != tallest { return false }
+    }
+  }
+
+  true
 }
 
 // How far from the spine the paper that pops up reaches, once the card is pressed flat.
-pub fn PaperModel.furthest_when_shut(self) -> Int {
+fn PaperModel.furthest_when_shut(self) -> Int {
   var furthest = 0
   for lane in @lanes {
     for spot in lane {
@@ -58,7 +120,7 @@ pub fn PaperModel.furthest_when_shut(self) -> Int {
   }
 
   for crown in @cutouts.filter(cutout => cutout.role == :crown) {
-    foot = @lanes[crown.left + @card.half_width][crown.low + @card.leaf]
+    foot = @lanes[crown.left + @half_width][crown.low + @leaf]
     furthest = max(furthest, foot.up + foot.forward + crown.high - crown.low)
   }
 
@@ -66,13 +128,13 @@ pub fn PaperModel.furthest_when_shut(self) -> Int {
 }
 
 // Without a slit, lanes that part would tear. With one, lanes that stay together would be weaker.
-pub fn PaperModel.is_slit_just_where_it_parts(self) -> Bool {
+fn PaperModel.is_slit_just_where_it_parts(self) -> Bool {
   for i in 1..@lanes.size {
     (a, b) = (@lanes[i - 1], @lanes[i])
-    slits = @slits.filter(slit => slit.x == i - @card.half_width)
-    for n in 0..2 * @card.leaf {
+    slits = @slits.filter(slit => slit.x == i - @half_width)
+    for n in 0..2 * @leaf {
       parts = a[n] != b[n] or a[n + 1] != b[n + 1]
-      if parts != slits.any(slit => slit.low <= n - @card.leaf < slit.high) { return false }
+      if parts != slits.any(slit => slit.low <= n - @leaf < slit.high) { return false }
     }
   }
 
@@ -80,7 +142,7 @@ pub fn PaperModel.is_slit_just_where_it_parts(self) -> Bool {
 }
 
 // No slit, fold or other cutout is within `gap` of a cutout, but for the fold that one stands on.
-pub fn PaperModel.is_clear_around_cutouts(self, gap: Int) -> Bool {
+fn PaperModel.is_clear_around_cutouts(self, gap: Int) -> Bool {
   @cutouts.all(cutout => {
     (left, right) = (cutout.left - gap, cutout.right + gap)
     low = if cutout.role == :window { cutout.low - gap } else { cutout.low }

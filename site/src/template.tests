@@ -1,8 +1,12 @@
 import ./building { Building }
+import ./card { Card }
+import ./cities { City }
 import ./design { Design, max_buildings }
 import ./surprise { invent_city }
-import ./paper_model { PaperModel }
+import ./paper_model { expect_card_of }
+import ./pattern { Side, svg_file }
 import ./plan { Plan }
+import ./tracing { trace_file }
 
 test "a gate has two slits, and folds that stop at its doorway and its two spires" {
   gate = Building { kind: :arch, width: 36, height: 30, depth: 12, roof: :spire }
@@ -35,11 +39,13 @@ test "so does that of a crowded city, on a card that may be too small" (
   try_on_paper(Design { ..choices, buildings: crowd[..min(crowd.size, max_buildings)] })
 }
 
+test "so does that of each city to start from, on each card" {
+  try_on_paper(Design { ..each(City.all).design(), card: each(Card.all) })
+}
+
 fn try_on_paper(design: Design) {
   sheet = Plan(design).sheet
-  paper = PaperModel(sheet.card, fold_lines(sheet), slits(sheet), sheet.cutouts)
-  expect paper.do_edges_meet()
-  expect paper.furthest_when_shut() <= sheet.card.leaf - 3
-  expect paper.is_slit_just_where_it_parts()
-  expect paper.is_clear_around_cutouts(design.gap)
+  for side in Side.all {
+    expect_card_of(design, trace_file(svg_file(sheet, side), side))
+  }
 }
