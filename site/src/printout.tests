@@ -1,11 +1,15 @@
 import test_tabs { BrowserTab, css, open_tab, role }
 import ./building { Building }
 import ./card { Card }
+import ./cities { City }
 import ./design { Design, max_greeting }
 import ./helpers { open_one_tower, set, show }
+import ./paper_model { expect_card_of }
+import ./tracing { trace, trace_file }
 
 with test_tabs
 
+const millimeter = 96.0 / 25.4  // In pixels.
 const edge = "M0 0H178V254H0Z"
 const sides = "M107 139L107 97M131 139L131 97"
 
@@ -83,11 +87,71 @@ test "a printout has only the template, at its true size" {
   expect tab.attribute(css(".printout .ruler"), "d") == "M0 7v1.5h50v-1.5"
 }
 
+test "the printout and the download each fold into the city, on every card and either side" {
+  set_time_limit(120s)
+  tab = open_tab("/")
+  tab.click(role(:tab, "Template"))
+  for side in Side.all {
+    if side == :back { tab.click("Print on the back") }
+    for card in Card.all {
+      // This city is lopsided, and has windows, doorways and crowns.
+      design = Design { ..City.hill_village.design(), card }
+      show(tab, design)
+      on_paper = trace(printed(tab, "cut"), printed(tab, "outward"), printed(tab, "inward"), side)
+      expect Set.of(on_paper.holes.map(hole => hole.role)).size == 3
+      expect_card_of(design, on_paper)
+      tab.click("SVG for a cutting machine")
+      expect trace_file(tab.downloads().last()?.text() else "", side) == on_paper
+    }
+  }
+}
+
+test "each kind of line is printed as its key and the instructions show it" {
+  tab = open_one_tower()
+  tab.click(role(:tab, "Template"))
+  expect tab.texts(css(".leaflet strong")) == ["Cut", "Fold outward", "Fold inward"]
+  expect tab.texts(css(".proof .key"))[..3] == ["Cut", "Fold outward", "Fold inward"]
+  inks = [
+    ("cut", "#1a1a1a", "none"),
+    ("outward", "#d1342b", "1.2 0.5 0.25 0.5"),
+    ("inward", "#1f63c6", "0.5 0.6"),
+  ]
+  for i, (name, color, dashes) in inks {
+    for path in [
+      ".printout [data-lines={name}]",
+      ".printout g path:nth-child({2 * i + 1})",
+      ".leaflet li:nth-child({i + 2}) path",
+    ] {
+      expect tab.attribute(css(path), "stroke") == color
+      expect tab.attribute(css(path), "stroke-dasharray") == dashes
+    }
+  }
+}
+
+test "every sheet is printed whole at its true size, within the margins of A4 and Letter" {
+  tab = open_tab("/")
+  tab.set_printing(true)
+  for (card, width, height) in [
+    (Card.large, 178.0, 254.0),
+    (:a6, 148.0, 210.0),
+    (:square, 124.0, 248.0),
+  ] {
+    show(tab, Design { card, buildings: [] })
+    page = tab.bounding_box(css(".printout svg"))
+    sheet = tab.bounding_box(css(".printout [data-lines=cut]"))
+    expect (sheet.width / millimeter - width).abs() < 0.05
+    expect (sheet.height / millimeter - height).abs() < 0.05
+    expect page.x < sheet.x and sheet.x + sheet.width < page.x + page.width
+    expect page.y < sheet.y and sheet.y + sheet.height < page.y + page.height
+    expect page.width / millimeter <= 210.0 - 12.0 and page.height / millimeter <= 279.4 - 12.0
+  }
+}
+
 test "a greeting of any width is printed on the sheet, and clear of the deepest building" {
   set_time_limit(120s)
   deepest = Building { kind: :terrace, width: 162, height: 12, depth: 78 }
   widest = ["W", "n", "Щ", "🎉", "⭐"].map(letter => letter.repeat(max_greeting))
-  margin = 3.0 * 96.0 / 25.4
+  margin = 3.0 * millimeter
   tab = open_tab("/")
   tab.set_printing(true)
   for card in Card.all {
