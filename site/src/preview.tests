@@ -1,6 +1,10 @@
-import test_tabs { BrowserTab, css }
+import test_tabs { BrowserTab, css, open_tab }
+import ./building { Building }
 import ./camera { Camera }
-import ./helpers { open_one_tower, set }
+import ./card { Card }
+import ./design { Design }
+import ./helpers { open_one_tower, set, show }
+import ./screen_model { Matrix, expect_covered }
 
 with test_tabs
 
@@ -40,6 +44,32 @@ test "once the card is shut, the cover is on top and nothing shows beyond it" {
   cover = tab.bounding_box(css(".preview > .cover:last-child"))
   for face in tab.bounding_boxes(css(".preview .face")) {
     expect cover.y <= face.y and face.y + face.height <= cover.y + cover.height
+  }
+}
+
+test "on every card, the shut cover hides a city that's too tall, too wide and has spires" {
+  set_time_limit(120s)
+  buildings: List<Building> = [
+    Building { kind: :tower, width: 24, height: 69, depth: 30, roof: :spire },
+    Building { kind: :tower, position: 30, width: 24, height: 87, depth: 30, roof: :dome },
+    Building { kind: :arch, position: 72, width: 48, height: 120, depth: 78, has_twin: true },
+  ]
+
+  tab = open_tab("/")
+  tab.type("Opening", "0")
+  for card in Card.all {
+    show(tab, Design { card, buildings })
+    cover = css(".preview > .cover:last-child")
+    expect ["x", "y", "width", "height"].map(name => tab.attribute(cover, name)?.to_int() else -1)
+      == [-card.half_width - 2, 0, card.width() + 4, card.leaf + 2]
+    on_top = Matrix(tab.attribute(cover, "transform") else "")
+    expect tab.count(css(".preview .built")) == 8
+    for n in 1..=tab.count(css(".preview .face")) {
+      face = ".preview .face:nth-of-type({n})"
+      path = tab.attribute(css("{face} .paper"), "d") else ""
+      matrix = Matrix(tab.attribute(css(face), "transform") else "")
+      expect_covered(path, matrix, on_top, card, tab.count(css("{face}.built")) == 1)
+    }
   }
 }
 
