@@ -41,6 +41,23 @@ pub fn copies(building: Building, tier: Volume) -> List<Volume> {
 pub fn volumes(building: Building, owner: Int) -> List<Volume> {
   claim every volume in result { volume.owner == owner and volume.front <= building.depth }
 
+  // Each tier covers its own place, and its reflection's if there's a twin, and no more.
+  claim every x: Int {
+    every top: Int {
+      every front: Int {
+        (any volume in result {
+          volume.top == top and volume.front == front and volume.left <= x < volume.right
+        })
+          == any tier in tiers(building, owner) {
+            tier.top == top
+              and tier.front == front
+              and (tier.left <= x < tier.right
+                or (building.has_twin and -tier.right <= x < -tier.left))
+          }
+      }
+    }
+  }
+
   tiers(building, owner).flat_map(tier => copies(building, tier))
 }
 

@@ -43,6 +43,15 @@ pub fn Volume.trimmed(self, card: Card) -> Volume? {
 
 // The volume and its reflection in the middle of the card, which are one volume if they meet.
 pub fn Volume.with_twin(self) -> List<Volume> {
+  claim every volume in result {
+    volume.owner == @owner and volume.top == @top and volume.front == @front
+  }
+
+  claim every x: Int {
+    (any volume in result { volume.left <= x < volume.right })
+      == (@left <= x < @right or -@right <= x < -@left)
+  }
+
   if @left > 0 or @right < 0 {
     return [self, Volume { ..self, left: -@right, right: -@left }]
   }
