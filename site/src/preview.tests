@@ -73,6 +73,16 @@ test "on every card, the shut cover hides a city that's too tall, too wide and h
   }
 }
 
+test "the greeting lies on the ground, 14 mm from the edge" {
+  tab = open_tab("/")
+  card = each(Card.all)
+  show(tab, Design { card, greeting: "Hello", buildings: [] })
+  ground = tab.attribute(css(".cover.ground"), "transform") else ""
+  expect ["transform", "y", "font-size"].map(
+    name => tab.attribute(css(".preview .greeting"), name) else ""
+  ) == ["{ground} scale(1 -1)", "{card.leaf - 14}", "10"]
+}
+
 test "a building follows the pointer across and up, as one step to undo" {
   tab = open_one_tower()
   drag(tab, 30.0, -12.0, rise: 21.0)

@@ -51,6 +51,8 @@ test "an omitted window is shown on the screen, and isn't printed" {
   tab.click(role(:tab, "Template"))
   expect tab.attribute(css(".omitted"), "d") == "M115 134L115 126L123 126L123 134"
   expect printed(tab, "cut") == edge + "M113 139L113 109M125 139L125 109"
+  tab.click("Print on the back")
+  expect tab.attribute(css(".omitted"), "d") == "M63 134L63 126L55 126L55 134"
 }
 
 test "on the back, the template is mirrored, its folds swap, and it has no greeting" {

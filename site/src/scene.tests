@@ -1,7 +1,8 @@
 import ./camera { Camera }
 import ./design { Design }
+import ./outline { outline }
 import ./plan { Plan }
-import ./polygon { Point }
+import ./polygon { Bounds, Point }
 import ./screen_model { Matrix, corners, expect_covered, rounding }
 
 // These are as far as the card can be dragged, and the slider moved.
@@ -47,6 +48,42 @@ test "each strip is drawn unbroken from edge to edge, however far the card is op
 
     expect is_near(reached, camera.project(x, leaf, 0.0))
   }
+}
+
+test "each strip is drawn with all of its paper but what the windows and doorways take" (
+  design: Design,
+) {
+  sheet = Plan(design).sheet
+  leaf = F64(design.card.leaf)
+  for i, faces in Scene(sheet).strips {
+    strip = sheet.strips[i]
+    bounds = Bounds { left: F64(strip.left), right: F64(strip.right), low: -leaf, high: leaf }
+    var remaining = bounds.width() * bounds.height(), error = 0.001
+    for cutout in sheet.cutouts {
+      hole = bounds.crop(outline(cutout)) else continue
+      if cutout.role != :crown { remaining -= area(hole) }
+
+      // Paths are written to a hundredth of a millimeter.
+      error += 0.01 * (Bounds.around(hole).width() + Bounds.around(hole).height())
+    }
+
+    for face in faces {
+      for ring in face.paper.split('Z') { remaining -= area(bounds.crop(corners(ring)) else []) }
+    }
+
+    expect remaining.abs() < error
+  }
+}
+
+// This is negative for a hole, whose ring runs the other way round.
+fn area(ring: [Point]) -> F64 {
+  var total = 0.0
+  for i, from in ring {
+    to = ring[(i + 1) % ring.size]
+    total += (to.x - from.x) * (from.y + to.y) / 2.0
+  }
+
+  total
 }
 
 fn is_near(a: Point, b: Point) -> Bool { (a.x - b.x).hypot(a.y - b.y) < rounding }
