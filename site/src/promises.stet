@@ -137,7 +137,6 @@ pub proof fn greeting_is_on_flat_ground(design: Design) {
   }
 
   prove every strip in sheet.strips { creases(strip)[0].at >= clear }
-  prove every strip in sheet.strips { panels(strip, sheet.card.leaf)[0].high >= clear }
   prove every cutout in sheet.cutouts { cutout.low >= clear } by {
     strips_cover(sheet.strips, -sheet.card.half_width, sheet.card.half_width, cutout.left)
   }

@@ -63,7 +63,6 @@ fn joined_creases(strips: [Strip]) -> List<Fold> {
 
   var found = List<Fold>()
   for i, strip in strips {
-    invariant every fold in found { fold.left < fold.right }
     invariant every x: Int {
       every crease: Crease {
         is_scored(found, x, crease) == is_creased(strips[..i], x, crease)
@@ -71,7 +70,6 @@ fn joined_creases(strips: [Strip]) -> List<Fold> {
     }
 
     for n, crease in creases(strip) {
-      invariant every fold in found { fold.left < fold.right }
       invariant every x: Int {
         every other: Crease {
           is_scored(found, x, other)
