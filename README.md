@@ -30,8 +30,7 @@ into a staircase of blocks (`strip`, `folds`). Windows, doorways and roof orname
 
 ## The rules
 
-These are **proved** of every sheet that the program can make. They're about its creases and the
-bounding boxes of its cutouts, and don't say that the code never panics.
+These are **proved** of every design.
 
 - **A block's paper is exactly its height plus its depth,** from the crease at its lower attachment
   to the one at its upper (`folds`).
@@ -39,22 +38,44 @@ bounding boxes of its cutouts, and don't say that the code never panics.
   backdrop or on the block after it (`strip`).
 - **Nothing sticks out of the shut card.** Pressed flat along its creases, everything that pops up
   stays 3 mm inside the edge, roof ornaments included, and the card's two edges meet (`promises`).
-  Blocks keep 8 mm from the sides (`sheet`, `card`). A box that fits isn't trimmed, and one that
-  doesn't loses no more height and depth than it must (`volume`).
+  Blocks keep 8 mm from the sides (`sheet`, `card`).
+- **The card has the buildings that were asked for.** A building's boxes have the width, depth,
+  height and position on its dials, and a twin is their reflection (`massing`). A box loses no more
+  than it must to fit, and loses height before depth (`volume`). All that's left of every box is
+  built, and nothing else is (`design`, `sheet`, `plan`).
+- **The folds and slits are the ones that those blocks need.** Each strip is one unbroken run of
+  panels, hinged at its creases (`folds`). There's a fold line just where there's a crease, and it
+  points the same way, but there's none at the foot of a doorway or an ornament. Two strips are slit
+  apart just where their panels lie in different planes (`template`).
 - **A window is omitted if it would leave a strip too thin.** Every window that's cut has the chosen
-  width of flat wall all round it, with no crease or other cutout there. The sheet accepts every
-  window that has that room and is within the card's margins (`sheet`, `promises`).
+  width of flat wall all round it, with no crease, slit or other cutout there. A doorway or an
+  ornament has that on three sides, and its foot is on a crease (`promises`).
+- **Nothing is omitted needlessly, or lost.** Each cutout that's proposed is either cut or listed as
+  omitted (`plan`). It's omitted only if it lacks that room, is in the card's margin, or would poke
+  out of the shut card (`promises`).
+- **Nothing is cut or folded near the greeting.** Every crease, slit and cutout is at least 13 mm
+  behind the line that it's written on, and its type is at most 10 mm (`promises`, `design`).
 
-These are **only tested**.
+The proofs stop at the lists of panels, folds and slits, and at the cutouts' bounding boxes. They
+don't cover SVG or any view, and don't say that the code never panics. These are **only tested**.
 
-- That the dials give the right boxes, that each box reaches the right strips, and where windows are
-  proposed.
-- That the template's lines make the card. A model that knows nothing of blocks (`paper_model.tests`)
-  folds the templates of generated cities. It checks that each shuts inside the card, that it's slit
-  just where the paper parts, and that no slit, fold or cutout comes too near a cutout.
+- That the lines which are printed and downloaded make the card. `tracing.tests` reads them back
+  from the SVG, and a model that knows nothing of blocks (`paper_model.tests`) folds them. It checks
+  that the card has the buildings' shape and shuts, that it's slit just where the paper parts, that
+  no fold is scored twice, and that each cutout is in its place, has its room, and is cut free or
+  left joined as it should be. That's done to the files of generated cities, and to the page's own
+  printout and download of one city, on every size of card and both sides of the paper.
+- That the printout is at its true size, fits A4 and Letter, and matches its key.
+- That the preview draws each strip unbroken and with its holes, and wholly under the shut cover
+  (`scene.tests` for generated cities and viewpoints, and `preview.tests` for the page).
+- How a building's tiers step back, that no block is under 3 mm, and where cutouts are proposed.
 - That each cutout's shape stays within its bounding box.
-- All that the page draws and does: the preview, the side view, the notes, the size and lines of the
-  printout and the download, dragging, undo, saving and links.
+- That the greeting's letters fit the sheet. Their widths are estimated, so a font or a script
+  that's much wider than those tested could overflow.
+- All else that the page draws and does: the side view, the notes, dragging, undo, saving and links.
+
+These are **checked at run time**: the limits on the dials, the thinnest strip, the greeting's
+length and the number of buildings, whenever a saved city or a link is read.
 
 ## Choices that the brief left open
 
