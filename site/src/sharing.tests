@@ -1,4 +1,6 @@
 import test_tabs { BrowserTab, css, open_tab }
+import ./cities { City }
+import ./link
 
 with test_tabs
 
@@ -31,6 +33,18 @@ test "changing a linked city saves it, and Undo still leads back to the friend's
   expect (friend.value("Height"), friend.value("Depth")) == ("45", "24")
   friend.click("Undo")
   expect friend.value("Height") == "72"
+}
+
+test "a city that a link replaced in another tab can be brought back" {
+  own = open_tab("/")
+  own.type("Height", "72")
+  other = open_tab("/#{link.encode(City.castle.design())}")
+  other.type("Depth", "30")
+  other.close()
+  expect own.value("Height") == "93" and own.is_disabled("Undo")
+  own.click("Start from")
+  own.click("My earlier city 1")
+  expect own.value("Height") == "72"
 }
 
 test "a damaged link says so" {
