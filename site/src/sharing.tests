@@ -1,5 +1,7 @@
-import test_tabs { BrowserTab, css, open_tab }
+import test_tabs { BrowserTab, css, open_tab, role }
+import ./building { Building }
 import ./cities { City }
+import ./design { Design }
 import ./link
 
 with test_tabs
@@ -45,6 +47,72 @@ test "a city that a link replaced in another tab can be brought back" {
   own.click("Start from")
   own.click("My earlier city 1")
   expect own.value("Height") == "72"
+}
+
+type Step = adjust | take_link | look_at_link | bring_back | undo | reload
+type Steps = List<(Bool, Step)> where it.size <= 6
+
+// Each city is one tower, and no two have the same height.
+fn link_to(height: Int) -> Text {
+  tower = Building { kind: :tower, width: 12, height, depth: 6 }
+  "/#{link.encode(Design { buildings: [tower] })}"
+}
+
+// The heights of the saved city, and of all that a new tab can bring back.
+fn heights_on_offer() -> List<Text> {
+  tab = open_tab("/")
+  var heights: List<Text> = [tab.value("Height")]
+  for name in earlier_cities(tab) {
+    tab.click("Start from")
+    tab.click(name)
+    heights.push(tab.value("Height"))
+  }
+
+  heights
+}
+
+fn earlier_cities(tab: BrowserTab) -> List<Text> {
+  tab.click("Start from")
+  names = tab.texts(role(:menuitem)).filter(name => name.starts_with("My earlier city"))
+  tab.press("escape")
+  names
+}
+
+test "whatever two tabs do, no city is lost to a link or to one that's brought back" (
+  steps: Steps,
+) {
+  set_time_limit(120s)
+  tabs = [open_tab(link_to(6)), open_tab("/")]
+  tabs[0].type("Height", "9")
+  var replaced = List<Text>()
+  for i, (is_first, step) in steps {
+    tab = tabs[if is_first { 0 } else { 1 }]
+    (before, height) = (tab.value("Height"), 12 + 6 * i)
+    match step {
+      :adjust => tab.type("Height", "{height}")
+      :take_link => {
+        tab.visit(link_to(height))
+        tab.type("Height", "{height + 3}")
+        replaced.push(before)
+      }
+      :look_at_link => {
+        tab.visit(link_to(height))
+        tab.click("Back to my city")
+        expect tab.value("Height") == before
+      }
+      :bring_back => if earlier_cities(tab).last() is some(name) {
+        tab.click("Start from")
+        tab.click(name)
+        replaced.push(before)
+      }
+      :undo => tab.press("ctrl+z")
+      :reload => tab.reload()
+    }
+  }
+
+  for tab in tabs { tab.close() }
+  on_offer = heights_on_offer()
+  expect replaced.all(height => on_offer.has(height))
 }
 
 test "a damaged link says so" {
