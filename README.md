@@ -86,8 +86,8 @@ length and the number of buildings, whenever a saved city or a link is read.
 - Where buildings overlap, the one that's further forward supports the taller one behind it.
 - Trimming takes height before depth. It leaves the dials alone, so a building grows back when
   there's room.
-- A city that's opened from a link replaces the saved one only when it's changed, and Undo brings
-  the saved one back until the page is closed or reloaded.
+- A city that's opened from a link replaces the saved one only when it's changed. The saved one is
+  then kept under **Start from**, and so is a city that you leave for one of those.
 
 ## Stet's parts
 

@@ -29,7 +29,7 @@ pub view LinkNotice() {
     if studio.linked is none {
       "That link is damaged, so its city can't be shown."
     } else {
-      "This city came from a link. If you change it, it replaces the one that's saved here."
+      "This city came from a link. If you change it, your own moves to the “Start from” menu."
     }
     <button class="small" on.click={studio.leave_link()}>"Back to my city"</button>
   </p>

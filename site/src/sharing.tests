@@ -1,3 +1,4 @@
+import random
 import test_tabs { BrowserTab, css, open_tab, role }
 import ./building { Building }
 import ./cities { City }
@@ -49,8 +50,19 @@ test "a city that a link replaced in another tab can be brought back" {
   expect own.value("Height") == "72"
 }
 
+test "a city is kept once however often it's replaced, and the sample isn't kept" {
+  tab = open_tab(link_to(6))
+  tab.type("Height", "9")
+  expect earlier_cities(tab).is_empty()
+  for _ in 0..2 {
+    tab.visit(link_to(6))
+    tab.type("Height", "9")
+  }
+
+  expect earlier_cities(tab) == ["My earlier city 1"]
+}
+
 type Step = adjust | take_link | look_at_link | bring_back | undo | reload
-type Steps = List<(Bool, Step)> where it.size <= 6
 
 // Each city is one tower, and no two have the same height.
 fn link_to(height: Int) -> Text {
@@ -78,21 +90,21 @@ fn earlier_cities(tab: BrowserTab) -> List<Text> {
   names
 }
 
-test "whatever two tabs do, no city is lost to a link or to one that's brought back" (
-  steps: Steps,
-) {
+test "whatever two tabs do, no city is lost to a link or to one that's brought back" {
   set_time_limit(120s)
-  tabs = [open_tab(link_to(6)), open_tab("/")]
-  tabs[0].type("Height", "9")
+  var dice = random.new(each(0..4))
+  first = open_tab(link_to(6))
+  first.type("Height", "9")
+  tabs = [first, open_tab("/")]
   var replaced = List<Text>()
-  for i, (is_first, step) in steps {
-    tab = tabs[if is_first { 0 } else { 1 }]
-    (before, height) = (tab.value("Height"), 12 + 6 * i)
-    match step {
+  for height in 12..=120 by 3 {
+    tab = tabs[dice.below(2)]
+    before = tab.value("Height")
+    match Step.all[dice.below(Step.all.size)] {
       :adjust => tab.type("Height", "{height}")
       :take_link => {
         tab.visit(link_to(height))
-        tab.type("Height", "{height + 3}")
+        tab.type("Depth", "9")
         replaced.push(before)
       }
       :look_at_link => {
@@ -112,7 +124,7 @@ test "whatever two tabs do, no city is lost to a link or to one that's brought b
 
   for tab in tabs { tab.close() }
   on_offer = heights_on_offer()
-  expect replaced.all(height => on_offer.has(height))
+  expect replaced.size > 0 and replaced.all(height => on_offer.has(height))
 }
 
 test "a damaged link says so" {

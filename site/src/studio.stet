@@ -19,6 +19,10 @@ var gesture: Gesture? = none
 
 live saved = storage.slot("city", City.old_town.design(), on.outside_change: forget_history())
 
+// Undo doesn't outlast a tab, so a saved city that gives way to a linked one is also kept here.
+live shelf = storage.slot("earlier_cities", List<Design>())
+pub live earlier_cities = @shelf.value
+
 // A city that's in the address is shown in place of the saved one, until it's changed.
 pub live linked = link.decode(router.fragment())
 pub live design = @linked else @saved.value
@@ -36,11 +40,20 @@ pub live can_redo = @linked is none and @history.can_redo()
 
 pub fn change(next: Design, part_of: Gesture? = none) {
   if next == @design { return }
-  if @linked is not none { @history.record(@saved.value) }
+  if @linked is not none {
+    shelve_saved_city()
+    @history.record(@saved.value)
+  }
+
   if part_of is none or part_of != @gesture { @history.record(@design) }
   @gesture = part_of
   @saved.set(next)
   leave_link()
+}
+
+fn shelve_saved_city() {
+  city = @saved.found else return
+  @shelf.change(cities => if not cities.has(city) { cities.push(copy city) })
 }
 
 pub fn leave_link() {
@@ -77,6 +90,12 @@ pub fn remove_selected() {
 pub fn start_from(city: City) {
   select(0)
   change(Design { ..city.design(), greeting: @design.greeting, gap: @design.gap })
+}
+
+pub fn bring_back(city: Design) {
+  shelve_saved_city()
+  select(0)
+  change(city)
 }
 
 pub fn surprise_me() {

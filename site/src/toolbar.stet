@@ -51,5 +51,8 @@ view CityMenu() {
     for city in City.all {
       <menus.MenuItem on.click={studio.start_from(city)}>{city.label}</menus.MenuItem>
     }
+    for i, city in studio.earlier_cities key i {
+      <menus.MenuItem on.click={studio.bring_back(city)}>"My earlier city {i + 1}"</menus.MenuItem>
+    }
   </menus.Menu>
 }
