@@ -42,6 +42,27 @@ test "an arcade's doorways reach the ground, and fall away from its lean" {
     == [(-19, -9, 0, 10), (-5, 5, 0, 15), (9, 19, 0, 20)]
 }
 
+test "an arcade's twin leans the other way" {
+  arcade = Building { kind: :arch, width: 48, height: 24, depth: 12, parts: 3, lean: 100 }
+  twins = Building { ..arcade, position: 45, has_twin: true }
+  expect standing(Plan(Design { buildings: [twins] }).sheet.cutouts) == [
+    (26, 36, 0, 10), (40, 50, 0, 15), (54, 64, 0, 20),
+    (-64, -54, 0, 20), (-50, -40, 0, 15), (-36, -26, 0, 10),
+  ]
+}
+
+test "an arcade that has joined its twin leans as its dial says in its own half" {
+  arcade = Building { kind: :arch, width: 48, height: 24, depth: 12, parts: 5, has_twin: true }
+  for (position, lean, tops) in [
+    (12, 100, [20, 15, 10, 15, 20]),
+    (12, -100, [10, 15, 20, 15, 10]),
+    (-12, 100, [10, 15, 20, 15, 10]),
+  ] {
+    plan = Plan(Design { buildings: [Building { ..arcade, position, lean }] })
+    expect plan.sheet.cutouts.map(doorway => doorway.top()) == tops
+  }
+}
+
 test "arches that don't fit don't spill onto a twin" {
   arcade = Building {
     kind: :arch,
