@@ -94,9 +94,24 @@ test "a spire is as tall as its roof and the card allow" {
 }
 
 test "a city of twins is symmetrical, down to its windows" (design: Design) {
-  twins = design.buildings.map(building => Building { ..building, has_twin: true, lean: 0 })
+  twins = design.buildings.map(building => Building { ..building, has_twin: true })
   cutouts = Plan(Design { ..design, buildings: twins }).sheet.cutouts
   for cutout in cutouts {
     expect cutouts.has(Cutout { ..cutout, left: -cutout.right, right: -cutout.left })
+  }
+}
+
+test "a twin that stands apart is a reflection, and leaves its building as it was" (
+  building: Building,
+  design: Design,
+) {
+  single = Building { ..building, has_twin: false, width: min(building.width, 60) }
+  apart = single.turned(:position, each(-1, 1) * (single.width / 2 + 6))
+  alone = Plan(Design { ..design, buildings: [apart] }).sheet.cutouts
+  both = Plan(Design { ..design, buildings: [Building { ..apart, has_twin: true }] }).sheet.cutouts
+  expect both.size == 2 * alone.size
+  for cutout in alone {
+    expect both.has(cutout)
+    expect both.has(Cutout { ..cutout, left: -cutout.right, right: -cutout.left })
   }
 }
