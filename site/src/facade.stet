@@ -79,12 +79,23 @@ fn Facade.doorway(self, x: Int, width: Int, bay: Int) -> Cutout {
   base = bases.max() else 0
   is_level = bases.all(other => other == base)
   sill = if is_level { base } else { base + @sheet.gap }
-  height = (@volume.top - @attic() - sill) * percent_tall(bay, @arch_count(), @building.lean) / 100
+  height = (@volume.top - @attic() - sill) * @percent_tall(bay) / 100
   @cutout(if is_level { :doorway } else { :window }, :arched, x, width, sill, max(smallest, height))
 }
 
+// Twins lean opposite ways. If they've joined into one arcade, each has half of its bays.
+fn Facade.percent_tall(self, bay: Int) -> Int {
+  (count, lean) = (@arch_count(), @building.lean)
+  if not @building.has_twin { return slope(bay, count, lean) }
+  lean_on_right = if @building.position < 0 { -lean } else { lean }
+  if @volume.left > 0 { return slope(bay, count, lean_on_right) }
+  if @volume.right < 0 { return slope(bay, count, -lean_on_right) }
+  bays_from_middle = max(bay, count - 1 - bay) - count / 2
+  slope(bays_from_middle, (count + 1) / 2, lean_on_right)
+}
+
 // An arcade is tallest on the side that it leans to, and falls by up to half.
-fn percent_tall(bay: Int, count: Int, lean: Int) -> Int {
+fn slope(bay: Int, count: Int, lean: Int) -> Int {
   if count == 1 { return 100 }
   bays_away = if lean < 0 { bay } else { count - 1 - bay }
   100 - lean.abs() * bays_away / (2 * (count - 1))
