@@ -79,6 +79,16 @@ test "arches that don't fit don't spill onto a twin" {
   expect plan.crowded_arcades.has(0)
 }
 
+test "a window that overhangs its tier leaves room for its twin's" {
+  // The top tier runs from 3 to 9 mm right of the middle, and is flush with the wall.
+  tower = Building { ..house, position: 12, height: 90, depth: 27, parts: 3, lean: -100 }
+  twins = Building { ..tower, has_twin: true, window_width: 12 }
+  wall = Building { kind: :terrace, width: 48, height: 90, depth: 21 }
+  cutouts = Plan(Design { buildings: [twins, wall] }).sheet.cutouts
+  expect standing(cutouts.filter(cutout => cutout.front == wall.depth))
+    == [(2, 14, 75, 87), (-14, -2, 75, 87)]
+}
+
 test "a doorway over a step is raised clear of it" {
   gate = Building { kind: :arch, width: 36, height: 36, depth: 12 }
   step = Building { kind: :stairs, width: 12, height: 6, depth: 24 }
