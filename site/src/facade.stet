@@ -32,11 +32,12 @@ pub fn Facade.windows(self) -> List<Cutout> {
   height = (@volume.top - base - 2 * gap).clamp(width, @window_height())
   rows = max(1, (@volume.top - base - gap) / (height + gap))
   first_sill = (base + @volume.top + gap - rows * (height + gap)) / 2
+  columns = @fill_row(width).map(x => @clear_of_twin(x, width))
 
   var found = List<Cutout>()
   for row in 0..rows {
     sill = first_sill + row * (height + gap)
-    for x in @fill_row(width) {
+    for x in columns {
       if @shows(x, sill + height / 2) {
         found.push(@cutout(:window, shape, x, width, sill, height))
       }
@@ -44,6 +45,13 @@ pub fn Facade.windows(self) -> List<Cutout> {
   }
 
   found
+}
+
+// A window that overhangs its tier could crowd out its twin's, so it moves away from the middle.
+fn Facade.clear_of_twin(self, x: Int, width: Int) -> Int {
+  if not @building.has_twin or x == 0 { return x }
+  nearest = (width + @pier()) / 2
+  if x > 0 { max(x, nearest) } else { min(x, -nearest) }
 }
 
 fn Facade.window_height(self) -> Int {
