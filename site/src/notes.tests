@@ -4,6 +4,7 @@ import ./plan { Plan }
 
 const tower = Building { kind: :tower, width: 24, height: 60, depth: 15 }
 const terrace = Building { kind: :terrace, width: 60, height: 18, depth: 30 }
+const gate = Building { kind: :arch, width: 72, height: 36, depth: 12 }
 
 fn notes_on_first(buildings: List<Building>) -> List<Text> {
   design = Design { card: :a6, buildings }
@@ -33,4 +34,20 @@ test "a building is told what there was no room for" {
   slim = Building { ..tower, width: 12, height: 30, windows: :square, window_width: 8 }
   expect notes_on_first([slim])[1..] == ["2 windows omitted, to leave no strip under 3 mm."]
   expect notes_on_first([Building { ..tower, parts: 6 }])[1..] == ["Too small for all 6 tiers."]
+}
+
+test "a spire with no roof to be cut from, and no room to stand, is missed" {
+  tallest = Building { ..tower, width: 36, height: 99, depth: 6, parts: 2, roof: :spire }
+  expect notes_on_first([tallest])[1..]
+    == ["Roof ornaments trimmed or left off, or they'd poke out."]
+}
+
+test "an arch that was raised over a step, and then omitted, is still called an arch" {
+  step = Building { kind: :stairs, width: 12, height: 30, depth: 24 }
+  expect notes_on_first([gate, step])[1..] == ["1 arch omitted, to leave no strip under 3 mm."]
+}
+
+test "a gate is told why it has no arch, when a tower stands before the middle of it" {
+  expect notes_on_first([gate, Building { ..tower, width: 12 }])[1..]
+    == ["No arches, because their places are covered or off the card."]
 }
