@@ -51,3 +51,26 @@ test "a gate is told why it has no arch, when a tower stands before the middle o
   expect notes_on_first([gate, Building { ..tower, width: 12 }])[1..]
     == ["No arches, because their places are covered or off the card."]
 }
+
+test "the notes name whatever a building asked for and didn't get, and nothing else" (
+  design: Design,
+) {
+  plan = Plan(design)
+  for owner, building in design.buildings {
+    notes = notes_on(owner, design, plan)
+    if notes[0].is_warning { continue }  // None of the building is on the card.
+    cut = plan.sheet.cutouts.filter(cutout => cutout.owner == owner)
+    for (word, was_asked_for, is_there) in [
+      ("window", building.windows != :blank, cut.any(cutout => cutout.role == :window)),
+      ("arch", building.kind == :arch, cut.any(cutout => cutout.shape == :arched)),
+      ("ornament", building.roof != :flat, cut.any(cutout => cutout.role == :crown)),
+    ] {
+      is_named = notes[1..].any(note => note.text.contains(word))
+      expect if was_asked_for { is_there or is_named } else { not is_named }
+    }
+
+    if plan.omitted.any(cutout => cutout.owner == owner) {
+      expect notes.any(note => note.text.contains("omitted") or note.text.contains("left off"))
+    }
+  }
+}
