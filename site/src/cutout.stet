@@ -8,7 +8,7 @@ pub type Role = window | doorway | crown
 pub type Shape = square | arched | pointed | round | gable | spire | dome
 
 // `left`, `right`, `low` and `high` are its bounds on the flat sheet. `front` is how far from the
-// backdrop the wall that it belongs to stands.
+// backdrop the wall that it belongs to stands. A doorway that `is_raised` is cut as a window.
 pub data Cutout {
   owner: Int,
   role: Role,
@@ -18,6 +18,7 @@ pub data Cutout {
   right: Int,
   low: Int,
   high: Int,
+  is_raised: Bool = false,
 } where left < right and low < high
 
 // Whether it comes closer than `gap` to the part of the sheet between `left` and `right`.

@@ -8,6 +8,7 @@ import ./volume { Volume }
 
 // Nothing smaller than this is worth cutting.
 const smallest = 4
+const lowest_crown = 3
 
 // The front of one trimmed volume, on the sheet that it was settled into.
 pub data Facade { sheet: read Sheet, building: Building, volume: Volume }
@@ -88,7 +89,8 @@ fn Facade.doorway(self, x: Int, width: Int, bay: Int) -> Cutout {
   is_level = bases.all(other => other == base)
   sill = if is_level { base } else { base + @sheet.gap }
   height = (@volume.top - @attic() - sill) * @percent_tall(bay) / 100
-  @cutout(if is_level { :doorway } else { :window }, :arched, x, width, sill, max(smallest, height))
+  doorway = @cutout(:doorway, :arched, x, width, sill, max(smallest, height))
+  if is_level { doorway } else { Cutout { ..doorway, role: :window, is_raised: true } }
 }
 
 // Twins lean opposite ways. If they've joined into one arcade, each has half of its bays.
@@ -113,7 +115,7 @@ fn slope(bay: Int, count: Int, lean: Int) -> Int {
 pub fn Facade.crowns(self) -> List<Cutout> {
   (shape, width, _) = @crown_style() else return []
   @crown_places().map(x => {
-    height = max(smallest - 1, min(@crown_height(x), @headroom()))
+    height = max(lowest_crown, min(@crown_height(x), @headroom()))
     @cutout(:crown, shape, x, width, @volume.top, height)
   })
 }
@@ -130,7 +132,7 @@ fn Facade.crown_places(self) -> List<Int> {
 fn Facade.crown_height(self, x: Int) -> Int {
   (_, width, wanted) = @crown_style() else return 0
   roof = @blocks_around(x, width).map(block => block.depth()).min() else 0
-  min(wanted, roof - @sheet.gap)
+  max(lowest_crown, min(wanted, roof - @sheet.gap))
 }
 
 fn Facade.headroom(self) -> Int { @sheet.card.reach - @volume.top - @volume.front }
@@ -143,7 +145,7 @@ fn Facade.crown_style(self) -> (Shape, Int, Int)? {
     :spire => (:spire, min(widest, 12), 18)
     :dome => (:dome, min(widest, 24), min(widest, 24) * 5 / 6)
     :gables => (:gable, min(widest, 12), 7)
-    :battlements => (:square, smallest, smallest - 1)
+    :battlements => (:square, smallest, lowest_crown)
   }
 }
 

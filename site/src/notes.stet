@@ -1,4 +1,5 @@
 // Tells a building's maker what the sheet made of it.
+import ./building { Building }
 import ./cutout { Cutout, Role }
 import ./design { Design }
 import ./massing
@@ -73,18 +74,22 @@ fn trims(owner: Int, design: Design, plan: Plan) -> List<Text> {
 }
 
 fn omissions(owner: Int, design: Design, plan: Plan) -> List<Text> {
+  building = design.buildings[owner]
   var found = List<Text>()
   for role in Role.all {
-    count = plan.omitted.count(cutout => {
-      cutout.owner == owner and cutout.role == role and not is_trimmed_away(cutout, design)
-    })
-
+    (one, many) = nouns(role)
+    omitted = plan.omitted.filter(cutout => is_meant_as(cutout, owner, role))
+    count = omitted.count(cutout => not is_trimmed_away(cutout, design))
     if count > 0 {
-      found.push("{counted(role, count)} omitted, to leave no strip under {design.gap} mm.")
+      found.push("{count.with_noun(one, many)} omitted, to leave no strip under {design.gap} mm.")
+    }
+
+    is_any_cut = plan.sheet.cutouts.any(cutout => is_meant_as(cutout, owner, role))
+    if asks_for(building, role) and omitted.is_empty() and not is_any_cut {
+      found.push("No {many}, because their places are covered or off the card.")
     }
   }
 
-  building = design.buildings[owner]
   lacks_tiers = building.kind != :arch and massing.tier_count(building) < building.parts
   if lacks_tiers or plan.crowded_arcades.has(owner) {
     found.push("Too small for all {building.parts} {building.kind.parts.lower_ascii()}.")
@@ -97,10 +102,21 @@ fn is_trimmed_away(cutout: Cutout, design: Design) -> Bool {
   cutout.role == :crown and cutout.top() + cutout.front > design.card.reach
 }
 
-fn counted(role: Role, count: Int) -> Text {
+// To its maker, a raised doorway is still an arch.
+fn is_meant_as(cutout: Cutout, owner: Int, role: Role) -> Bool {
+  cutout.owner == owner and role == if cutout.is_raised { Role.doorway } else { cutout.role }
+}
+
+fn asks_for(building: Building, role: Role) -> Bool {
   match role {
-    :window => count.with_noun("window", "windows")
-    :doorway => count.with_noun("arch", "arches")
-    :crown => count.with_noun("roof ornament", "roof ornaments")
+    :window => building.windows != :blank
+    :doorway => building.kind == :arch
+    :crown => building.roof != :flat
   }
+}
+
+table nouns(role: Role) -> (Str, Str) {
+  :window  => ("window", "windows")
+  :doorway => ("arch", "arches")
+  :crown   => ("roof ornament", "roof ornaments")
 }
