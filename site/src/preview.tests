@@ -99,6 +99,14 @@ test "a twin follows the pointer too" {
   expect tab.value("Position") == "48"
 }
 
+test "a building that has joined its twin follows the pointer, and doesn't run from it" {
+  tab = open_one_tower()
+  tab.click("Mirror twin")
+  tab.type("Position", "12")
+  drag(tab, 15.0, 24.0)
+  expect tab.value("Position") == "21"
+}
+
 test "a click picks a building without moving it, and brings back its dials" {
   tab = open_one_tower()
   tab.click("Add stairs")
