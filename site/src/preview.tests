@@ -107,6 +107,34 @@ test "a building that has joined its twin follows the pointer, and doesn't run f
   expect tab.value("Position") == "21"
 }
 
+test "whichever half of a pair is held, by a wall or a roof, its outer edge follows the pointer" {
+  set_time_limit(120s)
+  tab = open_tab("/")
+  tab.type("Opening", "90")
+  tab.resize(each(1280, 900), 800)
+
+  // These stand apart, touch and overlap, and the last two lean across the middle.
+  for (position, lean) in [(36, 0), (-24, 0), (9, 0), (-9, 0), (3, -100), (-3, 100)] {
+    single = Building { kind: :terrace, position, width: 48, height: 30, depth: 24, parts: 2, lean }
+    pair = Design { buildings: [Building { ..single, has_twin: true }] }
+    for (side, is_by_roof) in [(-1, false), (-1, true), (1, false), (1, true)] {
+      show(tab, pair)
+      before = pair.volumes().max_by(volume => (volume.top, volume.right)) else panic("it's blank")
+      x = F64(side * (before.right - 3))
+      (up, forward) = if is_by_roof { (30.0, 9.0) } else { (24.0, F64(before.front)) }
+      (from, to) = (Camera {}.project(x, up, forward), Camera {}.project(x + 6.0, up, forward))
+      tab.point_at(css(".preview"), from.x, from.y)
+      tab.pointer_down()
+      tab.point_at(css(".preview"), to.x, to.y)
+      tab.pointer_up()
+
+      moved = pair.buildings[0].turned(:position, tab.value("Position").to_int() else 0)
+      after = Design { buildings: [moved] }.volumes().max_by(volume => (volume.top, volume.right))
+      expect (position, side, after?.right) == (position, side, before.right + 6 * side)
+    }
+  }
+}
+
 test "a click picks a building without moving it, and brings back its dials" {
   tab = open_one_tower()
   tab.click("Add stairs")
