@@ -32,6 +32,18 @@ pub fn Camera.place(self, plane: Plane, on_sheet: Point) -> Point {
   @project(on_sheet.x, up, forward)
 }
 
+// How far right of the card's middle a point on the screen is, if it's on a panel in `plane`.
+pub fn Camera.across_at(self, plane: Plane, on_screen: Point) -> F64 {
+  (origin, along) = (@place(plane, Point(0.0, 0.0)), @place(plane, Point(0.0, 1.0)))
+  area(origin, along, on_screen) / area(origin, along, @place(plane, Point(1.0, 0.0)))
+}
+
+// The area of the parallelogram on these corners. Its sign is the side of `a` to `b` that `c` is
+// on.
+fn area(a: Point, b: Point, c: Point) -> F64 {
+  (b.x - a.x) * (c.y - a.y) - (b.y - a.y) * (c.x - a.x)
+}
+
 // `place` as an SVG transform.
 pub fn Camera.transform(self, plane: Plane) -> Text {
   origin = @place(plane, Point(0.0, 0.0))

@@ -1,3 +1,4 @@
+import ./folds { Plane }
 import ./polygon { Point }
 
 fn is_near(a: Point, b: Point) -> Bool { (a.x - b.x).abs() + (a.y - b.y).abs() < 0.001 }
@@ -21,4 +22,10 @@ test "a wall and its roof stay joined at every angle" {
 test "the cover comes into view as the backdrop passes the line of sight" {
   expect Camera { turn: 0.0, tilt: 20.0, opening: 21.0 }.sees_inside()
   expect not Camera { turn: 0.0, tilt: 20.0, opening: 19.0 }.sees_inside()
+}
+
+test "a point on the screen is traced back to its place across a wall or a roof" {
+  camera = Camera { turn: each(-60.0, 0.0, 13.0), opening: each(45.0, 90.0) }
+  plane = each(Plane.upright(12), Plane.level(30))
+  expect (camera.across_at(plane, camera.place(plane, Point(-7.0, 18.0))) + 7.0).abs() < 0.001
 }

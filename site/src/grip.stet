@@ -1,6 +1,11 @@
 // Dragging in the preview, which moves a building or walks round the card.
+import ./building { Building }
 import ./camera { Camera }
+import ./folds { Plane }
 import ./inspector
+import ./massing
+import ./opening
+import ./polygon { Point }
 import ./scene { Face }
 import ./studio
 
@@ -12,7 +17,8 @@ type Held = table_top(Camera) | building(index: Int, position: Int, height: Int,
 
 data Grip { pointer: Int, x: F64, y: F64, held: Held, has_moved: Bool = false }
 
-pub var viewpoint = Camera {}
+var viewpoint = Camera {}
+pub live camera = Camera { ..@viewpoint, opening: F64(opening.degrees) }
 pub live frame = @viewpoint.frame(studio.design.card)
 
 var grip: Grip? = none
@@ -24,18 +30,41 @@ pub fn touch(face: Face) { @touched = face }
 pub fn press(event: PointerEvent) {
   face = @touched.take()
   if event.button != 0 { return }
-  held = pick_up(face) else Held.table_top(@viewpoint)
+  held = pick_up(face, point_of(event)) else Held.table_top(@viewpoint)
   @grip = Grip { pointer: event.id, x: event.client_x, y: event.client_y, held }
 }
 
-fn pick_up(pressed: Face?) -> Held? {
+fn pick_up(pressed: Face?, at: Point) -> Held? {
   face = try pressed
   index = try face.owner
   studio.select(index)
   inspector.show_buildings()
   building = studio.design.buildings[index]
-  is_twin = building.has_twin and (face.left < 0) != (building.position < 0)
+  is_twin = is_on_twin(building, face.plane, @camera.across_at(face.plane, at))
   Held.building(index, building.position, building.height, is_twin)
+}
+
+// Twins may have joined into one face, and a tier may lean across the middle. So this goes by
+// where the press was, and by the side that its tier is on.
+fn is_on_twin(building: Building, plane: Plane, x: F64) -> Bool {
+  if not building.has_twin { return false }
+  tiers = massing.tiers(building, 0).filter_map(tier => tier.trimmed(studio.design.card))
+  tier = tiers.first_where(tier => plane == :upright(tier.front) or plane == :level(tier.top))
+    else panic("a building's faces are its tiers' fronts and roofs")
+  (x < 0.0) != (tier.left + tier.right < 0)
+}
+
+// The frame is centered in the picture, and as large as will fit.
+fn millimeters_per_pixel(event: PointerEvent) -> F64 {
+  max(@frame.width() / event.width, @frame.height() / event.height)
+}
+
+fn point_of(event: PointerEvent) -> Point {
+  scale = millimeters_per_pixel(event)
+  Point(
+    (@frame.left + @frame.right) / 2.0 + (event.x - event.width / 2.0) * scale,
+    (@frame.low + @frame.high) / 2.0 + (event.y - event.height / 2.0) * scale,
+  )
 }
 
 pub fn follow(event: PointerEvent) {
@@ -50,7 +79,7 @@ pub fn follow(event: PointerEvent) {
       @viewpoint.tilt = (from.tilt + down / 4.0).clamp(5.0, 60.0)
     }
     :building(index, position, height, is_twin) => {
-      scale = max(@frame.width() / event.width, @frame.height() / event.height)
+      scale = millimeters_per_pixel(event)
       (right, rise) = @viewpoint.move_on_wall(across * scale, down * scale)
       move(index, position + (if is_twin { -right } else { right }), height + rise)
     }

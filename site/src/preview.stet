@@ -1,14 +1,11 @@
 // The folded card, standing on a table.
-import ./camera { Camera }
 import ./folds { Plane }
 import ./grip
-import ./opening
 import ./scene { Face, Scene }
 import ./studio
 
-live camera = Camera { ..grip.viewpoint, opening: F64(opening.degrees) }
-live sees_inside = @camera.sees_inside()
-live is_from_right = @camera.turn >= 0.0
+live sees_inside = grip.camera.sees_inside()
+live is_from_right = grip.camera.turn >= 0.0
 live scene = Scene(studio.plan.sheet)
 live faces = @scene.back_to_front(@is_from_right, @sees_inside)
 
@@ -39,7 +36,7 @@ view PaperFace(face: Face) {
     class="face"
     class.built={face.owner is not none}
     class.selected={face.owner is not none and face.owner == studio.selected}
-    transform={@camera.transform(face.plane)}
+    transform={grip.camera.transform(face.plane)}
     style.--light="{brightness(face.plane)}%"
     on.pointerdown={grip.touch(face)}
   >
@@ -67,7 +64,7 @@ view Cover(plane: Plane) {
   <rect
     class="cover"
     class.ground={plane is :level(_)}
-    transform={@camera.transform(plane)}
+    transform={grip.camera.transform(plane)}
     x={-@side}
     y={if plane is :level(_) { -@leaf } else { 0 }}
     width={2 * @side}
@@ -78,7 +75,7 @@ view Cover(plane: Plane) {
 view Greeting() {
   <text
     class="greeting"
-    transform="{@camera.transform(:level(0))} scale(1 -1)"
+    transform="{grip.camera.transform(:level(0))} scale(1 -1)"
     y={studio.design.greeting_line()}
     font-size={studio.design.greeting_size()}
   >

@@ -114,8 +114,8 @@ test "whichever half of a pair is held, by a wall or a roof, its outer edge foll
   tab.resize(each(1280, 900), 800)
 
   // These stand apart, touch and overlap, and the last two lean across the middle.
-  for (position, lean) in [(36, 0), (-24, 0), (9, 0), (-9, 0), (3, -100), (-3, 100)] {
-    single = Building { kind: :terrace, position, width: 48, height: 30, depth: 24, parts: 2, lean }
+  for (position, lean) in [(45, 0), (-36, 0), (9, 0), (-9, 0), (3, -100), (-3, 100)] {
+    single = Building { kind: :terrace, position, width: 72, height: 30, depth: 24, parts: 2, lean }
     pair = Design { buildings: [Building { ..single, has_twin: true }] }
     for (side, is_by_roof) in [(-1, false), (-1, true), (1, false), (1, true)] {
       show(tab, pair)

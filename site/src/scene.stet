@@ -7,7 +7,7 @@ import ./sheet { Sheet }
 import ./template { Fold, Slit, fold_lines, slits }
 
 // A piece of paper, the shadows on it and its edges, as SVG paths in the sheet's coordinates.
-pub data Face { plane: Plane, owner: Int?, left: Int, paper: Text, shadows: Text, edges: Text }
+pub data Face { plane: Plane, owner: Int?, paper: Text, shadows: Text, edges: Text }
 
 pub type Scene { strips: List<List<Face>> }
 
@@ -22,7 +22,6 @@ fn face(piece: Piece, casters: [Piece], cuts: [Slit], folds: [Fold]) -> Face {
   Face {
     plane: piece.panel.plane,
     owner: piece.panel.owner,
-    left: piece.left,
     paper: closed_path(piece.rings),
     shadows: closed_path(shadows_on(piece, casters)),
     edges: rims + slit_edges(piece, cuts) + folded_edges(piece, folds),

@@ -37,7 +37,7 @@ test "each strip is drawn unbroken from edge to edge, however far the card is op
   camera = Camera { turn: F64(turn), opening: F64(opening) }
   leaf = F64(design.card.leaf)
   for faces in Scene(Plan(design).sheet).strips {
-    x = F64(faces[0].left)
+    x = corners(faces[0].paper)[0].x
     var reached = camera.project(x, 0.0, leaf)
     for face in faces {
       // A face's path begins by going up its left side.
