@@ -73,6 +73,10 @@ test "a link reads back, unless it's cut short" (design: Design) {
   expect decode(code.first_bytes(code.size - 2)) is none
 }
 
+test "a link to a tower that's 606 mm high is damaged" {
+  expect decode(codec.base64_url([1, 3, 4, 1, 0, 0, 2, 3, 1, 200, 3, 4, 2, 30, 1, 0])) is none
+}
+
 test "a link that has already been sent still reads the same" {
   tower = Building {
     kind: :tower,
