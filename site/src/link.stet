@@ -73,6 +73,19 @@ test "a link reads back, unless it's cut short" (design: Design) {
   expect decode(code.first_bytes(code.size - 2)) is none
 }
 
+test "a link is read only if it's the very one that its city is sent as" (
+  design: Design,
+  byte: u8,
+) {
+  sent = codec.from_base64(encode(design)) else panic("a code is base64")
+  for at in 0..sent.size {
+    var damaged = copy sent
+    damaged[at] = byte
+    code = codec.base64_url(damaged)
+    if decode(code) is some(city) { expect encode(city) == code }
+  }
+}
+
 test "a link to a tower that's 606 mm high is damaged" {
   expect decode(codec.base64_url([1, 3, 4, 1, 0, 0, 2, 3, 1, 200, 3, 4, 2, 30, 1, 0])) is none
 }
