@@ -54,14 +54,16 @@ fn read_building(bytes: [u8]) -> Building? {
     kind: try Kind.all.get(bytes[0]),
     roof: try Roof.all.get(bytes[1]),
     windows: try Windows.all.get(bytes[2]),
-    has_twin: bytes[3] == 1,
+    has_twin: try [false, true].get(bytes[3]),
     width: Dial.width.low,
     height: Dial.height.low,
     depth: Dial.depth.low,
   }
 
   for i, dial in Dial.all {
-    building = building.turned(dial, dial.low + dial.step * bytes[choices + i])
+    reading = dial.low + dial.step * bytes[choices + i]
+    if reading > dial.high { return none }
+    building = building.turned(dial, reading)
   }
 
   building
