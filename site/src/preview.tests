@@ -151,6 +151,19 @@ test "dragging the backdrop turns the card, and changes no building" {
     and tab.value("Position") == "30"
 }
 
+test "the arrow keys look around the card, just as far as dragging does" {
+  tab = open_one_tower()
+  ground = css(".cover.ground")
+  for (key, presses, turn, tilt) in [
+    ("right", 1, 8.0, 19.0), ("down", 1, 8.0, 24.0), ("left", 12, 60.0, 24.0), ("up", 5, 60.0, 5.0),
+  ] {
+    for _ in 0..presses { tab.press_in(css(".preview"), key) }
+    expect tab.attribute(ground, "transform") == Camera { turn, tilt }.transform(:level(0))
+  }
+
+  expect tab.is_focused(css(".preview"))
+}
+
 test "a touch that's interrupted lets go" {
   tab = open_one_tower()
   (from, to) = (Camera {}.project(30.0, 15.0, 12.0), Camera {}.project(45.0, 15.0, 12.0))
