@@ -29,6 +29,8 @@ h2 { margin: 0; font: 600 1.4rem var(--font-heading); }
 }
 
 .hint { position: absolute; top: 1.3rem; right: 1.25rem; margin: 0; font-size: 0.82rem; }
+.stage:has(.preview:focus-visible) .for-pointer,
+.stage:not(:has(.preview:focus-visible)) .for-keys { display: none; }
 .picture { flex: 1; min-height: 0; margin: 0; padding: 0.25rem 0; }
 
 .stage [role="tablist"] {

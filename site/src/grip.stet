@@ -1,4 +1,4 @@
-// Dragging in the preview, which moves a building or walks round the card.
+// Dragging in the preview, which moves a building or walks round the card. The arrow keys walk too.
 import ./building { Building }
 import ./camera { Camera }
 import ./folds { Plane }
@@ -11,6 +11,9 @@ import ./studio
 
 // A press that moves fewer pixels than this is only a click.
 const slack = 5.0
+
+// How far an arrow key turns the card, in degrees.
+const stride = 5.0
 
 // What's held, as it was when it was taken hold of. A twin moves the opposite way to its building.
 type Held = table_top(Camera) | building(index: Int, position: Int, height: Int, is_twin: Bool)
@@ -74,16 +77,32 @@ pub fn follow(event: PointerEvent) {
   @grip = Grip { ..start, has_moved: true }
 
   match start.held {
-    :table_top(from) => {
-      @viewpoint.turn = (from.turn - across / 4.0).clamp(-60.0, 60.0)
-      @viewpoint.tilt = (from.tilt + down / 4.0).clamp(5.0, 60.0)
-    }
+    :table_top(from) => turn_card(from, across / 4.0, down / 4.0)
     :building(index, position, height, is_twin) => {
       scale = millimeters_per_pixel(event)
       (right, rise) = @viewpoint.move_on_wall(across * scale, down * scale)
       move(index, position + (if is_twin { -right } else { right }), height + rise)
     }
   }
+}
+
+pub fn walk(event: KeyEvent) {
+  // With these, the arrows are the browser's, as for going back.
+  if event.alt or event.ctrl or event.meta { return }
+  match event.key {
+    "ArrowLeft" => turn_card(@viewpoint, -stride, 0.0)
+    "ArrowRight" => turn_card(@viewpoint, stride, 0.0)
+    "ArrowUp" => turn_card(@viewpoint, 0.0, -stride)
+    "ArrowDown" => turn_card(@viewpoint, 0.0, stride)
+    else => return
+  }
+
+  event.prevent_default()
+}
+
+fn turn_card(take from: Camera, across: F64, down: F64) {
+  @viewpoint.turn = (from.turn - across).clamp(-60.0, 60.0)
+  @viewpoint.tilt = (from.tilt + down).clamp(5.0, 60.0)
 }
 
 fn move(index: Int, position: Int, height: Int) {

@@ -7,6 +7,8 @@
   user-select: none;
 }
 
+.preview:focus:not(:focus-visible) { outline: none; }
+
 .built { cursor: move; }
 
 .paper { fill: color-mix(in oklab, var(--paper) var(--light), var(--paper-shade)); }

@@ -18,6 +18,8 @@ pub view Preview() {
     viewBox="{grip.frame.left} {grip.frame.low} {grip.frame.width()} {grip.frame.height()}"
     role="img"
     aria-label="The folded card"
+    tabindex="0"
+    on.keydown={grip.walk(event)}
     on.pointerdown={grip.press(event)}
     on.pointermove={grip.follow(event)}
     on.pointerup={grip.release()}

@@ -25,7 +25,12 @@ pub view Stage() {
       view label(tab) { {tab.label} }
     </tabs.Tabs>
     if @showing == :card {
-      <p class="hint">"Drag a building to move it or raise it. Drag the card to look around."</p>
+      <p class="hint">
+        <span class="for-pointer">
+          "Drag a building to move it or raise it. Drag the card to look around."
+        </span>
+        <span class="for-keys">"Use the arrow keys to look around."</span>
+      </p>
     }
     <tabs.Panel id="stage" class="picture">
       match @showing {
