@@ -19,6 +19,11 @@ claim every card: Card {
   card.reach + 3 <= card.leaf and card.half_span + 8 <= card.half_width
 }
 
+// Buildings have all the room that those margins leave, to the nearest square of the grid.
+claim every card: Card {
+  card.reach + grid + 3 > card.leaf and card.half_span + grid + 8 > card.half_width
+}
+
 pub fn Card.width(self) -> Int { 2 * @half_width }
 
 // Rounds a length down to the grid.
