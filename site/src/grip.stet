@@ -100,7 +100,7 @@ pub fn walk(event: KeyEvent) {
   event.prevent_default()
 }
 
-fn turn_card(take from: Camera, across: F64, down: F64) {
+fn turn_card(from: Camera, across: F64, down: F64) {
   @viewpoint.turn = (from.turn - across).clamp(-60.0, 60.0)
   @viewpoint.tilt = (from.tilt + down).clamp(5.0, 60.0)
 }
