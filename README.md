@@ -5,7 +5,8 @@ Design a pop-up card of a city, and print the one sheet that it's cut and folded
 1. Add towers, terraces, stairs and arches, or begin with **Start from** or **Surprise me**.
 2. Turn the dials for height, depth, symmetry and the rest, or drag a building in the preview. The
    notes under the dials say what it stands on, and what had to be trimmed or omitted.
-3. Open and shut the card with the slider. **Side view** shows why it lies flat.
+3. Open and shut the card with the slider, and look around it by dragging or with the arrow keys.
+   **Side view** shows why it lies flat.
 4. **Print template** at 100% on A4 or Letter. Solid black lines are cuts, red dashes and dots fold
    outward, and blue dots fold inward. The **Template** tab has instructions, and an SVG file for a
    cutting machine.
@@ -19,6 +20,20 @@ templates have been folded only in software, as paper with no thickness.
     stet prove
     stet test           # some of the tests need Chromium
     stet release        # writes site/dist, to be served at the top of a site
+
+## Open questions for the owner
+
+- **Should the thinnest strip hold beyond a doorway's foot too?** It's kept on the other three
+  sides. Where a doorway opens onto a roof, a slit in that roof can end 3 mm from it, even with the
+  strip set to 6 mm. Keeping the whole width there would omit more arches.
+- **Should a block be allowed to stand on one that's no wider than itself?** It is now. The two then
+  hold each other up, with no roof that reaches the backdrop beside them, so real paper may sag
+  there. The page could warn of that, or widen the lower block.
+- **Should Start from and Surprise me keep the city that they replace?** Now only Undo brings it
+  back, until the page is closed or reloaded, or another tab changes the city. Keeping every one
+  would fill the menu. A sample city also sets the card back to 7 × 5 in.
+- **Should the greeting be measured in the browser's font?** Its width is estimated, and rare, very
+  wide letters can run off the sheet. The preview shows it when they do.
 
 ## How it works
 
@@ -35,14 +50,14 @@ These are **proved** of every design.
 - **A block's paper is exactly its height plus its depth,** from the crease at its lower attachment
   to the one at its upper (`folds`).
 - **Every block is supported.** It stands on the ground or on the block before it, and leans on the
-  backdrop or on the block after it (`strip`).
+  backdrop or on the block after it (`strip`). That says where it's joined, and not how stiff it is.
 - **Nothing sticks out of the shut card.** Pressed flat along its creases, everything that pops up
   stays 3 mm inside the edge, roof ornaments included, and the card's two edges meet (`promises`).
   Blocks keep 8 mm from the sides (`sheet`, `card`).
 - **The card has the buildings that were asked for.** A building's boxes have the width, depth,
-  height and position on its dials, and a twin is their reflection (`massing`). A box loses no more
-  than it must to fit, and loses height before depth (`volume`). All that's left of every box is
-  built, and nothing else is (`design`, `sheet`, `plan`).
+  height and position on its dials, and a twin's boxes are their reflection (`massing`). A box loses
+  no more than it must to fit, and loses height before depth (`volume`, `card`). All that's left of
+  every box is built, and nothing else is (`design`, `sheet`, `plan`).
 - **The folds and slits are the ones that those blocks need.** Each strip is one unbroken run of
   panels, hinged at its creases (`folds`). There's a fold line just where there's a crease, and it
   points the same way, but there's none at the foot of a doorway or an ornament. Two strips are slit
@@ -50,9 +65,9 @@ These are **proved** of every design.
 - **A window is omitted if it would leave a strip too thin.** Every window that's cut has the chosen
   width of flat wall all round it, with no crease, slit or other cutout there. A doorway or an
   ornament has that on three sides, and its foot is on a crease (`promises`).
-- **Nothing is omitted needlessly, or lost.** Each cutout that's proposed is either cut or listed as
-  omitted (`plan`). It's omitted only if it lacks that room, is in the card's margin, or would poke
-  out of the shut card (`promises`).
+- **No proposed cutout is omitted needlessly.** Each is either cut or listed as omitted (`plan`).
+  It's omitted only if it lacks that room, is in the card's margin, or would poke out of the shut
+  card (`promises`). Which ones are proposed, and what the notes say of them, is only tested.
 - **Nothing is cut or folded near the greeting.** Every crease, slit and cutout is at least 13 mm
   behind the line that it's written on, and its type is at most 10 mm (`promises`, `design`).
 
@@ -68,11 +83,12 @@ don't cover SVG or any view, and don't say that the code never panics. These are
 - That the printout is at its true size, fits A4 and Letter, and matches its key.
 - That the preview draws each strip unbroken and with its holes, and wholly under the shut cover
   (`scene.tests` for generated cities and viewpoints, and `preview.tests` for the page).
-- How a building's tiers step back, that no block is under 3 mm, and where cutouts are proposed.
+- How a building's tiers step back, that no block is under 3 mm, where cutouts are proposed, and
+  that a twin's cutouts mirror its building's.
+- That the notes say why, if a building asks for windows, arches or ornaments and gets none.
 - That each cutout's shape stays within its bounding box.
-- That the greeting's letters fit the sheet. Their widths are estimated, so a font or a script
-  that's much wider than those tested could overflow.
-- All else that the page draws and does: the side view, the notes, dragging, undo, saving and links.
+- That the greeting's letters fit the sheet, for a few alphabets and emoji.
+- All else that the page draws and does: the side view, dragging, undo, saving and links.
 
 These are **checked at run time**: the limits on the dials, the thinnest strip, the greeting's
 length and the number of buildings, whenever a saved city or a link is read.
@@ -83,11 +99,15 @@ length and the number of buildings, whenever a saved city or a link is read.
   than that. A card holds 16 buildings, and each may have a mirror twin.
 - The thinnest strip is 3 mm, and can be set from 2 to 6. It's about the paper around a cutout, and
   doesn't widen the gaps between buildings.
-- Where buildings overlap, the one that's further forward supports the taller one behind it.
+- Where buildings overlap, the one that's further forward supports the taller one behind it. A
+  window, an arch or an ornament isn't proposed if another building covers its middle.
+- A building that touches its twin joins it. A joined arcade has the number of arches on its dial,
+  and its two halves lean opposite ways.
 - Trimming takes height before depth. It leaves the dials alone, so a building grows back when
   there's room.
 - A city that's opened from a link replaces the saved one only when it's changed. The saved one is
-  then kept under **Start from**, and so is a city that you leave for one of those.
+  then kept under **Start from** as "My earlier city". Bringing one back keeps the city that it
+  replaces in the same way. They're never removed.
 
 ## Stet's parts
 
