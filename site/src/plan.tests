@@ -1,6 +1,7 @@
 import ./building { Building }
 import ./cutout { Cutout }
 import ./design { Design }
+import ./sheet { Gap }
 
 const house = Building { kind: :tower, width: 18, height: 18, depth: 12, windows: :square }
 
@@ -124,4 +125,27 @@ test "a twin that stands apart is a reflection, and leaves its building as it wa
     expect both.has(cutout)
     expect both.has(Cutout { ..cutout, left: -cutout.right, right: -cutout.left })
   }
+}
+
+// Each cutout's width and height.
+fn sizes_cut(gap: Gap, buildings: List<Building>) -> List<(Int, Int)> {
+  cutouts = Plan(Design { gap, buildings }).sheet.cutouts
+  cutouts.map(cutout => (cutout.right - cutout.left, cutout.high - cutout.low))
+}
+
+test "an arch needs the whole strip between its foot and a slit, though a fold may be nearer" {
+  gate = Building { kind: :arch, width: 42, height: 42, depth: 18 }
+  wide = Building { kind: :terrace, width: 66, height: 12, depth: 21 }
+  narrow = Building { kind: :terrace, width: 12, height: 12, depth: 36 }
+  expect sizes_cut(3, [gate, wide, narrow]) == [(26, 26)]
+  expect sizes_cut(6, [gate, Building { ..wide, depth: 24 }, narrow]) == [(24, 23)]
+  expect sizes_cut(6, [gate, wide]) == [(24, 23)]
+  expect sizes_cut(each(4, 5, 6), [gate, wide, narrow]).is_empty()
+}
+
+test "a spire needs the whole strip between its foot and a slit" {
+  tower = Building { kind: :tower, width: 36, height: 60, depth: 24, roof: :spire }
+  terrace = Building { kind: :terrace, width: 12, height: 57, depth: 36 }
+  expect sizes_cut(6, [tower, Building { ..terrace, height: 54 }]) == [(12, 18)]
+  expect sizes_cut(6, [tower, terrace]).is_empty()
 }
