@@ -141,14 +141,14 @@ fn PaperModel.is_slit_just_where_it_parts(self) -> Bool {
   true
 }
 
-// No slit, fold or other cutout is within `gap` of a cutout, but for the fold that one stands on.
+// No slit or other cutout is within `gap` of a cutout. Nor is a fold, except on the side of a foot.
 fn PaperModel.is_clear_around_cutouts(self, gap: Int) -> Bool {
   @cutouts.all(cutout => {
     (left, right) = (cutout.left - gap, cutout.right + gap)
-    low = if cutout.role == :window { cutout.low - gap } else { cutout.low }
-    high = cutout.high + gap
+    (low, high) = (cutout.low - gap, cutout.high + gap)
+    flat = if cutout.role == :window { low } else { cutout.low }
     not @slits.any(slit => left < slit.x < right and slit.low < high and low < slit.high)
-      and not @folds.any(fold => low < fold.at < high and fold.left < right and left < fold.right)
+      and not @folds.any(fold => flat < fold.at < high and fold.left < right and left < fold.right)
       and @cutouts.count(other => {
         other.left < right and left < other.right and other.low < high and low < other.high
       }) == 1

@@ -55,12 +55,11 @@ pub proof fn cutout_has_a_panel(sheet: Sheet, strip: Strip, cutout: Cutout) {
   prove surrounds(panels(strip, sheet.card.leaf)[n], cutout, sheet.gap)
 }
 
-// No slit comes within the gap beside or above a cutout, or below a window.
+// No slit comes within the gap of a cutout, on any of its four sides.
 pub proof fn no_slit_is_near_a_cutout(sheet: Sheet, cutout: Cutout, x: Int, at: Int) {
   require sheet.cutouts.has(cutout)
   require cutout.left - sheet.gap < x < cutout.right + sheet.gap
-  require cutout.low - (if cutout.role == :window { sheet.gap } else { 0 }) <= at
-  require at < cutout.high + sheet.gap
+  require cutout.low - sheet.gap <= at < cutout.high + sheet.gap
   require every strip in sheet.strips { panels(strip, sheet.card.leaf) returns _ }
   claim not is_slit(slits(sheet), x, at)
 

@@ -1,4 +1,4 @@
-import ./building { Building }
+import ./building { Building, Roof }
 import ./card { Card }
 import ./cities { City }
 import ./design { Design, max_buildings }
@@ -6,6 +6,7 @@ import ./surprise { invent_city }
 import ./paper_model { expect_card_of }
 import ./pattern { Side, svg_file }
 import ./plan { Plan }
+import ./sheet { Gap }
 import ./tracing { trace_file }
 
 test "a gate has two slits, and folds that stop at its doorway and its two spires" {
@@ -41,6 +42,26 @@ test "so does that of a crowded city, on a card that may be too small" (
 
 test "so does that of each city to start from, on each card" {
   try_on_paper(Design { ..each(City.all).design(), card: each(Card.all) })
+}
+
+type Squares = Int where 1 <= it <= 3
+
+// Cities that are drawn freely seldom have a ledge this narrow with something standing before it.
+test "so does that of a gate, with a narrow ledge below its arches and another below its roof" (
+  gap: Gap,
+  roof: Roof,
+  arches: Squares,
+  ledge: Squares,
+  drop: Squares,
+  places: (u8, u8),
+) {
+  set_time_limit(120s)
+  gate = Building { kind: :arch, width: 90, height: 42, depth: 18, parts: arches, roof }
+  sill = Building { kind: :terrace, width: 114, height: 12, depth: gate.depth + 3 * ledge }
+  post = Building { kind: :terrace, width: 12, height: 12, depth: 36 }
+  buttress = Building { ..post, height: gate.height - 3 * drop }
+  try_on_paper(Design { gap, buildings: [gate, sill, post.turned(:position, places.0 % 48)] })
+  try_on_paper(Design { gap, buildings: [gate, buttress.turned(:position, places.1 % 48)] })
 }
 
 fn try_on_paper(design: Design) {
