@@ -23,9 +23,6 @@ templates have been folded only in software, as paper with no thickness.
 
 ## Open questions for the owner
 
-- **Should the thinnest strip hold beyond a doorway's foot too?** It's kept on the other three
-  sides. Where a doorway opens onto a roof, a slit in that roof can end 3 mm from it, even with the
-  strip set to 6 mm. Keeping the whole width there would omit more arches.
 - **Should a block be allowed to stand on one that's no wider than itself?** It is now. The two then
   hold each other up, with no roof that reaches the backdrop beside them, so real paper may sag
   there. The page could warn of that, or widen the lower block.
@@ -61,10 +58,11 @@ These are **proved** of every design.
 - **The folds and slits are the ones that those blocks need.** Each strip is one unbroken run of
   panels, hinged at its creases (`folds`). There's a fold line just where there's a crease, and it
   points the same way, but there's none at the foot of a doorway or an ornament. Two strips are slit
-  apart just where their panels lie in different planes (`template`).
+  apart just where their panels lie in different planes (`template`, `sheet`).
 - **A window is omitted if it would leave a strip too thin.** Every window that's cut has the chosen
   width of flat wall all round it, with no crease, slit or other cutout there. A doorway or an
-  ornament has that on three sides, and its foot is on a crease (`promises`).
+  ornament has that on three sides, and its foot is on a crease. Past its foot it has the same width
+  with no slit or other cutout, though another crease may be nearer (`promises`).
 - **No proposed cutout is omitted needlessly.** Each is either cut or listed as omitted (`plan`).
   It's omitted only if it lacks that room, is in the card's margin, or would poke out of the shut
   card (`promises`). Which ones are proposed, and what the notes say of them, is only tested.

@@ -1,5 +1,6 @@
 // Shapes that are cut in a block's front or its roof, and the paper that each has to leave.
 import ./strip { Block }
+import ./template { Slit }
 
 // A window is cut out of a front, and so is a doorway, which goes right down to the fold. A crown
 // is cut from a roof but stays joined to the front, so it stands up above the ridge.
@@ -37,6 +38,14 @@ pub fn Cutout.is_held_by(self, block: Block, gap: Int) -> Bool {
     :doorway => block.lower_fold() == @low and @high + gap <= block.ridge()
     :crown => block.ridge() == @low and @high + gap <= block.upper_fold()
   }
+}
+
+// Whether no slit comes within `gap` below the foot of a doorway or a crown. That paper is past a
+// fold, so the block that holds the cutout doesn't keep it whole, as it does below a window.
+pub fn Cutout.has_clear_foot(self, slits: [Slit], gap: Int) -> Bool {
+  if @role == :window { return true }
+  (left, right, low) = (@left - gap, @right + gap, @low - gap)
+  not slits.any(slit => left < slit.x < right and max(slit.low, low) < min(slit.high, @low))
 }
 
 // How far above the ground its top is while the card is open.

@@ -4,7 +4,7 @@ import ./folds { Bend }
 import ./outline { outline }
 import ./polygon { Point, open_path }
 import ./sheet { Sheet }
-import ./template { fold_lines, slits }
+import ./template { fold_lines }
 
 // Each kind of line has its own dashes as well as its own color, for printers with only black ink.
 // The dashes are short, so that even the shortest fold can't be taken for a cut.
@@ -37,7 +37,7 @@ pub fn lines(sheet: Sheet, stroke: Stroke, side: Side) -> Text {
 fn cuts(sheet: Sheet, side: Side) -> Text {
   card = sheet.card
   var path = "M0 0H{card.width()}V{2 * card.leaf}H0Z"
-  for slit in slits(sheet) {
+  for slit in sheet.slits {
     path.add(line([at(slit.x, slit.low), at(slit.x, slit.high)], card, side))
   }
 

@@ -1,7 +1,8 @@
 import ./building { Building }
 import ./cutout { Cutout }
 import ./design { Design }
-import ./sheet { Gap }
+import ./sheet { Gap, is_held }
+import ./surprise { invent_city }
 
 const house = Building { kind: :tower, width: 18, height: 18, depth: 12, windows: :square }
 
@@ -148,4 +149,18 @@ test "a spire needs the whole strip between its foot and a slit" {
   terrace = Building { kind: :terrace, width: 12, height: 57, depth: 36 }
   expect sizes_cut(6, [tower, Building { ..terrace, height: 54 }]) == [(12, 18)]
   expect sizes_cut(6, [tower, terrace]).is_empty()
+}
+
+test "up to 3 mm, the grid keeps slits from every foot, so nothing is omitted for one" (
+  seed: u32,
+  design: Design,
+) {
+  for buildings in [design.buildings, invent_city(Int(seed), :large)] {
+    plan = Plan(Design { ..design, gap: each(2, 3), buildings })
+    sheet = plan.sheet
+    for cutout in plan.omitted {
+      expect not is_held(cutout, sheet.strips, sheet.card, sheet.gap)
+        or sheet.cutouts.any(other => not cutout.is_apart_from(other, sheet.gap))
+    }
+  }
 }

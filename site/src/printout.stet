@@ -5,7 +5,7 @@ import extra/zoomable { Zoomable }
 import ./outline { outline }
 import ./pattern { Side, Stroke }
 import ./studio
-import ./template { fold_lines, slits }
+import ./template { fold_lines }
 
 // The room below the sheet for its key. With this, the largest sheet still fits US Letter.
 const key_height = 10
@@ -88,7 +88,7 @@ view Instructions() {
     <h2>"Make it"</h2>
     <p class="tally">
       "{@sheet.card.width()} × {2 * @sheet.card.leaf} mm · "
-      "{slits(@sheet).size.with_noun("slit", "slits")} · "
+      "{@sheet.slits.size.with_noun("slit", "slits")} · "
       "{@sheet.cutouts.size.with_noun("shape", "shapes")} · "
       {fold_lines(@sheet).size.with_noun("fold", "folds")}
     </p>

@@ -6,7 +6,7 @@ import ./folds { Panel, creases, panels, shuts_within, strip_shuts }
 import ./plan { Plan }
 import ./sheet { Gap, Sheet, are_side_by_side, is_held }
 import ./strip { Strip }
-import ./template { is_slit, slits }
+import ./template { is_slit }
 
 // Pressed flat along its creases, every strip stays 3 mm inside the edge of the card.
 pub proof fn nothing_sticks_out(sheet: Sheet, strip: Strip) {
@@ -61,7 +61,7 @@ pub proof fn no_slit_is_near_a_cutout(sheet: Sheet, cutout: Cutout, x: Int, at: 
   require cutout.left - sheet.gap < x < cutout.right + sheet.gap
   require cutout.low - sheet.gap <= at < cutout.high + sheet.gap
   require every strip in sheet.strips { panels(strip, sheet.card.leaf) returns _ }
-  claim not is_slit(slits(sheet), x, at)
+  claim not is_slit(sheet.slits, x, at)
 
   prove every strip in sheet.strips {
     if strip.left <= x <= strip.right {
@@ -77,14 +77,20 @@ pub proof fn cutouts_keep_apart(sheet: Sheet, i: Int, j: Int) {
   claim distance(sheet.cutouts[i], sheet.cutouts[j]) >= sheet.gap
 }
 
-// A cutout isn't omitted if it has flat paper round it, and is clear of the margins and of all that
-// was cut. A crown also has to fit the shut card.
+// A cutout isn't omitted if it has flat paper round it and no slit past its foot, and is clear of the
+// margins and of all that was cut. A crown also has to fit the shut card.
 pub proof fn nothing_is_omitted_needlessly(plan: Plan, cutout: Cutout) {
   spec sheet = plan.sheet
 
   require every strip in sheet.strips {
     if is_beside(strip, cutout, sheet.gap) {
       any panel in panels(strip, sheet.card.leaf) { surrounds(panel, cutout, sheet.gap) }
+    }
+  }
+
+  require if cutout.role != :window {
+    every x in (cutout.left - sheet.gap + 1)..(cutout.right + sheet.gap) {
+      every at in (cutout.low - sheet.gap)..cutout.low { not is_slit(sheet.slits, x, at) }
     }
   }
 
@@ -105,9 +111,20 @@ pub proof fn nothing_is_omitted_needlessly(plan: Plan, cutout: Cutout) {
     panel_is_of_a_block(strip, sheet.card.leaf, cutout, sheet.gap)
   }
 
+  prove every slit in sheet.slits {
+    if cutout.role != :window and cutout.left - sheet.gap < slit.x < cutout.right + sheet.gap {
+      max(slit.low, cutout.low - sheet.gap) >= min(slit.high, cutout.low)
+    }
+  } by {
+    at = max(slit.low, cutout.low - sheet.gap)
+    prove if at < slit.high { is_slit(sheet.slits, slit.x, at) }
+  }
+
   // It's in some strip, whose walls already fit the shut card.
   strips_cover(sheet.strips, -sheet.card.half_width, sheet.card.half_width, cutout.left)
   prove cutout.high + 2 * cutout.front <= sheet.card.reach
+  prove -sheet.card.leaf <= cutout.low
+  prove cutout.has_clear_foot(sheet.slits, sheet.gap) returns _
 }
 
 // No fold, slit or cutout comes within 3 mm of the greeting, even in its largest type.
@@ -126,7 +143,7 @@ pub proof fn greeting_is_on_flat_ground(design: Design) {
   claim every cutout in sheet.cutouts { cutout.low >= clear }
   claim every x: Int {
     every at: Int {
-      if at < clear { not is_slit(slits(sheet), x, at) }
+      if at < clear { not is_slit(sheet.slits, x, at) }
     }
   }
 

@@ -4,7 +4,7 @@ import ./pieces { Piece, pieces }
 import ./polygon { closed_path, open_path }
 import ./shadows { shadows_on }
 import ./sheet { Sheet }
-import ./template { Fold, Slit, fold_lines, slits }
+import ./template { Fold, Slit, fold_lines }
 
 // A piece of paper, the shadows on it and its edges, as SVG paths in the sheet's coordinates.
 pub data Face { plane: Plane, owner: Int?, paper: Text, shadows: Text, edges: Text }
@@ -12,7 +12,7 @@ pub data Face { plane: Plane, owner: Int?, paper: Text, shadows: Text, edges: Te
 pub type Scene { strips: List<List<Face>> }
 
 pub fn Scene.new(sheet: Sheet) -> Scene {
-  (strips, cuts, folds) = (pieces(sheet), slits(sheet), fold_lines(sheet))
+  (strips, cuts, folds) = (pieces(sheet), sheet.slits, fold_lines(sheet))
   casters = strips.flat_map(strip => strip.filter(piece => piece.panel.owner is not none))
   Scene { strips: strips.map(strip => strip.map(piece => face(piece, casters, cuts, folds))) }
 }

@@ -3,6 +3,7 @@
 import ./card { Card }
 import ./cutout { Cutout }
 import ./strip { Strip, is_corner_of, is_within }
+import ./template { Slit, is_slit, parts_at, slits }
 import ./volume { Volume }
 
 // The narrowest strip of paper that a cutout may leave.
@@ -12,11 +13,20 @@ pub type Sheet {
   pub readonly card: Card,
   pub readonly gap: Gap,
   pub readonly strips: List<Strip>,
+  pub readonly slits: List<Slit>,
   pub readonly cutouts: List<Cutout>,
 }
   claim are_side_by_side(@strips, -@card.half_width, @card.half_width)
   claim every strip in @strips { stays_inside(strip, @card) }
+  // Two strips stay joined wherever they lie in the same plane, and are cut apart everywhere else.
+  // Nothing else is slit.
+  claim every x: Int {
+    every at: Int {
+      is_slit(@slits, x, at) == parts_at(@strips, @card.leaf, x, at)
+    }
+  }
   claim every cutout in @cutouts { is_held(cutout, @strips, @card, @gap) }
+  claim every cutout in @cutouts { cutout.has_clear_foot(@slits, @gap) }
   claim every later in 0..@cutouts.size {
     every earlier in 0..later { @cutouts[later].is_apart_from(@cutouts[earlier], @gap) }
   }
@@ -69,7 +79,7 @@ pub fn Sheet.new(card: Card, gap: Gap, wanted: [Volume]) -> Sheet {
     strips.push(strip)
   }
 
-  Sheet { card, gap, strips, cutouts: [] }
+  Sheet { card, gap, strips, slits: slits(strips, card), cutouts: [] }
 }
 
 fn strip_from(left: Int, volumes: [Volume], card: Card) -> Strip {
@@ -92,6 +102,7 @@ fn strip_from(left: Int, volumes: [Volume], card: Card) -> Strip {
 
 pub spec fn Sheet.has_room_for(self, cutout: Cutout) -> Bool {
   is_held(cutout, @strips, @card, @gap)
+    and cutout.has_clear_foot(@slits, @gap)
     and every other in @cutouts { cutout.is_apart_from(other, @gap) }
 }
 
@@ -103,6 +114,7 @@ pub fn Sheet.cut(edit self, cutout: Cutout) -> Bool {
   claim identical(self, Sheet { ..old self, cutouts: @cutouts })
 
   if not is_held(cutout, @strips, @card, @gap) { return false }
+  if not cutout.has_clear_foot(@slits, @gap) { return false }
   if not @cutouts.all(other => cutout.is_apart_from(other, @gap)) { return false }
   @cutouts.push(cutout)
   true

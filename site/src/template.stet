@@ -1,7 +1,8 @@
 // The lines to cut and to fold on a flat sheet.
+import ./card { Card }
 import ./cutout { Cutout }
 import ./folds { Bend, Crease, Panel, are_laid_out, creases, panels }
-import ./sheet { Sheet }
+import ./sheet { Sheet, stays_inside }
 import ./strip { Strip }
 
 // Folds all run across the sheet, and the slits between strips all run up it.
@@ -128,25 +129,20 @@ pub spec fn lie_together(ours: [Panel], theirs: [Panel], at: Int) -> Bool {
   }
 }
 
-pub fn slits(sheet: Sheet) -> List<Slit> {
-  // Two strips stay joined wherever they lie in the same plane, and are cut apart everywhere else.
-  // Nothing else is slit.
+pub fn slits(strips: [Strip], card: Card) -> List<Slit> {
+  proved require strips.size > 0 and every strip in strips { stays_inside(strip, card) }
   claim every x: Int {
-    every at: Int {
-      is_slit(result, x, at) == parts_at(sheet.strips, sheet.card.leaf, x, at)
-    }
+    every at: Int { is_slit(result, x, at) == parts_at(strips, card.leaf, x, at) }
   }
 
-  leaf = sheet.card.leaf
+  leaf = card.leaf
   var found = List<Slit>()
-  for i in 1..sheet.strips.size {
+  for i in 1..strips.size {
     invariant every x: Int {
-      every at: Int {
-        is_slit(found, x, at) == parts_at(sheet.strips[..i], leaf, x, at)
-      }
+      every at: Int { is_slit(found, x, at) == parts_at(strips[..i], leaf, x, at) }
     }
 
-    (strip, next) = (sheet.strips[i - 1], sheet.strips[i])
+    (strip, next) = (strips[i - 1], strips[i])
     found.append(slits_between(panels(strip, leaf), panels(next, leaf), next.left, leaf))
   }
 

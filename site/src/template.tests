@@ -12,7 +12,7 @@ import ./tracing { trace_file }
 test "a gate has two slits, and folds that stop at its doorway and its two spires" {
   gate = Building { kind: :arch, width: 36, height: 30, depth: 12, roof: :spire }
   sheet = Plan(Design { buildings: [gate] }).sheet
-  expect slits(sheet) == [Slit { x: -18, low: -12, high: 30 }, Slit { x: 18, low: -12, high: 30 }]
+  expect sheet.slits == [Slit { x: -18, low: -12, high: 30 }, Slit { x: 18, low: -12, high: 30 }]
   expect fold_lines(sheet).map(fold => "{fold.bend.name} at {fold.at}: {fold.left} to {fold.right}")
     == [
       "inward at 0: -89 to -18",
