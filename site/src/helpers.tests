@@ -1,4 +1,4 @@
-import test_tabs { BrowserTab, css, open_tab }
+import test_tabs { BrowserTab, css, open_tab, role }
 import ./design { Design }
 import ./link
 
@@ -19,3 +19,22 @@ pub fn open_one_tower() -> BrowserTab {
 }
 
 pub fn show(tab: BrowserTab, design: Design) { tab.visit("/#{link.encode(design)}") }
+
+// The city that's on the screen.
+pub fn shown_city(tab: BrowserTab) -> Design {
+  tab.click("Copy link")
+  (_, code) = (tab.copied() else "").cut('#')
+  link.decode(code else "") else panic("no link was copied")
+}
+
+pub fn choose(tab: BrowserTab, item: Str) {
+  tab.click("Start from")
+  tab.click(item)
+}
+
+pub fn earlier_cities(tab: BrowserTab) -> List<Text> {
+  tab.click("Start from")
+  names = tab.texts(role(:menuitem)).filter(name => name.starts_with("My earlier city"))
+  tab.press("escape")
+  names
+}

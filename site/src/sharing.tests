@@ -1,8 +1,9 @@
 import random
-import test_tabs { BrowserTab, css, open_tab, role }
+import test_tabs { BrowserTab, css, open_tab }
 import ./building { Building }
 import ./cities { City }
 import ./design { Design }
+import ./helpers { earlier_cities }
 import ./link
 
 with test_tabs
@@ -81,13 +82,6 @@ fn heights_on_offer() -> List<Text> {
   }
 
   heights
-}
-
-fn earlier_cities(tab: BrowserTab) -> List<Text> {
-  tab.click("Start from")
-  names = tab.texts(role(:menuitem)).filter(name => name.starts_with("My earlier city"))
-  tab.press("escape")
-  names
 }
 
 test "whatever two tabs do, no city is lost to a link or to one that's brought back" {

@@ -1,4 +1,5 @@
 import test_tabs { open_blank_tab, open_tab }
+import ./helpers { choose, earlier_cities, shown_city }
 
 with test_tabs
 
@@ -30,4 +31,44 @@ test "the dials go on working when nothing can be saved" {
   tab.type("Height", "45")
   tab.type("Depth", "30")
   expect tab.is_visible("45 mm") and tab.is_visible("30 mm")
+}
+
+test "a city of my own outlasts Surprise me and a reload" {
+  tab = open_tab("/")
+  choose(tab, "Blank sheet")
+  tab.click("Add tower")
+  tab.type("Height", "72")
+  tab.click("Paper and greeting")
+  tab.click("A6")
+  own = shown_city(tab)
+  tab.click("Surprise me")
+  tab.reload()
+  expect earlier_cities(tab) == ["My earlier city 1"]
+  choose(tab, "My earlier city 1")
+  expect tab.value("Height") == "72" and own.card == :a6 and shown_city(tab) == own
+}
+
+test "surprises, samples and a blank sheet aren't kept, even with a new greeting" {
+  tab = open_tab("/")
+  for _ in 0..3 { tab.click("Surprise me") }
+  tab.click("Paper and greeting")
+  tab.type("Greeting", "Hello")
+  tab.reload()
+  tab.click("Surprise me")
+  for sample in ["Castle", "Blank sheet", "Palace"] { choose(tab, sample) }
+  expect earlier_cities(tab).is_empty()
+}
+
+test "a surprise that I changed is kept by another tab, and only once" {
+  first = open_tab("/")
+  first.click("Surprise me")
+  first.type("Depth", "30")
+  second = open_tab("/")
+  choose(second, "Castle")
+  expect [first, second].all(tab => earlier_cities(tab) == ["My earlier city 1"])
+  second.click("Undo")
+  choose(second, "Palace")
+  expect earlier_cities(second) == ["My earlier city 1"]
+  choose(first, "My earlier city 1")
+  expect first.value("Depth") == "30"
 }
