@@ -26,9 +26,6 @@ templates have been folded only in software, as paper with no thickness.
 - **Should a block be allowed to stand on one that's no wider than itself?** It is now. The two then
   hold each other up, with no roof that reaches the backdrop beside them, so real paper may sag
   there. The page could warn of that, or widen the lower block.
-- **Should Start from and Surprise me keep the city that they replace?** Now only Undo brings it
-  back, until the page is closed or reloaded, or another tab changes the city. Keeping every one
-  would fill the menu. A sample city also sets the card back to 7 × 5 in.
 - **Should the greeting be measured in the browser's font?** Its width is estimated, and rare, very
   wide letters can run off the sheet. The preview shows it when they do.
 
@@ -103,9 +100,18 @@ length and the number of buildings, whenever a saved city or a link is read.
   and its two halves lean opposite ways.
 - Trimming takes height before depth. It leaves the dials alone, so a building grows back when
   there's room.
+- A sample comes on the 7 × 5 in card that it was laid out for.
+
+## Earlier cities
+
+- When **Surprise me** or anything under **Start from** replaces a city of your own, that's kept
+  under **Start from**, whole, as "My earlier city". The same city is never listed twice.
+- A city is your own unless it has no buildings, or they're just as a sample or Surprise me made
+  them. Its greeting, paper, size and thinnest strip don't count. The browser keeps a 64-bit
+  fingerprint of each surprise. One that it has no record of is kept, and so is a link's city that's
+  replaced while it's on the screen, since either may be yours.
 - A city that's opened from a link replaces the saved one only when it's changed. The saved one is
-  then kept under **Start from** as "My earlier city". Bringing one back keeps the city that it
-  replaces in the same way. They're never removed.
+  then kept, whether or not it's your own. So is the one that an earlier city replaces.
 
 ## Stet's parts
 

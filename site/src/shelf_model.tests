@@ -1,6 +1,6 @@
 // Two tabs do things at random, and what Start from lists is compared with a plain account of it.
 import random
-import test_tabs { BrowserTab, open_tab }
+import test_tabs { BrowserTab, open_tab, role }
 import ./building { Building }
 import ./cities { City }
 import ./design { Design }
@@ -23,14 +23,14 @@ fn Account.keep_if_own(edit self, city: Design) {
 
 fn Account.take_step(edit self, tab: BrowserTab, edit dice: random.Rng) {
   step = Step.all[dice.below(Step.all.size)]
-  saved = shown_city(tab)
+  var before = shown_city(tab)
   if step is :adjust | :surprise | :sample and dice.below(4) == 0 {
     tower = Building { kind: :tower, width: 12, height: 6 + 3 * dice.below(2), depth: 6 }
-    show(tab, Design { buildings: [tower] })
-    @keep(saved)
+    @keep(before)
+    before = Design { buildings: [tower] }
+    show(tab, before)
   }
 
-  before = shown_city(tab)
   match step {
     :adjust => if before.buildings.is_empty() {
       tab.click("Add stairs")
@@ -58,7 +58,10 @@ fn Account.take_step(edit self, tab: BrowserTab, edit dice: random.Rng) {
       @keep(before)
     }
     :undo => tab.press("ctrl+z")
-    :reload => tab.reload()
+    :reload => {
+      tab.reload()
+      tab.click(role(:tab, "Template"))
+    }
   }
 }
 
@@ -67,6 +70,7 @@ test "whatever two tabs do, Start from lists just the cities that it should, eac
   var dice = random.new(each(0..4))
   var account = Account { made: City.all.map(city => city.design().buildings) }
   tabs = [open_tab("/"), open_tab("/")]
+  for tab in tabs { tab.click(role(:tab, "Template")) }  // That's the quickest view to draw.
   choose(tabs[0], "Blank sheet")
   for _ in 0..30 {
     account.take_step(tabs[dice.below(2)], edit dice)

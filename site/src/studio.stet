@@ -6,6 +6,7 @@ import ./building { Building, Dial, Kind }
 import ./cities { City }
 import ./design { Design, max_buildings }
 import ./link
+import ./ownership { Surprises, is_own }
 import ./plan { Plan }
 import ./siting { new_building }
 import ./surprise { invent_city }
@@ -19,9 +20,11 @@ var gesture: Gesture? = none
 
 live saved = storage.slot("city", City.old_town.design(), on.outside_change: forget_history())
 
-// Undo doesn't outlast a tab, so a saved city that gives way to a linked one is also kept here.
+// Undo doesn't outlast a tab, so a city that gives way to another is also kept here.
 live shelf = storage.slot("earlier_cities", List<Design>())
 pub live earlier_cities = @shelf.value
+
+live surprises = storage.slot("surprises", Surprises())
 
 // A city that's in the address is shown in place of the saved one, until it's changed.
 pub live linked = link.decode(router.fragment())
@@ -52,7 +55,10 @@ pub fn change(next: Design, part_of: Gesture? = none) {
 }
 
 fn shelve_saved_city() {
-  city = @saved.found else return
+  if @saved.found is some(city) { shelve(city) }
+}
+
+fn shelve(city: Design) {
   @shelf.change(cities => if not cities.has(city) { cities.push(copy city) })
 }
 
@@ -87,20 +93,30 @@ pub fn remove_selected() {
   change(next)
 }
 
-pub fn start_from(city: City) {
+// Puts a whole city in place of the one on the screen.
+fn replace_city(next: Design) {
+  if is_own(@design, @surprises.value) {
+    if @linked is not none { shelve_saved_city() }  // It's the earlier of the two.
+    shelve(@design)
+  }
+
   select(0)
-  change(Design { ..city.design(), greeting: @design.greeting, gap: @design.gap })
+  change(next)
+}
+
+pub fn start_from(city: City) {
+  replace_city(Design { ..city.design(), greeting: @design.greeting, gap: @design.gap })
 }
 
 pub fn bring_back(city: Design) {
   shelve_saved_city()
-  select(0)
-  change(city)
+  replace_city(city)
 }
 
 pub fn surprise_me() {
-  select(0)
-  change(Design { ..@design, buildings: invent_city(Random.below(1_000_000_000), @design.card) })
+  buildings = invent_city(Random.below(1_000_000_000), @design.card)
+  replace_city(Design { ..@design, buildings })
+  @surprises.change(known => known.add(buildings))
 }
 
 pub fn step_back() {

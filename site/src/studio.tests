@@ -1,5 +1,8 @@
+import json
 import test_tabs { open_blank_tab, open_tab }
+import ./design { Design }
 import ./helpers { choose, earlier_cities, shown_city }
+import ./surprise { invent_city }
 
 with test_tabs
 
@@ -71,4 +74,26 @@ test "a surprise that I changed is kept by another tab, and only once" {
   expect earlier_cities(second) == ["My earlier city 1"]
   choose(first, "My earlier city 1")
   expect first.value("Depth") == "30"
+}
+
+test "a surprise isn't my own once it's back as it was made, by Undo or by the dial" {
+  tab = open_tab("/")
+  tab.click("Surprise me")
+  depth = tab.value("Depth")
+  tab.click("Surprise me")
+  tab.click("Undo")
+  tab.type("Depth", "30")
+  tab.type("Depth", depth)
+  choose(tab, "Castle")
+  expect earlier_cities(tab).is_empty()
+}
+
+test "a surprise that was saved before the page remembered them is kept" {
+  city = Design { buildings: invent_city(7, :large) }
+  tab = open_blank_tab()
+  tab.store(:local, "city", json.encode(city))
+  tab.visit("/")
+  choose(tab, "Blank sheet")
+  choose(tab, "My earlier city 1")
+  expect shown_city(tab) == city
 }
