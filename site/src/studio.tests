@@ -1,7 +1,7 @@
 import json
 import test_tabs { open_blank_tab, open_tab }
 import ./design { Design }
-import ./helpers { choose, earlier_cities, shown_city }
+import ./helpers { choose, earlier_cities, show, shown_city }
 import ./surprise { invent_city }
 
 with test_tabs
@@ -96,4 +96,30 @@ test "a surprise that was saved before the page remembered them is kept" {
   choose(tab, "Blank sheet")
   choose(tab, "My earlier city 1")
   expect shown_city(tab) == city
+}
+
+test "a city of my own isn't replaced until the browser has stored it" {
+  tab = open_tab("/")
+  tab.type("Height", "72")
+  own = shown_city(tab)
+  tab.set_storage_full(true)
+  for _ in 0..2 {
+    match each("surprise", "sample", "link") {
+      "surprise" => tab.click("Surprise me")
+      "sample" => choose(tab, "Castle")
+      else => {
+        show(tab, City.castle.design())
+        tab.type("Depth", "30")
+      }
+    }
+  }
+
+  // A smaller city may fit where the list of earlier ones didn't.
+  tab.set_storage_full(false)
+  tab.click("Surprise me")
+  tab.reload()
+  expect earlier_cities(tab).any(name => {
+    choose(tab, name)
+    shown_city(tab) == own
+  })
 }
