@@ -2,6 +2,7 @@
 import router
 import storage
 import extra/undo
+import widgets/toasts
 import ./building { Building, Dial, Kind }
 import ./cities { City }
 import ./design { Design, max_buildings }
@@ -44,7 +45,7 @@ pub live can_redo = @linked is none and @history.can_redo()
 pub fn change(next: Design, part_of: Gesture? = none) {
   if next == @design { return }
   if @linked is not none {
-    shelve_saved_city()
+    if not shelve_saved_city() { return }
     @history.record(@saved.value)
   }
 
@@ -54,12 +55,17 @@ pub fn change(next: Design, part_of: Gesture? = none) {
   leave_link()
 }
 
-fn shelve_saved_city() {
-  if @saved.found is some(city) { shelve(city) }
-}
+fn shelve_saved_city() -> Bool { shelve(@saved.found else return true) }
 
-fn shelve(city: Design) {
+// Returns false, and says why, if replacing the city would now lose someone's work.
+fn shelve(city: Design) -> Bool {
   @shelf.change(cities => if not cities.has(city) { cities.push(copy city) })
+  if not @shelf.has_failed or not is_own(city, @surprises.value) { return true }
+
+  // A browser that stores nothing has nothing to be written over.
+  if Storage.get(:local, "city") is none { return true }
+  toasts.show("There's no room to keep your city, so it hasn't been replaced.")
+  false
 }
 
 pub fn leave_link() {
@@ -96,8 +102,9 @@ pub fn remove_selected() {
 // Puts a whole city in place of the one on the screen.
 fn replace_city(next: Design) {
   if is_own(@design, @surprises.value) {
-    if @linked is not none { shelve_saved_city() }  // It's the earlier of the two.
-    shelve(@design)
+    // Behind a link, the saved city is the earlier of the two, so it's listed first.
+    if @linked is not none and not shelve_saved_city() { return }
+    if not shelve(@design) { return }
   }
 
   select(0)
@@ -109,8 +116,7 @@ pub fn start_from(city: City) {
 }
 
 pub fn bring_back(city: Design) {
-  shelve_saved_city()
-  replace_city(city)
+  if shelve_saved_city() { replace_city(city) }
 }
 
 pub fn surprise_me() {

@@ -114,6 +114,8 @@ test "a city of my own isn't replaced until the browser has stored it" {
     }
   }
 
+  expect tab.is_visible("There's no room to keep your city, so it hasn't been replaced.")
+
   // A smaller city may fit where the list of earlier ones didn't.
   tab.set_storage_full(false)
   tab.click("Surprise me")
@@ -122,4 +124,14 @@ test "a city of my own isn't replaced until the browser has stored it" {
     choose(tab, name)
     shown_city(tab) == own
   })
+}
+
+test "Start from goes on working in a browser that stores nothing" {
+  tab = open_tab("/")
+  tab.set_storage_full(true)
+  tab.type("Height", "72")
+  choose(tab, "Castle")
+  expect tab.value("Height") == "93"
+  choose(tab, "My earlier city 1")
+  expect tab.value("Height") == "72"
 }
