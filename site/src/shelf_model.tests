@@ -1,6 +1,6 @@
 // Two tabs do things at random, and what Start from lists is compared with a plain account of it.
 import random
-import test_tabs { BrowserTab, open_tab, role }
+import test_tabs { BrowserTab, open_tab, role, wait }
 import ./building { Building }
 import ./cities { City }
 import ./design { Design }
@@ -8,13 +8,15 @@ import ./helpers { choose, earlier_cities, show, shown_city }
 
 with test_tabs
 
-type Step = adjust | restyle | surprise | sample | bring_back | undo | reload
+type Step = adjust | restyle | surprise | sample | bring_back | remove | undo | reload
 
 // `made` has the buildings of every sample and surprise, and `kept` has each city by its name.
-type Account { made: List<List<Building>>, kept: Map<Text, Design> = Map() }
+type Account { made: List<List<Building>>, kept: Map<Text, Design> = Map(), last_number: Int = 0 }
 
 fn Account.keep(edit self, city: Design) {
-  if not @kept.values().has(city) { @kept["My earlier city {@kept.size + 1}"] = city }
+  if @kept.values().has(city) { return }
+  @last_number += 1
+  @kept["My earlier city {@last_number}"] = city
 }
 
 fn Account.keep_if_own(edit self, city: Design) {
@@ -56,6 +58,18 @@ fn Account.take_step(edit self, tab: BrowserTab, edit dice: random.Rng) {
       choose(tab, name)
       expect shown_city(tab) == @kept.get(name)
       @keep(before)
+    }
+    :remove => if @kept.size > 1 {
+      name = @kept.keys()[dice.below(@kept.size)]
+      choose(tab, "Remove {name}")
+      if dice.below(2) == 0 {
+        tab.click("Put back")
+      } else {
+        wait(11s)  // The offer lapses.
+        @kept.retain((other, _) => other != name)
+      }
+
+      expect shown_city(tab) == before
     }
     :undo => tab.press("ctrl+z")
     :reload => {

@@ -9,6 +9,7 @@ import ./design { Design, max_buildings }
 import ./link
 import ./ownership { Surprises, is_own }
 import ./plan { Plan }
+import ./shelf { Shelf }
 import ./siting { new_building }
 import ./surprise { invent_city }
 
@@ -22,8 +23,8 @@ var gesture: Gesture? = none
 live saved = storage.slot("city", City.old_town.design(), on.outside_change: forget_history())
 
 // Undo doesn't outlast a tab, so a city that gives way to another is also kept here.
-live shelf = storage.slot("earlier_cities", List<Design>())
-pub live earlier_cities = @shelf.value
+live kept = storage.slot("earlier_cities", Shelf())
+pub live earlier_cities = @kept.value
 
 live surprises = storage.slot("surprises", Surprises())
 
@@ -59,8 +60,8 @@ fn shelve_saved_city() -> Bool { shelve(@saved.found else return true) }
 
 // Returns false, and says why, if replacing the city would now lose someone's work.
 fn shelve(city: Design) -> Bool {
-  @shelf.change(cities => if not cities.has(city) { cities.push(copy city) })
-  if not @shelf.has_failed or not is_own(city, @surprises.value) { return true }
+  @kept.change(cities => shelf.keep(edit cities, city))
+  if not @kept.has_failed or not is_own(city, @surprises.value) { return true }
 
   // A browser that stores nothing has nothing to be written over.
   if Storage.get(:local, "city") is none { return true }
@@ -117,6 +118,14 @@ pub fn start_from(city: City) {
 
 pub fn bring_back(city: Design) {
   if shelve_saved_city() { replace_city(city) }
+}
+
+pub fn remove_earlier_city(place: Int) -> Design? {
+  @kept.change(cities => shelf.remove(edit cities, place))
+}
+
+pub fn put_back(place: Int, city: Design) {
+  @kept.change(cities => shelf.put_back(edit cities, place, city))
 }
 
 pub fn surprise_me() {

@@ -1,7 +1,6 @@
 // The bar along the top of the page.
 import icons { Icon }
-import widgets/menus
-import ./cities { City }
+import ./city_menu { CityMenu }
 import ./sharing { LinkNotice, ShareButton }
 import ./studio
 
@@ -41,18 +40,4 @@ pub view Toolbar() {
     </div>
     <LinkNotice/>
   </header>
-}
-
-view CityMenu() {
-  <menus.Menu class="ghost" aria-label="Start from">
-    view label() {
-      <Icon name={icons.castle}/><span class="wide-only">"Start from"</span>
-    }
-    for city in City.all {
-      <menus.MenuItem on.click={studio.start_from(city)}>{city.label}</menus.MenuItem>
-    }
-    for i, city in studio.earlier_cities key i {
-      <menus.MenuItem on.click={studio.bring_back(city)}>"My earlier city {i + 1}"</menus.MenuItem>
-    }
-  </menus.Menu>
 }

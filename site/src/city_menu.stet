@@ -1,0 +1,41 @@
+// The Start from menu, which has the samples and then the earlier cities.
+import icons { Icon }
+import widgets/menus
+import widgets/toasts
+import ./cities { City }
+import ./design { Design }
+import ./studio
+
+fn name_of(place: Int) -> Text { "My earlier city {place + 1}" }
+
+action remove(place: Int) {
+  overlap if running
+
+  city = studio.remove_earlier_city(place) else return
+  if await toasts.show_with_button("{name_of(place)} was removed.", "Put back") {
+    studio.put_back(place, city)
+  }
+}
+
+pub view CityMenu() {
+  <menus.Menu class="ghost" aria-label="Start from">
+    view label() {
+      <Icon name={icons.castle}/><span class="wide-only">"Start from"</span>
+    }
+    for city in City.all {
+      <menus.MenuItem on.click={studio.start_from(city)}>{city.label}</menus.MenuItem>
+    }
+    for place, kept in studio.earlier_cities key place {
+      if kept is some(city) { <EarlierCity place={place} city={city}/> }
+    }
+  </menus.Menu>
+}
+
+view EarlierCity(place: Int, city: Design) {
+  <div class="earlier-city" role="group">
+    <menus.MenuItem on.click={studio.bring_back(city)}>{name_of(place)}</menus.MenuItem>
+    <menus.MenuItem aria-label="Remove {name_of(place)}" on.click={remove(place)}>
+      <Icon name={icons.trash_2}/>
+    </menus.MenuItem>
+  </div>
+}
