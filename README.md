@@ -112,6 +112,7 @@ length and the number of buildings, whenever a saved city or a link is read.
   replaced while it's on the screen, since either may be yours.
 - A city that's opened from a link replaces the saved one only when it's changed. The saved one is
   then kept, whether or not it's your own. So is the one that an earlier city replaces.
+- Each entry has its greeting, and a picture of its skyline without the windows (`skyline`).
 - An entry leaves the list only when you remove it, with the bin beside it. A notice then offers to
   put it back for ten seconds, and F8 goes to its button. The others keep their numbers, and no
   number is given out twice.

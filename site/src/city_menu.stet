@@ -4,6 +4,7 @@ import widgets/menus
 import widgets/toasts
 import ./cities { City }
 import ./design { Design }
+import ./skyline { skyline }
 import ./studio
 
 fn name_of(place: Int) -> Text { "My earlier city {place + 1}" }
@@ -33,7 +34,20 @@ pub view CityMenu() {
 
 view EarlierCity(place: Int, city: Design) {
   <div class="earlier-city" role="group">
-    <menus.MenuItem on.click={studio.bring_back(city)}>{name_of(place)}</menus.MenuItem>
+    <menus.MenuItem
+      aria-label={name_of(place)}
+      aria-describedby="earlier-greeting-{place}"
+      on.click={studio.bring_back(city)}
+    >
+      // Every picture has room for the largest card, so they're all to one scale.
+      <svg class="skyline paper-{city.paper.name}" viewBox="-88 -128 176 132" aria-hidden="true">
+        for depth, walls in skyline(city) key depth { <path d={walls}/> }
+      </svg>
+      <span>
+        <span class="name">{name_of(place)}</span>
+        <small id="earlier-greeting-{place}" class="muted">{city.greeting}</small>
+      </span>
+    </menus.MenuItem>
     <menus.MenuItem aria-label="Remove {name_of(place)}" on.click={remove(place)}>
       <Icon name={icons.trash_2}/>
     </menus.MenuItem>

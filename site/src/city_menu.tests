@@ -1,5 +1,5 @@
 import json
-import test_tabs { BrowserTab, css, open_blank_tab, open_tab }
+import test_tabs { BrowserTab, css, open_blank_tab, open_tab, role }
 import ./building { Building }
 import ./helpers { choose, earlier_cities, shown_city }
 
@@ -11,8 +11,7 @@ fn one_tower(height: Int) -> Design {
   Design { buildings: [Building { kind: :tower, width: 24, height, depth: 12 }] }
 }
 
-// A browser where these cities were kept, in the plain list that was saved before any was
-// removable.
+// A browser where these cities were kept before there was a way to remove one.
 fn open_with(cities: List<Design>) -> BrowserTab {
   tab = open_blank_tab()
   tab.store(:local, "earlier_cities", json.encode(cities))
@@ -29,7 +28,9 @@ test "an earlier city can be removed and put back, and the others keep their num
 
   choose(tab, "Castle")
   expect earlier_cities(tab) == numbered([1, 2, 3])
-  choose(tab, "Remove My earlier city 2")
+  tab.click("Start from")
+  expect tab.texts(css(".earlier-city small")) == List.filled(3, Text("Wish you were here"))
+  tab.click("Remove My earlier city 2")
   expect earlier_cities(tab) == numbered([1, 3])
   tab.click("Put back")
   expect earlier_cities(tab) == numbered([1, 2, 3])
@@ -74,4 +75,25 @@ test "an earlier city can be removed and put back with the keys alone" {
   expect tab.is_focused("Start from") and tab.is_visible("My earlier city 1 was removed.")
   for key in ["f8", "enter"] { tab.press(key) }
   expect earlier_cities(tab) == numbered([1, 2])
+}
+
+test "each earlier city has its own picture, and its greeting if it has one" {
+  tab = open_with([one_tower(72), Design { ..one_tower(30), paper: :pine, greeting: "For <Bo>" }])
+  tab.click("Start from")
+  expect tab.attribute(css(".skyline.paper-midnight path"), "d") == "M-12 -72L-12 0L12 0L12 -72Z"
+  expect tab.attribute(css(".skyline.paper-pine path"), "d") == "M-12 -30L-12 0L12 0L12 -30Z"
+  expect tab.texts(css(".earlier-city")) == ["My earlier city 1", "My earlier city 2 For <Bo>"]
+}
+
+test "a long list stays on a phone's screen, and its last entry can be reached" {
+  greeting = "W".repeat(36)
+  tab = open_with(List.filled_by(30, i => Design { ..one_tower(6 + 3 * i), greeting }))
+  tab.resize(360, 640)
+  tab.click("Start from")
+  menu = tab.bounding_box(role(:menu))
+  expect menu.x >= 0.0 and menu.x + menu.width <= 360.0
+  expect menu.y >= 0.0 and menu.y + menu.height <= 640.0
+  expect not tab.overflows_horizontally(role(:menu))
+  tab.click("Remove My earlier city 30")
+  expect earlier_cities(tab).size == 29
 }

@@ -1,4 +1,4 @@
-import test_tabs { BrowserTab, css, open_tab, role }
+import test_tabs { BrowserTab, css, open_tab }
 import ./design { Design }
 import ./link
 
@@ -34,7 +34,7 @@ pub fn choose(tab: BrowserTab, item: Str) {
 
 pub fn earlier_cities(tab: BrowserTab) -> List<Text> {
   tab.click("Start from")
-  names = tab.texts(role(:menuitem)).filter(name => name.starts_with("My earlier city"))
+  names = tab.texts(css(".earlier-city .name"))
   tab.press("escape")
   names
 }

@@ -1,5 +1,5 @@
 import json
-import test_tabs { open_blank_tab, open_tab }
+import test_tabs { css, open_blank_tab, open_tab }
 import ./design { Design }
 import ./helpers { choose, earlier_cities, show, shown_city }
 import ./surprise { invent_city }
@@ -47,7 +47,9 @@ test "a city of my own outlasts Surprise me and a reload" {
   tab.click("Surprise me")
   tab.reload()
   expect earlier_cities(tab) == ["My earlier city 1"]
-  choose(tab, "My earlier city 1")
+  tab.click("Start from")
+  expect tab.count(css(".earlier-city .skyline")) == 1
+  tab.click("My earlier city 1")
   expect tab.value("Height") == "72" and own.card == :a6 and shown_city(tab) == own
 }
 
