@@ -12,6 +12,7 @@ Design a pop-up card of a city, and print the one sheet that it's cut and folded
    cutting machine.
 
 The city is kept in your browser, and **Copy link** sends it to a friend. Ctrl+Z undoes a change.
+A city of your own that you replace is kept under **Start from**.
 
 It's written in Stet, whose pages are experimental. It has been tried only in Chromium, and its
 templates have been folded only in software, as paper with no thickness.
@@ -20,14 +21,6 @@ templates have been folded only in software, as paper with no thickness.
     stet prove
     stet test           # some of the tests need Chromium
     stet release        # writes site/dist, to be served at the top of a site
-
-## Open questions for the owner
-
-- **Should a block be allowed to stand on one that's no wider than itself?** It is now. The two then
-  hold each other up, with no roof that reaches the backdrop beside them, so real paper may sag
-  there. The page could warn of that, or widen the lower block.
-- **Should the greeting be measured in the browser's font?** Its width is estimated, and rare, very
-  wide letters can run off the sheet. The preview shows it when they do.
 
 ## How it works
 
@@ -56,15 +49,18 @@ These are **proved** of every design.
   panels, hinged at its creases (`folds`). There's a fold line just where there's a crease, and it
   points the same way, but there's none at the foot of a doorway or an ornament. Two strips are slit
   apart just where their panels lie in different planes (`template`, `sheet`).
-- **A window is omitted if it would leave a strip too thin.** Every window that's cut has the chosen
-  width of flat wall all round it, with no crease, slit or other cutout there. A doorway or an
-  ornament has that on three sides, and its foot is on a crease. Past its foot it has the same width
-  with no slit or other cutout, though another crease may be nearer (`promises`).
+- **A cutout is omitted if it would leave a strip too thin.** No slit or other cutout comes within
+  the chosen width of a window, a doorway or an ornament, on any of its four sides. Nor does a
+  crease, except on the side of a doorway's or an ornament's foot, which is on one (`promises`).
 - **No proposed cutout is omitted needlessly.** Each is either cut or listed as omitted (`plan`).
   It's omitted only if it lacks that room, is in the card's margin, or would poke out of the shut
   card (`promises`). Which ones are proposed, and what the notes say of them, is only tested.
 - **Nothing is cut or folded near the greeting.** Every crease, slit and cutout is at least 13 mm
   behind the line that it's written on, and its type is at most 10 mm (`promises`, `design`).
+
+This is **proved** of the list of earlier cities (`shelf`). Keeping a city or putting one back lists
+it, never twice, and leaves the others as they were, with their numbers. Removing one takes out just
+that one. When a city is kept, and that the list is stored, are only tested.
 
 The proofs stop at the lists of panels, folds and slits, and at the cutouts' bounding boxes. They
 don't cover SVG or any view, and don't say that the code never panics. These are **only tested**.
@@ -83,12 +79,15 @@ don't cover SVG or any view, and don't say that the code never panics. These are
 - That the notes say why, if a building asks for windows, arches or ornaments and gets none.
 - That each cutout's shape stays within its bounding box.
 - That the greeting's letters fit the sheet, for a few alphabets and emoji.
+- That Surprise me, Start from and links never lose a city of your own, and which cities those are.
+  `shelf_model.tests` has two tabs act at random, and checks the list after each step.
+- That with the thinnest strip at 2 or 3 mm, nothing is omitted for a slit past its foot.
 - All else that the page draws and does: the side view, dragging, undo, saving and links.
 
 These are **checked at run time**: the limits on the dials, the thinnest strip, the greeting's
 length and the number of buildings, whenever a saved city or a link is read.
 
-## Choices that the brief left open
+## Choices and limits
 
 - The card opens to 90°. Buildings sit on a 3 mm grid, so no block is narrower, lower or shallower
   than that. A card holds 16 buildings, and each may have a mirror twin.
@@ -96,11 +95,15 @@ length and the number of buildings, whenever a saved city or a link is read.
   doesn't widen the gaps between buildings.
 - Where buildings overlap, the one that's further forward supports the taller one behind it. A
   window, an arch or an ornament isn't proposed if another building covers its middle.
+- A block may stand on one that's no wider than itself. The two then hold each other up, with no
+  roof that reaches the backdrop beside them, so real paper may sag there.
 - A building that touches its twin joins it. A joined arcade has the number of arches on its dial,
   and its two halves lean opposite ways.
 - Trimming takes height before depth. It leaves the dials alone, so a building grows back when
   there's room.
 - A sample comes on the 7 × 5 in card that it was laid out for.
+- The greeting's width is an estimate, so rare, very wide letters can run off the sheet. The preview
+  shows it when they do.
 
 ## Earlier cities
 
@@ -128,4 +131,4 @@ extra/zoomable and extra/data_table. It leaves out these:
   which snaps to the grid by its distance from where the drag began.
 - extra/sortable, because support is settled by the buildings' shapes and not by their order.
 - extra/panes, because the dials need one width, and go below the card on a phone.
-- The dialog widget, because every change can be undone, so nothing needs confirming.
+- The dialog widget, because every change can be undone or put back, so nothing needs confirming.
