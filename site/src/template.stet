@@ -64,6 +64,7 @@ fn joined_creases(strips: [Strip]) -> List<Fold> {
 
   var found = List<Fold>()
   for i, strip in strips {
+    // The folds so far are the creases of the strips so far.
     invariant every x: Int {
       every crease: Crease {
         is_scored(found, x, crease) == is_creased(strips[..i], x, crease)
@@ -138,6 +139,7 @@ pub fn slits(strips: [Strip], card: Card) -> List<Slit> {
   leaf = card.leaf
   var found = List<Slit>()
   for i in 1..strips.size {
+    // The slits so far are where the strips so far part.
     invariant every x: Int {
       every at: Int { is_slit(found, x, at) == parts_at(strips[..i], leaf, x, at) }
     }
