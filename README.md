@@ -22,6 +22,15 @@ templates have been folded only in software, as paper with no thickness.
     stet test           # some of the tests need Chromium
     stet release        # writes site/dist, to be served at the top of a site
 
+## Open question
+
+- **Should the band at the sheet's top edge be tinted?** The request for Easy to cut has a tower
+  that's 78 mm high and 24 deep on A6, and asks for a tint on "the 3 mm between its roof and the
+  sheet's top edge". On the flat sheet that's 27 mm, and no fold is ever within 6 mm of the edge.
+  It's 3 mm only once the card is shut. So that's what is tinted: the band between the edge and
+  where a ridge lands. It isn't hard to cut, so the tint could go, and so could the 3 mm of height
+  that Easy to cut gives up for it.
+
 ## How it works
 
 Each building asks for a few boxes (`massing`), which are trimmed to the card (`volume`). The sheet
@@ -105,14 +114,39 @@ length and the number of buildings, whenever a saved city or a link is read.
 - The greeting's width is an estimate, so rare, very wide letters can run off the sheet. The preview
   shows it when they do.
 
+## Easy to cut
+
+This switch is under **Paper and greeting**, and starts off. With it on:
+
+1. Boxes and ornaments are trimmed to 3 mm less height plus depth, so they stay 6 mm inside the
+   shut card.
+2. The trimmed boxes are evened out, hidden ones too. There are three lists: their heights and 0,
+   their depths and 0, and their sides' distances from the middle. Going up each list, a length
+   that's 3 mm past the last that stayed moves onto it. A box with no width, height or depth left
+   is dropped.
+3. The thinnest strip is 6 mm. Your own setting and the dials are left alone.
+4. Cutouts are laid out on the evened boxes, and an ornament goes on the highest roof that its
+   building has left. A tier that's now inside another has none. Where two tiers share a wall, the
+   upper one's windows begin above the lower one. Twins that only touch once they're evened out
+   keep their own windows and arches.
+5. A building that step 2 changed says so, even if it's hidden. "Lowered by" and "Narrowed by" give
+   what step 1 took from the boxes that are left.
+
+The switch is part of the city, so it's saved, undone, sent in a link and kept. Surprise me and the
+samples leave it as it is. Cities and links from before have it off.
+
+With it off, the **Template** tab tints the paper that's under 6 mm wide, and offers to turn it on.
+That's between two slits, side by side or end to end, between two folds that are side by side, and
+between the top edge and a ridge of the shut card. The tint is never printed or downloaded.
+
 ## Earlier cities
 
 - When **Surprise me** or anything under **Start from** replaces a city of your own, that's kept
   under **Start from**, whole, as "My earlier city". The same city is never listed twice.
 - A city is your own unless it has no buildings, or they're just as a sample or Surprise me made
-  them. Its greeting, paper, size and thinnest strip don't count. The browser keeps a 64-bit
-  fingerprint of each surprise. One that it has no record of is kept, and so is a link's city that's
-  replaced while it's on the screen, since either may be yours.
+  them. Its greeting, paper, size, thinnest strip and Easy to cut don't count. The browser keeps a
+  64-bit fingerprint of each surprise. One that it has no record of is kept, and so is a link's city
+  that's replaced while it's on the screen, since either may be yours.
 - A city that's opened from a link replaces the saved one only when it's changed. The saved one is
   then kept, whether or not it's your own. So is the one that an earlier city replaces.
 - Each entry has its greeting, and a picture of its skyline without the windows (`skyline`).
