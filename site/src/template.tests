@@ -1,4 +1,6 @@
-import ./building { Building, Roof }
+import fnv
+import random
+import ./building { Building, Dial, Kind, Roof, Windows }
 import ./card { Card }
 import ./cities { City }
 import ./design { Design, max_buildings }
@@ -62,6 +64,37 @@ test "so does that of a gate, with a narrow ledge below its arches and another b
   buttress = Building { ..post, height: gate.height - 3 * drop }
   try_on_paper(Design { gap, buildings: [gate, sill, post.turned(:position, places.0 % 48)] })
   try_on_paper(Design { gap, buildings: [gate, buttress.turned(:position, places.1 % 48)] })
+}
+
+// Its buildings may overlap, be too tall, or lean off the side of the card.
+fn scattered_city(seed: Int) -> Design {
+  var dice = random.new(seed)
+  buildings = List.filled_by(1 + dice.below(6), _ => {
+    var building = Building {
+      kind: Kind.all[dice.below(Kind.all.size)],
+      roof: Roof.all[dice.below(Roof.all.size)],
+      windows: Windows.all[dice.below(Windows.all.size)],
+      has_twin: dice.below(2) == 0,
+      width: 12,
+      height: 6,
+      depth: 6,
+    }
+
+    for dial in Dial.all {
+      building = building.turned(dial, dial.low + dice.below(dial.high - dial.low + 1))
+    }
+
+    building
+  })
+
+  Design { card: Card.all[dice.below(Card.all.size)], gap: 2 + dice.below(5), buildings }
+}
+
+test "the templates are as they were before there was Easy to cut" {
+  set_time_limit(120s)
+  designs = City.all.map(city => city.design()) + List.filled_by(200, seed => scattered_city(seed))
+  files = designs.map(design => svg_file(Plan(design).sheet, :front))
+  expect fnv.hash_64(files.join("")).hex(16) == "0455c8b8bbfb530c"
 }
 
 fn try_on_paper(design: Design) {
