@@ -47,6 +47,19 @@ pub fn Design.volumes(self) -> List<Volume> {
   all
 }
 
+// How far from the spine anything that pops up may lie, once the card is shut.
+pub fn Design.reach(self) -> Int { @card.reach }
+
+pub fn Design.trim(self, volume: Volume) -> Volume? { volume.trimmed(@card, @reach()) }
+
+// The boxes that the card is made of.
+pub fn Design.boxes(self) -> List<Volume> {
+  claim result == @volumes().filter_map(volume => volume.trimmed(@card, @card.reach))
+  claim every box in result { box.fits(@card, @reach()) }
+
+  @volumes().filter_map(volume => @trim(volume))
+}
+
 // Buildings are numbered among those of their kind, as in "Tower 2".
 pub fn Design.name_of(self, index: Int) -> Text {
   kind = @buildings[index].kind

@@ -2,6 +2,8 @@
 // and the sheet decides which can be cut.
 import ./building { Building, Roof, Windows }
 import ./cutout { Cutout, Role, Shape }
+import ./design { Design }
+import ./massing
 import ./sheet { Sheet }
 import ./strip { Block }
 import ./volume { Volume }
@@ -10,8 +12,20 @@ import ./volume { Volume }
 const smallest = 4
 const lowest_crown = 3
 
-// The front of one trimmed volume, on the sheet that it was settled into.
-pub data Facade { sheet: read Sheet, building: Building, volume: Volume }
+// The front of one box, on the sheet that it was settled into. Only a top one has crowns.
+pub data Facade { sheet: read Sheet, building: Building, volume: Volume, is_top: Bool }
+
+pub fn facades(design: Design, boxes: [Volume], sheet: Sheet) -> List<Facade> {
+  boxes.map(volume => {
+    building = design.buildings[volume.owner]
+    Facade { sheet, building, volume, is_top: volume.top == highest_roof(design, building) }
+  })
+}
+
+// Returns none if the top tier is off the side of the card.
+fn highest_roof(design: Design, building: Building) -> Int? {
+  design.trim(try massing.tiers(building, 0).last())?.top
+}
 
 // A window's shape, and its height in halves of its width.
 table window_style(windows: Windows) -> (Shape, Int)? {
@@ -135,7 +149,7 @@ fn Facade.crown_height(self, x: Int) -> Int {
   max(lowest_crown, min(wanted, roof - @sheet.gap))
 }
 
-fn Facade.headroom(self) -> Int { @sheet.card.reach - @volume.top - @volume.front }
+fn Facade.headroom(self) -> Int { @sheet.reach - @volume.top - @volume.front }
 
 // A crown's shape, width and height.
 fn Facade.crown_style(self) -> (Shape, Int, Int)? {

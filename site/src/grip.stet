@@ -51,7 +51,7 @@ fn pick_up(pressed: Face?, at: Point) -> Held? {
 // where the press was, and by the side that its tier is on.
 fn is_on_twin(building: Building, plane: Plane, x: F64) -> Bool {
   if not building.has_twin { return false }
-  tiers = massing.tiers(building, 0).filter_map(tier => tier.trimmed(studio.design.card))
+  tiers = massing.tiers(building, 0).filter_map(tier => studio.design.trim(tier))
   tier = tiers.first_where(tier => plane == :upright(tier.front) or plane == :level(tier.top))
     else panic("a building's faces are its tiers' fronts and roofs")
   (x < 0.0) != (tier.left + tier.right < 0)

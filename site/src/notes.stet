@@ -10,7 +10,7 @@ pub data Note { text: Text, is_warning: Bool = true }
 
 pub fn notes_on(owner: Int, design: Design, plan: Plan) -> List<Note> {
   wanted = massing.volumes(design.buildings[owner], owner)
-  if wanted.all(volume => volume.trimmed(design.card) is none) {
+  if wanted.all(volume => design.trim(volume) is none) {
     return [Note { text: "Off the side of this card. Move it toward the middle." }]
   }
 
@@ -52,7 +52,7 @@ fn listed(supports: Set<Int?>, owner: Int, leaf: Str, design: Design) -> Text {
 fn trims(owner: Int, design: Design, plan: Plan) -> List<Text> {
   var lost_height = 0, lost_width = 0
   for wanted in massing.volumes(design.buildings[owner], owner) {
-    kept = wanted.trimmed(design.card) else continue
+    kept = design.trim(wanted) else continue
     lost_height = max(lost_height, wanted.top - kept.top)
     lost_width = max(lost_width, (wanted.right - wanted.left) - (kept.right - kept.left))
   }
@@ -99,7 +99,7 @@ fn omissions(owner: Int, design: Design, plan: Plan) -> List<Text> {
 }
 
 fn is_trimmed_away(cutout: Cutout, design: Design) -> Bool {
-  cutout.role == :crown and cutout.top() + cutout.front > design.card.reach
+  cutout.role == :crown and cutout.top() + cutout.front > design.reach()
 }
 
 // To its maker, a raised doorway is still an arch.

@@ -15,7 +15,9 @@ pub fn expect_card_of(design: Design, tracing: Tracing) {
   expect paper.furthest_when_shut() <= design.card.leaf - 3
   expect paper.is_slit_just_where_it_parts()
   expect paper.is_clear_around_cutouts(design.gap)
-  expect paper.has_shape_of(design.volumes().filter_map(volume => volume.trimmed(design.card)))
+  expect paper.has_shape_of(
+    design.volumes().filter_map(volume => volume.trimmed(design.card, design.card.reach))
+  )
 
   planned = Plan(design).sheet.cutouts
   expect tracing.holes.size == planned.size

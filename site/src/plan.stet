@@ -1,11 +1,8 @@
 // Turns a design into a sheet, and remembers what had to be left out.
-import ./building { Building }
 import ./cutout { Cutout }
 import ./design { Design }
-import ./facade { Facade }
-import ./massing
+import ./facade { Facade, facades }
 import ./sheet { Sheet }
-import ./volume { Volume }
 
 // `trimmed_crowns` has the buildings whose crowns would have poked out of the shut card, and
 // `crowded_arcades` has those that are too narrow for all of their arches.
@@ -18,23 +15,14 @@ pub type Plan {
   // A cutout is omitted only if the sheet has no room for it.
   claim every cutout in @omitted { not @sheet.has_room_for(cutout) }
 
-// All the cutouts that the buildings would like, on a sheet that has none yet.
-pub spec fn proposals(buildings: [Building], bare: Sheet) -> [Cutout] {
-  building = buildings.last() else return []
-  owner = buildings.size - 1
-  proposals(buildings[..owner], bare)
-    + proposals_for(building, massing.volumes(building, owner), bare)
+// All the cutouts that the facades would like, on a sheet that has none yet.
+pub spec fn proposals(all: [Facade]) -> [Cutout] {
+  facade = all.last() else return []
+  proposals(all[..all.size - 1]) + proposals_on(facade)
 }
 
-pub spec fn proposals_for(building: Building, volumes: [Volume], bare: Sheet) -> [Cutout] {
-  wanted = volumes.last() else return []
-  earlier = proposals_for(building, volumes[..volumes.size - 1], bare)
-  volume = wanted.trimmed(bare.card) else return earlier
-  earlier + proposals_on(Facade { sheet: bare, building, volume }, wanted.top == building.height)
-}
-
-pub spec fn proposals_on(facade: Facade, is_top: Bool) -> [Cutout] {
-  facade.doorways() + facade.windows() + if is_top { facade.crowns() } else { [] }
+pub spec fn proposals_on(facade: Facade) -> [Cutout] {
+  facade.doorways() + facade.windows() + if facade.is_top { facade.crowns() } else { [] }
 }
 
 // How many times a cutout has been either cut or omitted.
@@ -43,41 +31,31 @@ pub spec fn Plan.tally(self, cutout: Cutout) -> Int {
 }
 
 pub fn Plan.new(design: Design) -> Plan {
-  spec uncut = Sheet(design.card, design.gap, design.volumes())
+  spec uncut = Sheet(design.card, design.reach(), design.gap, design.boxes())
   claim result.sheet.card == design.card and result.sheet.gap == design.gap
-  claim result.sheet.strips == uncut.strips
+  claim result.sheet.reach == design.reach() and result.sheet.strips == uncut.strips
 
   // Each proposal is either cut or listed as omitted, just once, and nothing else is.
   claim every cutout: Cutout {
-    result.tally(cutout) == proposals(design.buildings, uncut).count_of(cutout)
+    result.tally(cutout) == proposals(facades(design, design.boxes(), uncut)).count_of(cutout)
   }
 
-  bare = Sheet(design.card, design.gap, design.volumes())
+  boxes = design.boxes()
+  bare = Sheet(design.card, design.reach(), design.gap, boxes)
+  all = facades(design, boxes, bare)
   var plan = Plan { sheet: bare }
-  for owner, building in design.buildings {
-    invariant every cutout: Cutout {
-      plan.tally(cutout) == proposals(design.buildings[..owner], bare).count_of(cutout)
-    }
+  for i, facade in all {
+    invariant every cutout: Cutout { plan.tally(cutout) == proposals(all[..i]).count_of(cutout) }
 
-    volumes = massing.volumes(building, owner)
-    for i, wanted in volumes {
-      invariant every cutout: Cutout {
-        plan.tally(cutout)
-          == proposals(design.buildings[..owner], bare).count_of(cutout)
-            + proposals_for(building, volumes[..i], bare).count_of(cutout)
-      }
-
-      volume = wanted.trimmed(design.card) else continue
-      plan.decorate(Facade { sheet: bare, building, volume }, is_top: wanted.top == building.height)
-    }
+    plan.decorate(facade)
   }
 
   plan
 }
 
-fn Plan.decorate(edit self, facade: Facade, is_top: Bool = false) {
+fn Plan.decorate(edit self, facade: Facade) {
   claim every cutout: Cutout {
-    @tally(cutout) == old @tally(cutout) + proposals_on(facade, is_top).count_of(cutout)
+    @tally(cutout) == old @tally(cutout) + proposals_on(facade).count_of(cutout)
   }
 
   @cut_or_omit(facade.doorways() + facade.windows())
@@ -85,7 +63,7 @@ fn Plan.decorate(edit self, facade: Facade, is_top: Bool = false) {
     @crowded_arcades.add(facade.volume.owner)
   }
 
-  if not is_top { return }
+  if not facade.is_top { return }
   @cut_or_omit(facade.crowns())
   if facade.would_crown_poke_out() { @trimmed_crowns.add(facade.volume.owner) }
 }

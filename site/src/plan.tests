@@ -159,7 +159,7 @@ test "up to 3 mm, the grid keeps slits from every foot, so nothing is omitted fo
     plan = Plan(Design { ..design, gap: each(2, 3), buildings })
     sheet = plan.sheet
     for cutout in plan.omitted {
-      expect not is_held(cutout, sheet.strips, sheet.card, sheet.gap)
+      expect not is_held(cutout, sheet.strips, sheet.card, sheet.reach, sheet.gap)
         or sheet.cutouts.any(other => not cutout.is_apart_from(other, sheet.gap))
     }
   }

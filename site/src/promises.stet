@@ -96,10 +96,10 @@ pub proof fn nothing_is_omitted_needlessly(plan: Plan, cutout: Cutout) {
 
   require -sheet.card.half_span <= cutout.left and cutout.right <= sheet.card.half_span
   require every other in sheet.cutouts { distance(cutout, other) >= sheet.gap }
-  require if cutout.role == :crown { cutout.high + 2 * cutout.front <= sheet.card.reach }
+  require if cutout.role == :crown { cutout.high + 2 * cutout.front <= sheet.reach }
 
   // This only leaves out a cutout whose numbers are so large that they overflow.
-  require is_held(cutout, sheet.strips, sheet.card, sheet.gap) returns _
+  require is_held(cutout, sheet.strips, sheet.card, sheet.reach, sheet.gap) returns _
 
   claim not plan.omitted.has(cutout)
 
@@ -123,7 +123,7 @@ pub proof fn nothing_is_omitted_needlessly(plan: Plan, cutout: Cutout) {
 
   // It's in some strip, whose walls already fit the shut card.
   strips_cover(sheet.strips, -sheet.card.half_width, sheet.card.half_width, cutout.left)
-  prove cutout.high + 2 * cutout.front <= sheet.card.reach
+  prove cutout.high + 2 * cutout.front <= sheet.reach
   prove -sheet.card.leaf <= cutout.low
 }
 
@@ -132,7 +132,7 @@ pub proof fn greeting_is_on_flat_ground(design: Design) {
   spec sheet = Plan(design).sheet
   spec clear = -design.greeting_line() + max_greeting_size + 3
 
-  require Sheet(design.card, design.gap, design.volumes()) returns _
+  require Sheet(design.card, design.reach(), design.gap, design.boxes()) returns _
 
   require every strip in sheet.strips { panels(strip, sheet.card.leaf) returns _ }
 
@@ -147,7 +147,7 @@ pub proof fn greeting_is_on_flat_ground(design: Design) {
     }
   }
 
-  prove every volume in design.volumes() { volume.front <= -clear }
+  prove every volume in design.boxes() { volume.front <= -clear }
   prove every strip in sheet.strips {
     every block in strip.blocks { block.front <= -clear }
   }

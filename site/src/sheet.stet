@@ -11,13 +11,15 @@ pub type Gap = Int where 2 <= it <= 6
 
 pub type Sheet {
   pub readonly card: Card,
+  pub readonly reach: Int,
   pub readonly gap: Gap,
   pub readonly strips: List<Strip>,
   pub readonly slits: List<Slit>,
   pub readonly cutouts: List<Cutout>,
 }
+  claim @reach <= @card.reach
   claim are_side_by_side(@strips, -@card.half_width, @card.half_width)
-  claim every strip in @strips { stays_inside(strip, @card) }
+  claim every strip in @strips { stays_inside(strip, @card, @reach) }
   // Two strips stay joined wherever they lie in the same plane, and are cut apart everywhere else.
   // Nothing else is slit.
   claim every x: Int {
@@ -25,7 +27,7 @@ pub type Sheet {
       is_slit(@slits, x, at) == parts_at(@strips, @card.leaf, x, at)
     }
   }
-  claim every cutout in @cutouts { is_held(cutout, @strips, @card, @gap) }
+  claim every cutout in @cutouts { is_held(cutout, @strips, @card, @reach, @gap) }
   claim every cutout in @cutouts { cutout.has_clear_foot(@slits, @gap) }
   claim every later in 0..@cutouts.size {
     every earlier in 0..later { @cutouts[later].is_apart_from(@cutouts[earlier], @gap) }
@@ -39,9 +41,9 @@ pub spec fn are_side_by_side(strips: [Strip], left: Int, right: Int) -> Bool {
     and (every i in 1..strips.size { strips[i - 1].right == strips[i].left })
 }
 
-pub spec fn stays_inside(strip: Strip, card: Card) -> Bool {
+pub spec fn stays_inside(strip: Strip, card: Card, reach: Int) -> Bool {
   every block in strip.blocks {
-    block.top + block.front <= card.reach
+    block.top + block.front <= reach
       and -card.half_span <= strip.left
       and strip.right <= card.half_span
   }
@@ -62,30 +64,29 @@ pub spec fn is_outline_of(strip: Strip, volumes: [Volume]) -> Bool {
     }
 }
 
-// Trims the volumes to the card, and slices the sheet into strips wherever one begins or ends.
-pub fn Sheet.new(card: Card, gap: Gap, wanted: [Volume]) -> Sheet {
-  claim result.card == card and result.gap == gap and result.cutouts.is_empty()
+// Slices the sheet into strips wherever a volume begins or ends.
+pub fn Sheet.new(card: Card, reach: Int, gap: Gap, volumes: [Volume]) -> Sheet {
+  proved require reach <= card.reach and every volume in volumes { volume.fits(card, reach) }
+  claim result.card == card and result.reach == reach and result.gap == gap
+  claim result.cutouts.is_empty()
 
-  // All that's left of the volumes after trimming is built, and nothing else is.
-  claim every strip in result.strips {
-    is_outline_of(strip, wanted.filter_map(volume => volume.trimmed(card)))
-  }
+  // All of the volumes are built, and nothing else is.
+  claim every strip in result.strips { is_outline_of(strip, volumes) }
 
-  volumes = wanted.filter_map(volume => volume.trimmed(card))
   var strips = List<Strip>(), left = -card.half_width
   while left < card.half_width {
-    strip = strip_from(left, volumes, card)
+    strip = strip_from(left, volumes, card, reach)
     left = strip.right
     strips.push(strip)
   }
 
-  Sheet { card, gap, strips, slits: slits(strips, card), cutouts: [] }
+  Sheet { card, reach, gap, strips, slits: slits(strips, card), cutouts: [] }
 }
 
-fn strip_from(left: Int, volumes: [Volume], card: Card) -> Strip {
-  proved require left < card.half_width and every volume in volumes { volume.fits(card) }
+fn strip_from(left: Int, volumes: [Volume], card: Card, reach: Int) -> Strip {
+  proved require left < card.half_width and every volume in volumes { volume.fits(card, reach) }
   claim result.left == left and left < result.right <= card.half_width
-  claim stays_inside(result, card) and is_outline_of(result, volumes)
+  claim stays_inside(result, card, reach) and is_outline_of(result, volumes)
 
   var right = card.half_width
   for i, volume in volumes {
@@ -101,7 +102,7 @@ fn strip_from(left: Int, volumes: [Volume], card: Card) -> Strip {
 }
 
 pub spec fn Sheet.has_room_for(self, cutout: Cutout) -> Bool {
-  is_held(cutout, @strips, @card, @gap)
+  is_held(cutout, @strips, @card, @reach, @gap)
     and cutout.has_clear_foot(@slits, @gap)
     and every other in @cutouts { cutout.is_apart_from(other, @gap) }
 }
@@ -113,7 +114,7 @@ pub fn Sheet.cut(edit self, cutout: Cutout) -> Bool {
   claim if result { @cutouts == old @cutouts + [cutout] } else { @cutouts == old @cutouts }
   claim identical(self, Sheet { ..old self, cutouts: @cutouts })
 
-  if not is_held(cutout, @strips, @card, @gap) { return false }
+  if not is_held(cutout, @strips, @card, @reach, @gap) { return false }
   if not cutout.has_clear_foot(@slits, @gap) { return false }
   if not @cutouts.all(other => cutout.is_apart_from(other, @gap)) { return false }
   @cutouts.push(cutout)
@@ -121,10 +122,10 @@ pub fn Sheet.cut(edit self, cutout: Cutout) -> Bool {
 }
 
 // Whether there's `gap` of unbroken paper beside a cutout, and it stays inside the shut card.
-pub fn is_held(cutout: Cutout, strips: [Strip], card: Card, gap: Int) -> Bool {
+pub fn is_held(cutout: Cutout, strips: [Strip], card: Card, reach: Int, gap: Int) -> Bool {
   -card.half_span <= cutout.left
     and cutout.right <= card.half_span
-    and cutout.top() + cutout.front <= card.reach
+    and cutout.top() + cutout.front <= reach
     and strips.all(strip => {
       not cutout.is_near(strip.left, strip.right, gap)
         or strip.blocks.any(block => cutout.is_held_by(block, gap))

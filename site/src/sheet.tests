@@ -17,12 +17,13 @@ const window = Cutout {
 }
 
 fn can_cut(cutout: Cutout, volumes: [Volume]) -> Bool {
-  var sheet = Sheet(:large, 3, volumes)
+  var sheet = Sheet(:large, 123, 3, volumes)
   sheet.cut(cutout)
 }
 
-test "the sheet is sliced wherever a trimmed volume begins or ends" {
-  sheet = Sheet(:large, 3, [house, Volume { owner: 1, left: 21, right: 99, top: 9, front: 24 }])
+test "the sheet is sliced wherever a volume begins or ends" {
+  sheet =
+    Sheet(:large, 123, 3, [house, Volume { owner: 1, left: 21, right: 81, top: 9, front: 24 }])
   expect sheet.strips.map(strip => (strip.left, strip.blocks.size))
     == [(-89, 0), (0, 1), (21, 2), (30, 1), (81, 0)]
 }
@@ -30,8 +31,8 @@ test "the sheet is sliced wherever a trimmed volume begins or ends" {
 test "at every millimeter across, the blocks are the outline of what was asked for" (
   design: Design,
 ) {
-  wanted = design.volumes().filter_map(volume => volume.trimmed(design.card))
-  for strip in Sheet(design.card, design.gap, design.volumes()).strips {
+  wanted = design.boxes()
+  for strip in Sheet(design.card, design.reach(), design.gap, wanted).strips {
     expect strip.right - strip.left >= 3
     expect strip.blocks.all(block => block.height() >= 3 and block.depth() >= 3)
     for x in strip.left..strip.right {
@@ -62,7 +63,7 @@ test "a window may cross to a neighbor only if their fronts are flush" {
 }
 
 test "windows keep the gap between them" {
-  var sheet = Sheet(:large, 3, [house])
+  var sheet = Sheet(:large, 123, 3, [house])
   expect sheet.cut(Cutout { ..window, right: 10 })
   expect not sheet.cut(Cutout { ..window, left: 12 })
   expect sheet.cut(Cutout { ..window, left: 13 })

@@ -13,9 +13,8 @@ pub fn skyline(design: Design) -> List<Text> {
   // Windows are most of the work in a plan.
   buildings = design.buildings.map(building => Building { ..building, windows: :blank })
   cutouts = Plan(Design { ..design, buildings }).sheet.cutouts
-  volumes = design.volumes().filter_map(volume => volume.trimmed(design.card))
   var layers = Map<Int, List<Polygon>>()
-  for volume in volumes.sorted_by(volume => volume.front) {
+  for volume in design.boxes().sorted_by(volume => volume.front) {
     layers.get_or_insert(volume.front, []).push(wall(volume))
   }
 

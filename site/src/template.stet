@@ -131,7 +131,7 @@ pub spec fn lie_together(ours: [Panel], theirs: [Panel], at: Int) -> Bool {
 }
 
 pub fn slits(strips: [Strip], card: Card) -> List<Slit> {
-  proved require strips.size > 0 and every strip in strips { stays_inside(strip, card) }
+  proved require strips.size > 0 and every strip in strips { stays_inside(strip, card, card.reach) }
   claim every x: Int {
     every at: Int { is_slit(result, x, at) == parts_at(strips, card.leaf, x, at) }
   }

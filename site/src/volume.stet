@@ -7,21 +7,23 @@ import ./card { Card, grid }
 pub data Volume { owner: Int, left: Int, right: Int, top: Int, front: Int }
   where left < right and top >= grid and front >= grid
 
-// Shutting the card flattens a box until its top front edge is `top + front` from the spine.
-pub spec fn Volume.fits(self, card: Card) -> Bool {
-  @top + @front <= card.reach and -card.half_span <= @left and @right <= card.half_span
+// Shutting the card flattens a box until its top front edge is `top + front` from the spine, and
+// `reach` is the most that may be.
+pub spec fn Volume.fits(self, card: Card, reach: Int) -> Bool {
+  @top + @front <= reach and -card.half_span <= @left and @right <= card.half_span
 }
 
 // Cuts a volume down until it fits, or returns none if it's wholly off the side. It loses height
 // before depth, so that whatever stands on it still has a roof to stand on.
-pub fn Volume.trimmed(self, card: Card) -> Volume? {
+pub fn Volume.trimmed(self, card: Card, reach: Int) -> Volume? {
+  proved require reach >= 2 * grid
   claim (result is none) == (@right <= -card.half_span or @left >= card.half_span)
-  claim if @fits(card) { result == self }
+  claim if @fits(card, reach) { result == self }
   claim if result is some(kept) {
-    kept.fits(card)
+    kept.fits(card, reach)
       and kept.top <= @top
       and kept.front <= @front
-      and kept.top + kept.front == min(@top + @front, card.reach)
+      and kept.top + kept.front == min(@top + @front, reach)
   }
 
   // It's still the same building's, and covers all of its width that's within the card's margins.
@@ -37,8 +39,8 @@ pub fn Volume.trimmed(self, card: Card) -> Volume? {
   left = max(@left, -card.half_span)
   right = min(@right, card.half_span)
   if left >= right { return none }
-  front = min(@front, card.reach - grid)
-  Volume { owner: @owner, left, right, top: min(@top, card.reach - front), front }
+  front = min(@front, reach - grid)
+  Volume { owner: @owner, left, right, top: min(@top, reach - front), front }
 }
 
 // The volume and its reflection in the middle of the card, which are one volume if they meet.
