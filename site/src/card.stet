@@ -4,6 +4,9 @@ import json { Json }
 // Buildings are laid out on a grid of this size, so that no panel is too small to fold.
 pub const grid = 3
 
+// Paper that's narrower than this is hard to cut or fold by hand.
+pub const easy_width = 6
+
 // A card is two leaves that meet at the spine: the ground and the backdrop. `leaf` is the distance
 // from the spine to the edge of either. Buildings may use `reach` of that when the card is shut,
 // and `half_span` to each side of the middle.

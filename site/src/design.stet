@@ -1,7 +1,8 @@
 // Everything that someone has chosen for their card. This is what's saved and shared.
 import json { Json }
 import ./building { Building }
-import ./card { Card }
+import ./card { Card, easy_width, grid }
+import ./evening { Evening }
 import ./massing
 import ./sheet { Gap }
 import ./volume { Volume }
@@ -20,10 +21,12 @@ pub table Paper | label: Str {
 
 pub type Greeting = Text where it.char_count() <= max_greeting
 
+// `gap` is the maker's own thinnest strip, which Easy to cut overrides.
 pub data Design {
   card: Card = :large,
   paper: Paper = :midnight,
   gap: Gap = 3,
+  is_easy_to_cut: Bool = false,
   greeting: Greeting = "",
   buildings: List<Building>,
 } where buildings.size <= max_buildings
@@ -48,16 +51,33 @@ pub fn Design.volumes(self) -> List<Volume> {
 }
 
 // How far from the spine anything that pops up may lie, once the card is shut.
-pub fn Design.reach(self) -> Int { @card.reach }
+pub fn Design.reach(self) -> Int {
+  if @is_easy_to_cut { @card.reach - grid } else { @card.reach }
+}
+
+pub fn Design.thinnest_strip(self) -> Gap {
+  if @is_easy_to_cut { easy_width } else { @gap }
+}
 
 pub fn Design.trim(self, volume: Volume) -> Volume? { volume.trimmed(@card, @reach()) }
 
+fn Design.trimmed_volumes(self) -> List<Volume> { @volumes().filter_map(volume => @trim(volume)) }
+
+// This moves nothing unless the card is to be easy to cut.
+pub fn Design.evening(self) -> Evening {
+  if @is_easy_to_cut { Evening(@trimmed_volumes()) } else { Evening.idle() }
+}
+
 // The boxes that the card is made of.
 pub fn Design.boxes(self) -> List<Volume> {
-  claim result == @volumes().filter_map(volume => volume.trimmed(@card, @card.reach))
+  claim if not @is_easy_to_cut {
+    result == @volumes().filter_map(volume => volume.trimmed(@card, @card.reach))
+  }
+
   claim every box in result { box.fits(@card, @reach()) }
 
-  @volumes().filter_map(volume => @trim(volume))
+  evening = @evening()
+  @trimmed_volumes().filter_map(volume => evening.of(volume))
 }
 
 // Buildings are numbered among those of their kind, as in "Tower 2".

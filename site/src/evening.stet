@@ -5,6 +5,8 @@ import ./volume { Volume }
 // The heights, the depths and the distances from the middle that each lose a square.
 pub type Evening { tops: Set<Int> = Set(), fronts: Set<Int> = Set(), sides: Set<Int> = Set() }
 
+pub fn Evening.idle() -> Evening { Evening {} }
+
 pub fn Evening.new(boxes: [Volume]) -> Evening {
   Evening {
     tops: moving([0] + boxes.map(box => box.top)),

@@ -10,11 +10,15 @@ const header_size = 5
 const choices = 4
 const building_size = choices + Dial.all.size
 
+// Easy to cut adds this to the thinnest strip's byte, so that a link without it is as it always
+// was.
+const easy_flag = 128
+
 pub fn encode(design: Design) -> Text {
   header: List<Int> = [
     Int(design.card),
     Int(design.paper),
-    design.gap,
+    design.gap + if design.is_easy_to_cut { easy_flag } else { 0 },
     design.buildings.size,
     design.greeting.size,
   ]
@@ -43,7 +47,8 @@ pub fn decode(code: Str) -> Design? {
   Design {
     card: try Card.all.get(card),
     paper: try Paper.all.get(paper),
-    gap: try Gap.of(gap),
+    gap: try Gap.of(gap % easy_flag),
+    is_easy_to_cut: gap >= easy_flag,
     greeting: try Greeting.of(try bytes[greeting_start..].utf8()),
     buildings,
   }
@@ -108,4 +113,9 @@ test "a link that has already been sent still reads the same" {
   code = codec.base64_url([1, 3, 4, 1, 2, 0, 2, 3, 1, 10, 3, 4, 2, 30, 1, 0, 'H', 'i'])
   expect decode(code)
     == Design { card: :a6, paper: :pine, gap: 4, greeting: "Hi", buildings: [tower] }
+}
+
+test "so does one with Easy to cut, which also has its maker's own thinnest strip" {
+  expect decode(codec.base64_url([0, 0, 130, 0, 0]))
+    == Design { gap: 2, is_easy_to_cut: true, buildings: [] }
 }

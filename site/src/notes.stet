@@ -81,7 +81,9 @@ fn omissions(owner: Int, design: Design, plan: Plan) -> List<Text> {
     omitted = plan.omitted.filter(cutout => is_meant_as(cutout, owner, role))
     count = omitted.count(cutout => not is_trimmed_away(cutout, design))
     if count > 0 {
-      found.push("{count.with_noun(one, many)} omitted, to leave no strip under {design.gap} mm.")
+      found.push(
+        "{count.with_noun(one, many)} omitted, to leave no strip under {plan.sheet.gap} mm."
+      )
     }
 
     is_any_cut = plan.sheet.cutouts.any(cutout => is_meant_as(cutout, owner, role))

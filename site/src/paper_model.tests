@@ -1,6 +1,7 @@
 // A slow, plain sheet of paper to try templates on. It knows nothing of blocks or strips. It folds
 // each millimeter-wide lane of the sheet wherever a fold line crosses it, and sees where that goes.
 import ./design { Design }
+import ./evening_model { expected_boxes }
 import ./outline { outline }
 import ./plan { Plan }
 import ./template { Fold, Slit }
@@ -12,12 +13,11 @@ pub fn expect_card_of(design: Design, tracing: Tracing) {
   expect (tracing.half_width, tracing.leaf) == (design.card.half_width, design.card.leaf)
   paper = PaperModel(tracing)
   expect paper.do_edges_meet()
-  expect paper.furthest_when_shut() <= design.card.leaf - 3
+  expect paper.furthest_when_shut() <= design.card.leaf - if design.is_easy_to_cut { 6 } else { 3 }
   expect paper.is_slit_just_where_it_parts()
-  expect paper.is_clear_around_cutouts(design.gap)
-  expect paper.has_shape_of(
-    design.volumes().filter_map(volume => volume.trimmed(design.card, design.card.reach))
-  )
+  expect paper.is_clear_around_cutouts(if design.is_easy_to_cut { 6 } else { design.gap })
+  expect paper.has_shape_of(expected_boxes(design))
+  if design.is_easy_to_cut { expect_nothing_narrow(tracing) }
 
   planned = Plan(design).sheet.cutouts
   expect tracing.holes.size == planned.size
@@ -33,6 +33,22 @@ pub fn expect_card_of(design: Design, tracing: Tracing) {
       ends = [hole.edge[0], hole.edge[hole.edge.size - 1]]
       expect ends.all(end => end.y == F64(hole.low))
       expect (ends[0].x - ends[1].x).abs() == F64(hole.right - hole.left)
+    }
+  }
+}
+
+// No two slits are nearer than 6 mm, and no fold is shorter, or nearer than that to one beside it.
+fn expect_nothing_narrow(tracing: Tracing) {
+  for i, a in tracing.slits {
+    for b in tracing.slits[..i] {
+      expect (a.x - b.x).abs() >= 6 or a.low - b.high >= 6 or b.low - a.high >= 6
+    }
+  }
+
+  for i, a in tracing.folds {
+    expect a.right - a.left >= 6 and tracing.leaf - a.at.abs() >= 6
+    for b in tracing.folds[..i] {
+      expect (a.at - b.at).abs() >= 6 or a.right <= b.left or b.right <= a.left
     }
   }
 }

@@ -31,8 +31,8 @@ pub spec fn Plan.tally(self, cutout: Cutout) -> Int {
 }
 
 pub fn Plan.new(design: Design) -> Plan {
-  spec uncut = Sheet(design.card, design.reach(), design.gap, design.boxes())
-  claim result.sheet.card == design.card and result.sheet.gap == design.gap
+  spec uncut = Sheet(design.card, design.reach(), design.thinnest_strip(), design.boxes())
+  claim result.sheet.card == design.card and result.sheet.gap == design.thinnest_strip()
   claim result.sheet.reach == design.reach() and result.sheet.strips == uncut.strips
 
   // Each proposal is either cut or listed as omitted, just once, and nothing else is.
@@ -41,7 +41,7 @@ pub fn Plan.new(design: Design) -> Plan {
   }
 
   boxes = design.boxes()
-  bare = Sheet(design.card, design.reach(), design.gap, boxes)
+  bare = Sheet(design.card, design.reach(), design.thinnest_strip(), boxes)
   all = facades(design, boxes, bare)
   var plan = Plan { sheet: bare }
   for i, facade in all {

@@ -132,7 +132,7 @@ pub proof fn greeting_is_on_flat_ground(design: Design) {
   spec sheet = Plan(design).sheet
   spec clear = -design.greeting_line() + max_greeting_size + 3
 
-  require Sheet(design.card, design.reach(), design.gap, design.boxes()) returns _
+  require Sheet(design.card, design.reach(), design.thinnest_strip(), design.boxes()) returns _
 
   require every strip in sheet.strips { panels(strip, sheet.card.leaf) returns _ }
 

@@ -32,7 +32,7 @@ test "at every millimeter across, the blocks are the outline of what was asked f
   design: Design,
 ) {
   wanted = design.boxes()
-  for strip in Sheet(design.card, design.reach(), design.gap, wanted).strips {
+  for strip in Sheet(design.card, design.reach(), design.thinnest_strip(), wanted).strips {
     expect strip.right - strip.left >= 3
     expect strip.blocks.all(block => block.height() >= 3 and block.depth() >= 3)
     for x in strip.left..strip.right {

@@ -43,7 +43,11 @@ test "so does that of a crowded city, on a card that may be too small" (
 }
 
 test "so does that of each city to start from, on each card" {
-  try_on_paper(Design { ..each(City.all).design(), card: each(Card.all) })
+  try_on_paper(Design {
+    ..each(City.all).design(),
+    card: each(Card.all),
+    is_easy_to_cut: each(false, true),
+  })
 }
 
 type Squares = Int where 1 <= it <= 3
@@ -95,6 +99,11 @@ test "the templates are as they were before there was Easy to cut" {
   designs = City.all.map(city => city.design()) + List.filled_by(200, seed => scattered_city(seed))
   files = designs.map(design => svg_file(Plan(design).sheet, :front))
   expect fnv.hash_64(files.join("")).hex(16) == "0455c8b8bbfb530c"
+}
+
+test "a scattered city that's easy to cut makes a card that works" (seed: u32) {
+  set_time_limit(120s)
+  try_on_paper(Design { ..scattered_city(Int(seed)), is_easy_to_cut: true })
 }
 
 fn try_on_paper(design: Design) {
