@@ -12,18 +12,59 @@ import ./volume { Volume }
 const smallest = 4
 const lowest_crown = 3
 
-// The front of one box, on the sheet that it was settled into. Only a top one has crowns.
-pub data Facade { sheet: read Sheet, building: Building, volume: Volume, is_top: Bool }
+// The front of one box, on the sheet that it was settled into. Evening out can put two tiers in one
+// wall. `wall` is then the bounds of both, and the upper one's `floor` is the top of the lower.
+pub data Facade {
+  sheet: read Sheet,
+  building: Building,
+  volume: Volume,
+  wall: Volume,
+  floor: Int,
+  is_top: Bool,
+}
 
 pub fn facades(design: Design, boxes: [Volume], sheet: Sheet) -> List<Facade> {
-  boxes.map(volume => {
+  tiers = outermost(boxes)
+  tiers.map(volume => {
     building = design.buildings[volume.owner]
-    Facade { sheet, building, volume, is_top: volume.top == highest_roof(design, building) }
+    own = tiers.filter(tier => tier.owner == volume.owner)
+    var wall = volume, floor = 0
+    for tier in own {
+      if tier.front != volume.front or tier.right <= volume.left or volume.right <= tier.left {
+        continue
+      }
+
+      (left, right) = (min(wall.left, tier.left), max(wall.right, tier.right))
+      wall = Volume { ..wall, left, right, top: max(wall.top, tier.top) }
+      if tier.top < volume.top { floor = tier.top }
+    }
+
+    is_top = volume.top == highest_roof(design, building, own)
+    Facade { sheet, building, volume, wall, floor, is_top }
   })
 }
 
-// Returns none if the top tier is off the side of the card.
-fn highest_roof(design: Design, building: Building) -> Int? {
+// Evening out can leave a tier inside another, where its cutouts would only be in the way.
+fn outermost(boxes: [Volume]) -> List<Volume> {
+  var distinct = List<Volume>()
+  for box in boxes {
+    if not distinct.has(box) { distinct.push(box) }
+  }
+
+  distinct.filter(box => not distinct.any(other => other != box and is_inside(box, other)))
+}
+
+fn is_inside(tier: Volume, other: Volume) -> Bool {
+  tier.owner == other.owner
+    and other.left <= tier.left
+    and tier.right <= other.right
+    and tier.top <= other.top
+    and tier.front <= other.front
+}
+
+// Without Easy to cut, a building whose top tier is off the side of the card has no roof to crown.
+fn highest_roof(design: Design, building: Building, tiers: [Volume]) -> Int? {
+  if design.is_easy_to_cut { return tiers.map(tier => tier.top).max() }
   design.trim(try massing.tiers(building, 0).last())?.top
 }
 
@@ -44,14 +85,17 @@ pub fn Facade.windows(self) -> List<Cutout> {
   lowest = @blocks().map(block => block.base).min() else return []
   base = if @building.kind == :arch { max(lowest, @volume.top - @attic()) } else { lowest }
   (width, gap) = (@building.window_width, @sheet.gap)
-  height = (@volume.top - base - 2 * gap).clamp(width, @window_height())
-  rows = max(1, (@volume.top - base - gap) / (height + gap))
-  first_sill = (base + @volume.top + gap - rows * (height + gap)) / 2
+  height = (@wall.top - base - 2 * gap).clamp(width, @window_height())
+  rows = max(1, (@wall.top - base - gap) / (height + gap))
+  first_sill = (base + @wall.top + gap - rows * (height + gap)) / 2
   columns = @fill_row(width).map(x => @clear_of_twin(x, width))
 
   var found = List<Cutout>()
   for row in 0..rows {
     sill = first_sill + row * (height + gap)
+
+    // Tiers that share a wall share its rows, and each goes to the lowest that's tall enough.
+    if not (@floor < min(sill + height + gap, @wall.top) <= @volume.top) { continue }
     for x in columns {
       if @shows(x, sill + height / 2) {
         found.push(@cutout(:window, shape, x, width, sill, height))
@@ -62,7 +106,7 @@ pub fn Facade.windows(self) -> List<Cutout> {
   found
 }
 
-// A window that overhangs its tier could crowd out its twin's, so it moves away from the middle.
+// A cutout that overhangs its tier could crowd out its twin's, so it moves away from the middle.
 fn Facade.clear_of_twin(self, x: Int, width: Int) -> Int {
   if not @building.has_twin or x == 0 { return x }
   nearest = (width + @pier()) / 2
@@ -112,8 +156,8 @@ fn Facade.percent_tall(self, bay: Int) -> Int {
   (count, lean) = (@arch_count(), @building.lean)
   if not @building.has_twin { return slope(bay, count, lean) }
   lean_on_right = if @building.position < 0 { -lean } else { lean }
-  if @volume.left > 0 { return slope(bay, count, lean_on_right) }
-  if @volume.right < 0 { return slope(bay, count, -lean_on_right) }
+  if @volume.left >= 0 { return slope(bay, count, lean_on_right) }
+  if @volume.right <= 0 { return slope(bay, count, -lean_on_right) }
   bays_from_middle = max(bay, count - 1 - bay) - count / 2
   slope(bays_from_middle, (count + 1) / 2, lean_on_right)
 }
@@ -140,7 +184,7 @@ pub fn Facade.would_crown_poke_out(self) -> Bool {
 
 fn Facade.crown_places(self) -> List<Int> {
   (_, width, _) = @crown_style() else return []
-  @fill_row(width).filter(x => @shows(x, @volume.top))
+  @fill_row(width).map(x => @clear_of_twin(x, width)).filter(x => @shows(x, @volume.top))
 }
 
 fn Facade.crown_height(self, x: Int) -> Int {
@@ -208,7 +252,7 @@ fn Facade.shows(self, x: Int, height: Int) -> Bool {
   @blocks_between(x - 1, x + 1).any(block => block.base < height <= block.top)
 }
 
-fn Facade.blocks(self) -> List<Block> { @blocks_between(@volume.left, @volume.right) }
+fn Facade.blocks(self) -> List<Block> { @blocks_between(@wall.left, @wall.right) }
 
 fn Facade.blocks_around(self, x: Int, width: Int) -> List<Block> {
   @blocks_between(x - width / 2 - @sheet.gap, x + width / 2 + @sheet.gap)

@@ -1,8 +1,10 @@
 import ./building { Building }
 import ./cutout { Cutout }
 import ./design { Design }
+import ./pattern { svg_file }
 import ./sheet { Gap, is_held }
 import ./surprise { invent_city }
+import ./template { fold_lines }
 
 const house = Building { kind: :tower, width: 18, height: 18, depth: 12, windows: :square }
 
@@ -162,5 +164,69 @@ test "up to 3 mm, the grid keeps slits from every foot, so nothing is omitted fo
       expect not is_held(cutout, sheet.strips, sheet.card, sheet.reach, sheet.gap)
         or sheet.cutouts.any(other => not cutout.is_apart_from(other, sheet.gap))
     }
+  }
+}
+
+fn easy_plan(buildings: List<Building>) -> Plan { Plan(Design { is_easy_to_cut: true, buildings }) }
+
+test "tiers that share a roof have one row of ornaments" {
+  tower = Building { kind: :tower, width: 48, height: 18, depth: 30, parts: 2, roof: :gables }
+  plan = easy_plan([tower])
+  plain =
+    Plan(Design { gap: 6, buildings: [Building { ..tower, height: 15, depth: 27, parts: 1 }] })
+  expect svg_file(plan.sheet, :front) == svg_file(plain.sheet, :front) and plan.omitted.is_empty()
+  expect (plan.sheet.slits.size, plan.sheet.cutouts.size, fold_lines(plan.sheet).size) == (2, 2, 7)
+}
+
+test "tiers that share a wall share its rows of windows" {
+  // One wall is 36 mm wide up to 36 mm, and 24 wide from there to 48.
+  plan = easy_plan([Building { ..house, width: 36, height: 48, depth: 24, parts: 2 }])
+  expect plan.omitted.is_empty()
+  expect plan.sheet.cutouts.map(window => (window.left, window.low + window.front)) == [
+    (-12, 7), (-2, 7), (8, 7),
+    (-12, 17), (-2, 17), (8, 17),
+    (-2, 27),
+    (-2, 37),
+  ]
+}
+
+test "an ornament goes on the highest roof that's left" {
+  // Of the upper level, 3 mm is on the card at 63, and none at 66.
+  terrace = Building { kind: :terrace, width: 72, height: 30, depth: 24, parts: 2, roof: :gables }
+  buildings = [Building { ..terrace, position: each(63, 66), lean: 100 }]
+  expect standing(Plan(Design { card: :square, is_easy_to_cut: true, buildings }).sheet.cutouts)
+      .map(bounds => bounds.2)
+    == [15]
+}
+
+test "twins that touch once they're evened out still mirror each other" {
+  // This has a side in the middle, which draws theirs to it.
+  post = Building { kind: :terrace, position: 6, width: 12, height: 6, depth: 6 }
+  arcade = Building { kind: :arch, width: 48, height: 36, depth: 24, parts: 3, lean: 100 }
+  doorways = easy_plan([Building { ..arcade, position: 27, has_twin: true }, post]).sheet.cutouts
+  expect doorways.map(doorway => (doorway.left, doorway.top()))
+    == [(7, 14), (21, 21), (35, 29), (-43, 29), (-29, 21), (-15, 14)]
+}
+
+test "so do their ornaments, where those overhang onto a neighbor's roof" {
+  // The top tier runs from the middle to 9 mm, and is flush with the wall.
+  tower = Building { kind: :tower, position: 12, width: 18, height: 90, depth: 27, parts: 3 }
+  twins = Building { ..tower, lean: -100, has_twin: true, roof: :battlements }
+  wall = Building { kind: :terrace, position: 24, width: 48, height: 90, depth: 21, has_twin: true }
+  post = Building { kind: :terrace, position: 6, width: 12, height: 6, depth: 6 }
+  expect standing(easy_plan([twins, wall, post]).sheet.cutouts)
+    == [(3, 7, 90, 93), (-7, -3, 90, 93)]
+}
+
+test "once a building's tiers are evened out, none of their cutouts is omitted for another" (
+  design: Design,
+) {
+  plan = Plan(Design { ..design, is_easy_to_cut: true })
+  sheet = plan.sheet
+  for cutout in plan.omitted {
+    // An arch has no tiers. A low one's doorways crowd its windows, with or without Easy to cut.
+    if design.buildings[cutout.owner].kind == :arch { continue }
+    expect not is_held(cutout, sheet.strips, sheet.card, sheet.reach, 6)
+      or sheet.cutouts.all(other => other.owner != cutout.owner or cutout.is_apart_from(other, 6))
   }
 }
