@@ -10,15 +10,24 @@ pub data Note { text: Text, is_warning: Bool = true }
 
 pub fn notes_on(owner: Int, design: Design, plan: Plan) -> List<Note> {
   wanted = massing.volumes(design.buildings[owner], owner)
-  if wanted.all(volume => design.trim(volume) is none) {
+  trimmed = wanted.filter_map(volume => design.trim(volume))
+  if trimmed.is_empty() {
     return [Note { text: "Off the side of this card. Move it toward the middle." }]
   }
 
+  boxes = design.boxes().filter(box => box.owner == owner)
+  if boxes.is_empty() { return [Note { text: "Too small to cut easily." }] }
+  evened: List<Note> = if boxes == trimmed {
+    []
+  } else {
+    [Note { text: "Evened out to be easy to cut." }]
+  }
+
   support = support_of(owner, design, plan)
-    else return [Note { text: "Hidden inside other buildings. Make it taller or deeper." }]
+    else return [Note { text: "Hidden inside other buildings. Make it taller or deeper." }] + evened
 
   warnings = trims(owner, design, plan) + omissions(owner, design, plan)
-  [Note { text: support, is_warning: false }] + warnings.map(text => Note { text })
+  [Note { text: support, is_warning: false }] + evened + warnings.map(text => Note { text })
 }
 
 // Returns none if the building has no blocks.
@@ -50,9 +59,11 @@ fn listed(supports: Set<Int?>, owner: Int, leaf: Str, design: Design) -> Text {
 }
 
 fn trims(owner: Int, design: Design, plan: Plan) -> List<Text> {
+  evening = design.evening()
   var lost_height = 0, lost_width = 0
   for wanted in massing.volumes(design.buildings[owner], owner) {
     kept = design.trim(wanted) else continue
+    if evening.of(kept) is none { continue }
     lost_height = max(lost_height, wanted.top - kept.top)
     lost_width = max(lost_width, (wanted.right - wanted.left) - (kept.right - kept.left))
   }

@@ -1,4 +1,5 @@
 import ./building { Building }
+import ./card { Card }
 import ./design { Design }
 import ./plan { Plan }
 
@@ -50,6 +51,48 @@ test "an arch that was raised over a step, and then omitted, is still called an 
 test "a gate is told why it has no arch, when a tower stands before the middle of it" {
   expect notes_on_first([gate, Building { ..tower, width: 12 }])[1..]
     == ["No arches, because their places are covered or off the card."]
+}
+
+// Each building's notes, on a card that's easy to cut.
+fn easy_notes(card: Card, buildings: List<Building>) -> List<List<Text>> {
+  design = Design { card, is_easy_to_cut: true, buildings }
+  List.filled_by(
+    buildings.size,
+    owner => notes_on(owner, design, Plan(design)).map(note => note.text),
+  )
+}
+
+const alone = "Stands on the ground. Leans on the backdrop."
+const evened = "Evened out to be easy to cut."
+
+test "only a building that was evened out is told so, even if it's hidden" {
+  left = Building { ..tower, position: -36, height: 45 }
+  right = Building { ..tower, position: 39, height: 48, depth: 18 }
+  expect easy_notes(:large, [left, right]) == [[alone], [alone, evened]]
+  expect easy_notes(:large, [tower, Building { ..tower, height: 63 }])
+    == [[alone], ["Hidden inside other buildings. Make it taller or deeper.", evened]]
+}
+
+test "trimming isn't called evening out, nor the other way round" {
+  tallest = Building { ..tower, height: 120, depth: 24 }
+  lowered = "Lowered by 45 mm to stay inside the shut card."
+  expect easy_notes(:a6, [tallest]) == [[alone, lowered]]
+  expect easy_notes(:a6, [tallest, Building { ..tower, position: 42, height: 72 }])[0]
+    == [alone, evened, lowered]
+}
+
+test "a building that's evened away is told just that, unless it was off the card already" {
+  sliver = Building { kind: :terrace, position: 57, width: 12, height: 30, depth: 12, roof: :dome }
+  expect easy_notes(:square, [sliver]) == [["Too small to cut easily."]]
+  expect easy_notes(:square, [Building { ..sliver, position: 60 }])
+    == [["Off the side of this card. Move it toward the middle."]]
+}
+
+test "what's omitted from a card that's easy to cut is put down to its own limits" {
+  slim = Building { ..tower, width: 12, height: 18, windows: :square }
+  expect easy_notes(:a6, [slim]) == [[alone, "1 window omitted, to leave no strip under 6 mm."]]
+  expect easy_notes(:a6, [Building { ..tower, height: 84, roof: :spire }])
+    == [[alone, "Roof ornaments trimmed or left off, or they'd poke out."]]
 }
 
 test "the notes name whatever a building asked for and didn't get, and nothing else" (
