@@ -38,6 +38,13 @@ pub fn Camera.across_at(self, plane: Plane, on_screen: Point) -> F64 {
   area(origin, along, on_screen) / area(origin, along, @place(plane, Point(1.0, 0.0)))
 }
 
+// How far above the ground that point is, while the card is open.
+pub fn Camera.height_at(self, plane: Plane, on_screen: Point) -> F64 {
+  (origin, across) = (@place(plane, Point(0.0, 0.0)), @place(plane, Point(1.0, 0.0)))
+  along = area(origin, across, on_screen) / area(origin, across, @place(plane, Point(0.0, 1.0)))
+  lift(plane, along).0
+}
+
 // The area of the parallelogram on these corners. Its sign is the side of `a` to `b` that `c` is
 // on.
 fn area(a: Point, b: Point, c: Point) -> F64 {

@@ -28,4 +28,5 @@ test "a point on the screen is traced back to its place across a wall or a roof"
   camera = Camera { turn: each(-60.0, 0.0, 13.0), opening: each(45.0, 90.0) }
   plane = each(Plane.upright(12), Plane.level(30))
   expect (camera.across_at(plane, camera.place(plane, Point(-7.0, 18.0))) + 7.0).abs() < 0.001
+  expect (camera.height_at(plane, camera.place(plane, Point(-7.0, 18.0))) - 30.0).abs() < 0.001
 }

@@ -8,6 +8,7 @@ import ./opening
 import ./polygon { Point }
 import ./scene { Face }
 import ./studio
+import ./volume { Volume }
 
 // A press that moves fewer pixels than this is only a click.
 const slack = 5.0
@@ -43,18 +44,31 @@ fn pick_up(pressed: Face?, at: Point) -> Held? {
   studio.select(index)
   inspector.show_buildings()
   building = studio.design.buildings[index]
-  is_twin = is_on_twin(building, face.plane, @camera.across_at(face.plane, at))
+  is_twin = is_on_twin(building, face.plane, at)
   Held.building(index, building.position, building.height, is_twin)
 }
 
 // Twins may have joined into one face, and a tier may lean across the middle. So this goes by
 // where the press was, and by the side that its tier is on.
-fn is_on_twin(building: Building, plane: Plane, x: F64) -> Bool {
+fn is_on_twin(building: Building, plane: Plane, at: Point) -> Bool {
   if not building.has_twin { return false }
-  tiers = massing.tiers(building, 0).filter_map(tier => studio.design.trim(tier))
-  tier = tiers.first_where(tier => plane == :upright(tier.front) or plane == :level(tier.top))
+  tier = tier_at(building, plane, @camera.height_at(plane, at))
     else panic("a building's faces are its tiers' fronts and roofs")
-  (x < 0.0) != (tier.left + tier.right < 0)
+  (@camera.across_at(plane, at) < 0.0) != (tier.left + tier.right < 0)
+}
+
+// Evening out moves a tier's front and roof, and may leave two tiers in one wall.
+fn tier_at(building: Building, plane: Plane, height: F64) -> Volume? {
+  evening = studio.design.evening()
+  var found: Volume? = none
+  for tier in massing.tiers(building, 0).filter_map(tier => studio.design.trim(tier)) {
+    box = evening.of(tier) else continue
+    if plane != :upright(box.front) and plane != :level(box.top) { continue }
+    found = tier
+    if height <= F64(box.top) { break }
+  }
+
+  found
 }
 
 // The frame is centered in the picture, and as large as will fit.

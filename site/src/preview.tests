@@ -135,6 +135,31 @@ test "whichever half of a pair is held, by a wall or a roof, its outer edge foll
   }
 }
 
+test "a pair that's evened out follows the pointer too, by either tier of a wall that they share" {
+  // The first pulls the pair's walls back to 12 mm, and its top down to 27. The pair's lower level
+  // is right of the middle, and its upper one leans across.
+  other = Building { kind: :tower, position: 72, width: 12, height: 27, depth: 12 }
+  single = Building { kind: :terrace, position: 3, width: 72, height: 30, depth: 15, parts: 2 }
+  pair = Building { ..single, lean: -100, has_twin: true }
+  tab = open_tab("/")
+  tab.type("Opening", "90")
+  for (x, up, forward, position) in [
+    (24.0, 6.0, 12.0, "9"),
+    (24.0, 21.0, 12.0, "-3"),
+    (-24.0, 21.0, 12.0, "9"),
+    (24.0, 27.0, 6.0, "-3"),
+  ] {
+    show(tab, Design { is_easy_to_cut: true, buildings: [other, pair] })
+    (from, to) = (Camera {}.project(x, up, forward), Camera {}.project(x + 6.0, up, forward))
+    tab.point_at(css(".preview"), from.x, from.y)
+    tab.pointer_down()
+    tab.point_at(css(".preview"), to.x, to.y)
+    tab.pointer_up()
+    expect tab.texts(css("aside h2")) == ["Terrace 1"]
+    expect (tab.value("Position"), tab.value("Height")) == (position, "30")
+  }
+}
+
 test "a click picks a building without moving it, and brings back its dials" {
   tab = open_one_tower()
   tab.click("Add stairs")
