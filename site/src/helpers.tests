@@ -38,3 +38,13 @@ pub fn earlier_cities(tab: BrowserTab) -> List<Text> {
   tab.press("escape")
   names
 }
+
+pub fn switch_easy_to_cut(tab: BrowserTab) {
+  tab.click("Paper and greeting")
+  tab.click("Easy to cut")
+}
+
+pub fn is_easy_to_cut(tab: BrowserTab) -> Bool {
+  tab.click("Paper and greeting")
+  tab.is_checked("Easy to cut")
+}

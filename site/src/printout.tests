@@ -91,13 +91,14 @@ test "a printout has only the template, at its true size" {
 
 test "the printout and the download each fold into the city, on every card and either side" {
   set_time_limit(120s)
+  is_easy_to_cut = each(false, true)
   tab = open_tab("/")
   tab.click(role(:tab, "Template"))
   for side in Side.all {
     if side == :back { tab.click("Print on the back") }
     for card in Card.all {
       // This city is lopsided, and has windows, doorways and crowns.
-      design = Design { ..City.hill_village.design(), card }
+      design = Design { ..City.hill_village.design(), card, is_easy_to_cut }
       show(tab, design)
       on_paper = trace(printed(tab, "cut"), printed(tab, "outward"), printed(tab, "inward"), side)
       expect Set.of(on_paper.holes.map(hole => hole.role)).size == 3

@@ -10,3 +10,5 @@ fieldset { display: flex; flex-flow: row; gap: 0.6rem; margin-block: 0.4rem; }
   border-radius: 50%;
   background: linear-gradient(135deg, var(--paper) 50%, var(--cover) 50%) border-box;
 }
+
+.easy { display: grid; gap: 0.35rem; }

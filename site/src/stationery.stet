@@ -1,5 +1,5 @@
 // The choices that are about the whole card.
-import ./card { Card }
+import ./card { Card, easy_width }
 import ./design { Design, Greeting, Paper, max_greeting }
 import ./sheet { Gap }
 import ./studio
@@ -16,14 +16,16 @@ pub view Stationery() {
   </label>
   <Sizes/>
   <Papers/>
+  <EasyToCut/>
   <label>
-    "Thinnest strip: {studio.design.gap} mm"
+    "Thinnest strip: {studio.design.thinnest_strip()} mm"
     <input
       type="range"
       aria-label="Thinnest strip"
       min="2"
       max="6"
-      value={Int(studio.design.gap)}
+      disabled={studio.design.is_easy_to_cut}
+      value={Int(studio.design.thinnest_strip())}
       on.input={set_gap(value)}
       on.change={studio.end_gesture()}
     />
@@ -41,6 +43,24 @@ fn write_greeting(text: Str) {
 fn set_gap(millimeters: Int) {
   gap = Gap.of(millimeters) else return
   studio.change(Design { ..studio.design, gap }, part_of: :setting_gap)
+}
+
+view EasyToCut() {
+  <div class="easy">
+    <label>
+      <input
+        type="checkbox"
+        role="switch"
+        aria-describedby="easy-hint"
+        checked={studio.design.is_easy_to_cut}
+        on.change={studio.set_easy_to_cut(checked)}
+      />
+      "Easy to cut"
+    </label>
+    <small id="easy-hint" class="muted">
+      "Evens out the buildings, so that no strip or fold is under {easy_width} mm. Your dials stay as they are."
+    </small>
+  </div>
 }
 
 view Sizes() {

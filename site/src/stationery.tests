@@ -1,7 +1,10 @@
-import test_tabs { css, open_tab, role }
+import test_tabs { BrowserTab, css, open_blank_tab, open_tab, role }
 import ./building { Building }
 import ./design { Design }
-import ./helpers { open_one_tower, set, show }
+import ./helpers {
+  choose, earlier_cities, is_easy_to_cut, open_one_tower, set, show, switch_easy_to_cut,
+}
+import ./tracing { trace_file }
 
 with test_tabs
 
@@ -66,4 +69,100 @@ test "so is a spire" {
   ])
   expect tally.contains("· 4 slits · 0 shapes ·")
   expect notes == ["1 roof ornament omitted, to leave no strip under 6 mm."]
+}
+
+fn download(tab: BrowserTab) -> Text {
+  tab.click(role(:tab, "Template"))
+  tab.click("SVG for a cutting machine")
+  tab.downloads().last()?.text() else panic("nothing was downloaded")
+}
+
+fn slit_places(tab: BrowserTab) -> List<Int> {
+  trace_file(download(tab), :front).slits.map(slit => slit.x)
+}
+
+test "Easy to cut holds the thinnest strip at 6 mm, and switching it off gives back the same card" {
+  tab = open_one_tower()
+  set(tab, [
+    ("Width", "18"), ("Height", "60"), ("Depth", "15"), ("Position", "0"), ("Windows", "Square"),
+  ])
+  expect not is_easy_to_cut(tab)
+  tab.type("Thinnest strip", "2")
+  first = download(tab)
+  expect trace_file(first, :front).holes.size == 18
+  switch_easy_to_cut(tab)
+  expect trace_file(download(tab), :front).holes.size == 5
+  expect tab.value("Thinnest strip") == "6" and tab.is_disabled("Thinnest strip")
+  expect tab.has_text(css("aside"), "Thinnest strip: 6 mm")
+  tab.reload()
+  expect is_easy_to_cut(tab)
+  switch_easy_to_cut(tab)
+  expect tab.value("Thinnest strip") == "2" and tab.is_enabled("Thinnest strip")
+  expect download(tab) == first
+}
+
+test "Easy to cut is sent in a link and undone, and outlasts a sample and a surprise" {
+  tab = open_tab("/")
+  expect slit_places(tab).size == 18
+  switch_easy_to_cut(tab)
+  expect slit_places(tab) == [-81, -42, -24, -18, -12, 12, 18, 24, 42, 81]
+  tab.click("Copy link")
+  friend = open_tab("/#{(tab.copied() else "").cut('#').1 else ""}", browser: "friend")
+  expect is_easy_to_cut(friend) and slit_places(friend) == slit_places(tab)
+  tab.click("Undo")
+  expect not is_easy_to_cut(tab) and slit_places(tab).size == 18
+  tab.click("Redo")
+  expect is_easy_to_cut(tab)
+  choose(tab, "Castle")
+  expect is_easy_to_cut(tab)
+  tab.click("Surprise me")
+  expect is_easy_to_cut(tab) and earlier_cities(tab).is_empty()
+}
+
+test "Easy to cut is kept with an earlier city, and is off in a link from before" {
+  tab = open_tab("/")
+  switch_easy_to_cut(tab)
+  choose(tab, "Old town")
+  tab.click("Buildings")
+  tab.type("Height", "60")
+  choose(tab, "Castle")
+  switch_easy_to_cut(tab)
+  expect not is_easy_to_cut(tab)
+  choose(tab, "My earlier city 1")
+  expect is_easy_to_cut(tab)
+  tab.click("Buildings")
+  expect tab.value("Height") == "60"
+
+  tab.visit("/#AAADAQAAAAAAHAYEBBsCAA")
+  expect ["Width", "Height", "Depth", "Tiers"].map(dial => tab.value(dial))
+    == ["36", "90", "24", "3"]
+  expect not is_easy_to_cut(tab) and slit_places(tab) == [-18, -15, -12, 12, 15, 18]
+  tab.click("Copy link")
+  expect (tab.copied() else "").ends_with("/#AAADAQAAAAAAHAYEBBsCAA")
+}
+
+test "it's off in cities that were saved or kept before" {
+  city = `{"gap":4,"buildings":[{"kind":"tower","width":24,"height":30,"depth":12}]}`
+  tab = open_blank_tab()
+  tab.store(:local, "city", city)
+  tab.store(:local, "earlier_cities", "[{city}]")
+  tab.visit("/")
+  expect not is_easy_to_cut(tab) and tab.value("Thinnest strip") == "4"
+  switch_easy_to_cut(tab)
+  choose(tab, "My earlier city 1")
+  expect not is_easy_to_cut(tab) and tab.value("Thinnest strip") == "4"
+}
+
+test "the preview, the side view and an earlier city's picture all show the evened card" {
+  tab = open_one_tower()
+  set(tab, [("Width", "48"), ("Height", "18"), ("Depth", "30"), ("Position", "0"), ("Tiers", "2")])
+  switch_easy_to_cut(tab)
+  expect tab.attribute(css(".face:nth-child(7) .paper"), "d")
+    == "M-24.20 -27L-24.20 -12L-17.80 -12L-17.80 -27Z"
+  tab.click("Side view")
+  expect tab.texts(css("tbody tr")) == ["1. Tower 1 15 27 42"]
+  choose(tab, "Blank sheet")
+  tab.click("Start from")
+  expect tab.attribute(css(".skyline path"), "d")
+    == "M-24 -15L-24 0L24 0L24 -15ZM-18 -15L-18 0L18 0L18 -15Z"
 }

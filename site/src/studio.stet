@@ -100,6 +100,8 @@ pub fn remove_selected() {
   change(next)
 }
 
+pub fn set_easy_to_cut(is_easy_to_cut: Bool) { change(Design { ..@design, is_easy_to_cut }) }
+
 // Puts a whole city in place of the one on the screen.
 fn replace_city(next: Design) {
   if is_own(@design, @surprises.value) {
@@ -113,7 +115,7 @@ fn replace_city(next: Design) {
 }
 
 pub fn start_from(city: City) {
-  replace_city(Design { ..city.design(), greeting: @design.greeting, gap: @design.gap })
+  replace_city(Design { ..city.design(), greeting: @design.greeting, gap: @design.gap, is_easy_to_cut: @design.is_easy_to_cut })
 }
 
 pub fn bring_back(city: Design) {
