@@ -1,13 +1,18 @@
+.workbench { --tint: #6fdca8; }
+
 .proof { min-height: 0; margin-top: 0.4rem; border: 0.75rem solid white; border-radius: var(--radius); background: white; }
 
 path { fill: none; stroke-width: 0.25; }
 .proof path { stroke-width: 0.4; }
 .omitted { fill: #f6e3c8; }
+.tint { fill: var(--tint); }
 .ruler { stroke: #777; }
 .key { font: 3px var(--font-sans); fill: #1a1a1a; }
 .greeting { font-family: var(--font-heading); font-style: italic; text-anchor: middle; fill: #1a1a1a; }
 
 .tally { color: var(--muted-foreground); font-size: 0.75rem; }
+.tint-notice { display: grid; justify-items: start; gap: 0.4rem; padding-left: 0.6rem; border-left: 0.5rem solid var(--tint); }
+.leaflet:focus { outline: none; }
 ol { display: grid; gap: 0.5rem; margin: 0; padding-left: 1.1rem; }
 .sample { display: inline; width: 2.6rem; margin-right: 0.35rem; border-radius: 2px; background: white; vertical-align: middle; }
 .sample path { stroke-width: 0.55; }

@@ -2,6 +2,8 @@
 import browser
 import icons { Icon }
 import extra/zoomable { Zoomable }
+import ./card { easy_width }
+import ./narrows { Patch, along_top_edge, narrow_places }
 import ./outline { outline }
 import ./pattern { Side, Stroke }
 import ./studio
@@ -15,22 +17,24 @@ var is_on_back = false
 live side = if @is_on_back { Side.back } else { Side.front }
 
 pub view TemplatePanel() {
+  live narrow = narrow_places(studio.plan.sheet)
+
   <div class="workbench">
     <div class="proof">
       <Zoomable label="Template" fills={true} wheel_zooms={true}>
-        <Template shows_omitted={true}/>
+        <Template shows_omitted={true} tinted={@narrow}/>
       </Zoomable>
     </div>
-    <Instructions/>
+    <Instructions is_tinted={not @narrow.is_empty()}/>
   </div>
 }
 
 // This is always in the page, so that the browser's own Print works from any view.
 pub view Printout() {
-  <div class="printout"><Template shows_omitted={false}/></div>
+  <div class="printout"><Template shows_omitted={false} tinted={[]}/></div>
 }
 
-view Template(shows_omitted: Bool) {
+view Template(shows_omitted: Bool, tinted: [Patch]) {
   live card = studio.design.card
   live width = @card.width() + 2
   live height = 2 * @card.leaf + key_height + 1
@@ -42,6 +46,12 @@ view Template(shows_omitted: Bool) {
     role="img"
     aria-label="The lines to cut and fold"
   >
+    if not tinted.is_empty() {
+      <path
+        class="tint"
+        d={tinted.map(patch => pattern.line(patch.bounds().corners(), @card, @side)).join("Z")}
+      />
+    }
     if shows_omitted {
       <path
         class="omitted"
@@ -81,10 +91,11 @@ view Key() {
   </text>
 }
 
-view Instructions() {
+view Instructions(is_tinted: Bool) {
   live sheet = studio.plan.sheet
 
-  <div class="leaflet">
+  // The focus comes here from a button that has gone.
+  <div class="leaflet" tabindex="-1">
     <h2>"Make it"</h2>
     <p class="tally">
       "{@sheet.card.width()} × {2 * @sheet.card.leaf} mm · "
@@ -92,6 +103,7 @@ view Instructions() {
       "{@sheet.cutouts.size.with_noun("shape", "shapes")} · "
       {fold_lines(@sheet).size.with_noun("fold", "folds")}
     </p>
+    if is_tinted { <TintNotice/> }
     <ol>
       <li>"Print at 100% on stiff A4 or Letter paper."</li>
       <li><Sample stroke={:cut}/>" along the solid lines with a craft knife."</li>
@@ -116,6 +128,18 @@ view Instructions() {
       <Icon name={icons.download}/>
       "SVG for a cutting machine"
     </button>
+  </div>
+}
+
+view TintNotice() {
+  <div class="tint-notice">
+    <p>
+      "The green tint marks paper under {easy_width} mm wide, which is hard to cut and fold. It won't be printed."
+      if not along_top_edge(studio.plan.sheet).is_empty() {
+        " At the top edge, it's all that a roof leaves once the card is shut."
+      }
+    </p>
+    <button class="small" on.click={studio.set_easy_to_cut(true)}>"Turn on Easy to cut"</button>
   </div>
 }
 

@@ -3,7 +3,7 @@ import ./building { Building }
 import ./card { Card }
 import ./cities { City }
 import ./design { Design, max_greeting }
-import ./helpers { open_one_tower, set, show }
+import ./helpers { is_easy_to_cut, open_one_tower, set, show }
 import ./paper_model { expect_card_of }
 import ./tracing { trace, trace_file }
 
@@ -53,6 +53,70 @@ test "an omitted window is shown on the screen, and isn't printed" {
   expect printed(tab, "cut") == edge + "M113 139L113 109M125 139L125 109"
   tab.click("Print on the back")
   expect tab.attribute(css(".omitted"), "d") == "M63 134L63 126L55 126L55 134"
+}
+
+fn open_template_of(design: Design) -> BrowserTab {
+  tab = open_tab("/")
+  show(tab, design)
+  tab.click(role(:tab, "Template"))
+  tab
+}
+
+fn tints(tab: BrowserTab) -> Int {
+  if tab.count(css(".tint")) == 0 { return 0 }
+  (tab.attribute(css(".proof .tint"), "d") else "").split('Z').list().size
+}
+
+test "narrow places are tinted on the screen alone, until the button evens them out" {
+  tower = Building { kind: :tower, width: 36, height: 90, depth: 24, parts: 3 }
+  tab = open_template_of(Design { buildings: [tower] })
+  expect tab.texts(css(".tally")) == ["178 × 254 mm · 6 slits · 0 shapes · 13 folds"]
+  expect tints(tab) == 6 and tab.count(css(".printout .tint")) == 0
+  expect tab.has_text(css(".leaflet"), "The green tint marks paper under 6 mm wide")
+  expect not tab.has_text(css(".leaflet"), "At the top edge")
+  tab.click("SVG for a cutting machine")
+  expect trace_file(tab.downloads()[0].text(), :front).holes.is_empty()
+
+  tab.click("Turn on Easy to cut")
+  expect tab.texts(css(".tally")) == ["178 × 254 mm · 4 slits · 0 shapes · 9 folds"]
+  expect tints(tab) == 0 and not tab.is_visible("Turn on Easy to cut")
+  expect tab.is_focused(css(".leaflet"))
+  expect tab.texts(css(".notes .changed")) == ["Evened out to be easy to cut."]
+  expect ["Width", "Height", "Depth", "Tiers"].map(dial => tab.value(dial))
+    == ["36", "90", "24", "3"]
+  expect is_easy_to_cut(tab)
+  tab.click("Undo")
+  expect tints(tab) == 6
+}
+
+test "with nothing narrow, there's no tint and no button" {
+  left = Building { kind: :tower, position: -36, width: 24, height: 45, depth: 15 }
+  right = Building { ..left, position: 39, height: 48, depth: 18 }
+  tab = open_template_of(Design { buildings: [left, right] })
+  expect tints(tab) == 0 and not tab.is_visible("Turn on Easy to cut")
+  expect not tab.has_text(css(".leaflet"), "tint")
+  show(tab, Design { is_easy_to_cut: true, buildings: [left, right] })
+  expect printed(tab, "cut") == edge + "M41 142L41 82M65 142L65 82M113 142L113 82M137 142L137 82"
+}
+
+test "the 3 mm that a roof leaves at the top edge is tinted, on either side of the paper" {
+  tower = Building { kind: :tower, position: 12, width: 24, height: 120, depth: 24 }
+  tab = open_template_of(Design { card: :a6, buildings: [tower] })
+  expect tab.attribute(css(".tint"), "d") == "M74 3L74 0L98 0L98 3"
+  expect tab.has_text(css(".leaflet"), "At the top edge")
+  tab.click("Print on the back")
+  expect tab.attribute(css(".tint"), "d") == "M74 3L74 0L50 0L50 3"
+  tab.click("Turn on Easy to cut")
+  expect tints(tab) == 0
+  expect tab.texts(css(".notes .changed")) == ["Lowered by 45 mm to stay inside the shut card."]
+}
+
+test "a sliver that's evened away leaves a blank sheet" {
+  terrace = Building { kind: :terrace, position: 57, width: 12, height: 30, depth: 12 }
+  tab = open_template_of(Design { card: :square, buildings: [terrace] })
+  tab.click("Turn on Easy to cut")
+  expect tab.texts(css(".tally")) == ["124 × 248 mm · 0 slits · 0 shapes · 1 fold"]
+  expect tab.texts(css(".notes li")) == ["Too small to cut easily."]
 }
 
 test "on the back, the template is mirrored, its folds swap, and it has no greeting" {

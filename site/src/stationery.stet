@@ -58,7 +58,7 @@ view EasyToCut() {
       "Easy to cut"
     </label>
     <small id="easy-hint" class="muted">
-      "Evens out the buildings, so that no strip or fold is under {easy_width} mm. Your dials stay as they are."
+      "Leaves no strip or fold under {easy_width} mm, by evening out the buildings. Your dials stay as they are."
     </small>
   </div>
 }
