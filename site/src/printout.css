@@ -2,6 +2,10 @@
 
 .proof { min-height: 0; margin-top: 0.4rem; border: 0.75rem solid white; border-radius: var(--radius); background: white; }
 
+/* The zoom buttons go in a margin below the frame, where they can't cover the sheet. */
+.proof { padding-bottom: 2.5rem; }
+.proof :global(.zoomable-buttons) { inset: calc(100% + 0.5rem) 0 auto auto; }
+
 path { fill: none; stroke-width: 0.25; }
 .proof path { stroke-width: 0.4; }
 .omitted { fill: #f6e3c8; }

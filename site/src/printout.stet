@@ -106,10 +106,11 @@ view Instructions(is_tinted: Bool) {
     if is_tinted { <TintNotice/> }
     <ol>
       <li>"Print at 100% on stiff A4 or Letter paper."</li>
+      <li>"Score both kinds of fold, by drawing a blunt point along the broken lines."</li>
       <li><Sample stroke={:cut}/>" along the solid lines with a craft knife."</li>
       <li>
         <Sample stroke={:outward}/>
-        " so that the crease points at you, like a mountain. Score it first."
+        " so that the crease points at you, like a mountain."
       </li>
       <li><Sample stroke={:inward}/>" so that the crease points away, like a valley."</li>
       <li>"Ease the sheet shut, and glue its two flat halves inside a colored card."</li>

@@ -187,11 +187,28 @@ test "each kind of line is printed as its key and the instructions show it" {
     for path in [
       ".printout [data-lines={name}]",
       ".printout g path:nth-child({2 * i + 1})",
-      ".leaflet li:nth-child({i + 2}) path",
+      ".leaflet li:nth-child({i + 3}) path",
     ] {
       expect tab.attribute(css(path), "stroke") == color
       expect tab.attribute(css(path), "stroke-dasharray") == dashes
     }
+  }
+}
+
+test "the instructions say to score both kinds of fold" {
+  tab = open_template_of(Design { buildings: [] })
+  expect tab.texts(css(".leaflet li"))[1].starts_with("Score both kinds of fold")
+}
+
+test "the zoom buttons are clear of the sheet, however far it's zoomed in" {
+  tab = open_template_of(City.old_town.design())
+  (width, height) = each((1280, 800), (900, 700), (360, 740))
+  tab.resize(width, height)
+  tab.click("Zoom in")
+  expect tab.is_enabled("Show all")
+  (frame, proof) = (tab.bounding_box(css(".zoomable-frame")), tab.bounding_box(css(".proof")))
+  for button in tab.bounding_boxes(css(".proof button")) {
+    expect frame.y + frame.height <= button.y and button.y + button.height <= proof.y + proof.height
   }
 }
 
