@@ -24,24 +24,30 @@ pub data Facade {
 }
 
 pub fn facades(design: Design, boxes: [Volume], sheet: Sheet) -> List<Facade> {
-  tiers = outermost(boxes)
-  tiers.map(volume => {
-    building = design.buildings[volume.owner]
-    own = tiers.filter(tier => tier.owner == volume.owner)
-    var wall = volume, floor = 0
-    for tier in own {
-      if tier.front != volume.front or tier.right <= volume.left or volume.right <= tier.left {
-        continue
-      }
-
-      (left, right) = (min(wall.left, tier.left), max(wall.right, tier.right))
-      wall = Volume { ..wall, left, right, top: max(wall.top, tier.top) }
-      if tier.top < volume.top { floor = tier.top }
+  var found = List<Facade>()
+  for owner, building in design.buildings {
+    tiers = outermost(boxes.filter(box => box.owner == owner))
+    roof = highest_roof(design, building, tiers)
+    for volume in tiers {
+      (wall, floor) = wall_and_floor(volume, tiers)
+      found.push(Facade { sheet, building, volume, wall, floor, is_top: volume.top == roof })
     }
+  }
 
-    is_top = volume.top == highest_roof(design, building, own)
-    Facade { sheet, building, volume, wall, floor, is_top }
-  })
+  found
+}
+
+fn wall_and_floor(volume: Volume, tiers: [Volume]) -> (Volume, Int) {
+  var wall = volume, floor = 0
+  for tier in tiers {
+    is_flush = tier.front == volume.front and tier.left < volume.right and volume.left < tier.right
+    if not is_flush { continue }
+    (left, right) = (min(wall.left, tier.left), max(wall.right, tier.right))
+    wall = Volume { ..wall, left, right, top: max(wall.top, tier.top) }
+    if tier.top < volume.top { floor = tier.top }
+  }
+
+  (wall, floor)
 }
 
 // Evening out can leave a tier inside another, where its cutouts would only be in the way.
@@ -55,8 +61,7 @@ fn outermost(boxes: [Volume]) -> List<Volume> {
 }
 
 fn is_inside(tier: Volume, other: Volume) -> Bool {
-  tier.owner == other.owner
-    and other.left <= tier.left
+  other.left <= tier.left
     and tier.right <= other.right
     and tier.top <= other.top
     and tier.front <= other.front
