@@ -2,7 +2,7 @@
 import json { Json }
 import ./building { Building }
 import ./card { Card, easy_width, grid }
-import ./evening { Evening }
+import ./evening { Evening, are_even, are_even_pair, evens_out, is_nudged_from, is_slight }
 import ./massing
 import ./sheet { Gap }
 import ./volume { Volume }
@@ -61,7 +61,9 @@ pub fn Design.thinnest_strip(self) -> Gap {
 
 pub fn Design.trim(self, volume: Volume) -> Volume? { volume.trimmed(@card, @reach()) }
 
-fn Design.trimmed_volumes(self) -> List<Volume> { @volumes().filter_map(volume => @trim(volume)) }
+pub fn Design.trimmed_volumes(self) -> List<Volume> {
+  @volumes().filter_map(volume => @trim(volume))
+}
 
 // This moves nothing unless the card is to be easy to cut.
 pub fn Design.evening(self) -> Evening {
@@ -75,9 +77,31 @@ pub fn Design.boxes(self) -> List<Volume> {
   }
 
   claim every box in result { box.fits(@card, @reach()) }
+  claim if @is_easy_to_cut { are_even(result) }
+
+  // Each is within 3 mm of a trimmed volume, and only a slight volume has no box.
+  claim every box in result {
+    any volume in @trimmed_volumes() { is_nudged_from(box, volume) }
+  }
+
+  claim every volume in @trimmed_volumes() {
+    is_slight(volume) or any box in result { is_nudged_from(box, volume) }
+  }
 
   evening = @evening()
-  @trimmed_volumes().filter_map(volume => evening.of(volume))
+  trimmed = @trimmed_volumes()
+  prove every volume in trimmed { volume.is_on_grid() }
+  prove every a in trimmed {
+    every b in trimmed {
+      if @is_easy_to_cut and evening.of(a) is some(first) and evening.of(b) is some(second) {
+        are_even_pair(first, second)
+      }
+    }
+  } by {
+    evens_out(trimmed, a, b)
+  }
+
+  trimmed.filter_map(volume => evening.of(volume))
 }
 
 // Buildings are numbered among those of their kind, as in "Tower 2".

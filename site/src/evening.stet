@@ -1,9 +1,48 @@
 // Evens out a card's boxes, so that no two of their edges are just one square of the grid apart.
-import ./card { grid }
+import ./card { easy_width, grid }
 import ./volume { Volume }
 
 // The heights, the depths and the distances from the middle that each lose a square.
 pub type Evening { tops: Set<Int> = Set(), fronts: Set<Int> = Set(), sides: Set<Int> = Set() }
+  claim every side in @sides { side >= grid }
+
+// Two lengths are the same, or else far enough apart to cut between.
+pub spec fn are_spaced(a: Int, b: Int) -> Bool { a == b or (a - b).abs() >= easy_width }
+
+// Any two of the boxes' sides are spaced, and so are their roofs and the ground, and their fronts
+// and the backdrop.
+pub spec fn are_even(boxes: [Volume]) -> Bool {
+  every a in boxes {
+    every b in boxes { are_even_pair(a, b) }
+  }
+}
+
+pub spec fn are_even_pair(a: Volume, b: Volume) -> Bool {
+  a.top >= easy_width
+    and a.front >= easy_width
+    and are_spaced(a.top, b.top)
+    and are_spaced(a.front, b.front)
+    and are_spaced(a.left, b.left)
+    and are_spaced(a.left, b.right)
+    and are_spaced(a.right, b.right)
+}
+
+// No side, top or front has moved more than 3 mm, and none has moved outward from the spine's
+// middle.
+pub spec fn is_nudged_from(evened: Volume, box: Volume) -> Bool {
+  evened.owner == box.owner
+    and 0 <= box.top - evened.top <= 3
+    and 0 <= box.front - evened.front <= 3
+    and (box.left - evened.left).abs() <= 3
+    and (box.right - evened.right).abs() <= 3
+    and evened.left.abs() <= box.left.abs()
+    and evened.right.abs() <= box.right.abs()
+}
+
+// Evening out could leave nothing of this box.
+pub spec fn is_slight(box: Volume) -> Bool {
+  box.top < easy_width or box.front < easy_width or box.right - box.left <= easy_width
+}
 
 pub fn Evening.idle() -> Evening { Evening {} }
 
@@ -17,8 +56,17 @@ pub fn Evening.new(boxes: [Volume]) -> Evening {
 
 // The lengths that are one square past a length that stays.
 fn moving(lengths: [Int]) -> Set<Int> {
+  claim every n: Int {
+    result.has(n) == (lengths.has(n) and lengths.has(n - grid) and not result.has(n - grid))
+  }
+
   var found = Set<Int>()
-  for length in lengths.sorted() {
+  sorted = lengths.sorted()
+  for i, length in sorted {
+    invariant every n: Int {
+      found.has(n) == (sorted[..i].has(n) and lengths.has(n - grid) and not found.has(n - grid))
+    }
+
     if lengths.has(length - grid) and not found.has(length - grid) { found.add(length) }
   }
 
@@ -27,6 +75,8 @@ fn moving(lengths: [Int]) -> Set<Int> {
 
 // Returns none if the box is left with no width, height or depth.
 pub fn Evening.of(self, box: Volume) -> Volume? {
+  claim if result is some(evened) { is_nudged_from(evened, box) } else { is_slight(box) }
+
   (left, right) = (@side(box.left), @side(box.right))
   (top, front) = (moved(box.top, @tops), moved(box.front, @fronts))
   if left >= right or top < grid or front < grid { return none }
@@ -39,4 +89,20 @@ fn Evening.side(self, x: Int) -> Int {
 
 fn moved(length: Int, those_moving: Set<Int>) -> Int {
   if those_moving.has(length) { length - grid } else { length }
+}
+
+pub proof fn evens_out(boxes: [Volume], a: Volume, b: Volume) {
+  require boxes.has(a) and boxes.has(b) and a.is_on_grid() and b.is_on_grid()
+  claim if Evening(boxes).of(a) is some(first) and Evening(boxes).of(b) is some(second) {
+    are_even_pair(first, second)
+  }
+
+  evening = Evening(boxes)
+  prove are_spaced(moved(a.top, evening.tops), 0)
+  prove are_spaced(moved(a.front, evening.fronts), 0)
+  prove are_spaced(moved(a.top, evening.tops), moved(b.top, evening.tops))
+  prove are_spaced(moved(a.front, evening.fronts), moved(b.front, evening.fronts))
+  prove are_spaced(evening.side(a.left), evening.side(b.left))
+  prove are_spaced(evening.side(a.left), evening.side(b.right))
+  prove are_spaced(evening.side(a.right), evening.side(b.right))
 }

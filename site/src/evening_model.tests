@@ -4,8 +4,8 @@ import ./design { Design }
 import ./volume { Volume }
 
 table easy_reach(card: Card) -> Int {
-  :large => 120
-  :a6 => 99
+  :large  => 120
+  :a6     => 99
   :square => 117
 }
 
@@ -23,8 +23,9 @@ pub fn expected_boxes(design: Design) -> List<Volume> {
 
   trimmed.filter_map(box => {
     (top, front) = (evened(box.top, heights), evened(box.front, depths))
-    [left, right] = [box.left, box.right].map(x => evened(x.abs(), sides) * if x < 0 { -1 } else { 1 })
-      else panic("a box has two sides")
+    [left, right] = [box.left, box.right].map(
+      x => evened(x.abs(), sides) * if x < 0 { -1 } else { 1 }
+    ) else panic("a box has two sides")
     if left == right or top == 0 or front == 0 { return none }
     Volume { owner: box.owner, left, right, top, front }
   })

@@ -18,6 +18,8 @@ pub fn tiers(building: Building, owner: Int) -> List<Volume> {
     result[0].left <= tier.left and tier.right <= result[0].right
   }
 
+  claim every tier in result { tier.is_on_grid() }
+
   count = tier_count(building)
   List.filled_by(count, tier => {
     inset = inset_of(building, tier, count)
@@ -40,6 +42,7 @@ pub fn copies(building: Building, tier: Volume) -> List<Volume> {
 
 pub fn volumes(building: Building, owner: Int) -> List<Volume> {
   claim every volume in result { volume.owner == owner and volume.front <= building.depth }
+  claim every volume in result { volume.is_on_grid() }
 
   // Each tier covers its own place, and its reflection's if there's a twin, and no more.
   claim every x: Int {
@@ -69,11 +72,15 @@ pub fn tier_count(building: Building) -> Int {
 
 // A tower has one tall shaft and then short tiers. The others climb evenly.
 fn top_of(building: Building, tier: Int, count: Int) -> Int {
+  claim result % grid == 0
+
   if building.kind != :tower { return snap(building.height * (tier + 1) / count) }
   building.height - (count - 1 - tier) * whole_squares(building.height / (count + 2))
 }
 
 fn setback(building: Building, count: Int) -> Int {
+  claim result % grid == 0
+
   whole_squares(match building.kind {
     :tower | :arch => building.depth / (3 * count)
     :terrace => building.depth / (count + 2)
@@ -98,6 +105,7 @@ fn inset_of(building: Building, tier: Int, count: Int) -> Int {
 // Leaning moves a tier by some of its inset. It rounds the same way to the left as to the right.
 fn shift(inset: Int, lean: Int) -> Int {
   claim if inset >= 0 and inset % grid == 0 and -100 <= lean <= 100 { -inset <= result <= inset }
+  claim result % grid == 0
 
   distance = snap((inset * lean.abs() + 50 * grid) / 100)
   if lean < 0 { -distance } else { distance }

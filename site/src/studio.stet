@@ -115,7 +115,12 @@ fn replace_city(next: Design) {
 }
 
 pub fn start_from(city: City) {
-  replace_city(Design { ..city.design(), greeting: @design.greeting, gap: @design.gap, is_easy_to_cut: @design.is_easy_to_cut })
+  replace_city(Design {
+    ..city.design(),
+    greeting: @design.greeting,
+    gap: @design.gap,
+    is_easy_to_cut: @design.is_easy_to_cut,
+  })
 }
 
 pub fn bring_back(city: Design) {

@@ -13,6 +13,10 @@ pub spec fn Volume.fits(self, card: Card, reach: Int) -> Bool {
   @top + @front <= reach and -card.half_span <= @left and @right <= card.half_span
 }
 
+pub spec fn Volume.is_on_grid(self) -> Bool {
+  @left % grid == 0 and @right % grid == 0 and @top % grid == 0 and @front % grid == 0
+}
+
 // Cuts a volume down until it fits, or returns none if it's wholly off the side. It loses height
 // before depth, so that whatever stands on it still has a roof to stand on.
 pub fn Volume.trimmed(self, card: Card, reach: Int) -> Volume? {
@@ -35,6 +39,7 @@ pub fn Volume.trimmed(self, card: Card, reach: Int) -> Volume? {
 
   // It loses depth only once it's as low as a block can be.
   claim if result is some(kept) { kept.front == @front or kept.top == grid }
+  claim if result is some(kept) and @is_on_grid() and reach % grid == 0 { kept.is_on_grid() }
 
   left = max(@left, -card.half_span)
   right = min(@right, card.half_span)
@@ -47,6 +52,10 @@ pub fn Volume.trimmed(self, card: Card, reach: Int) -> Volume? {
 pub fn Volume.with_twin(self) -> List<Volume> {
   claim every volume in result {
     volume.owner == @owner and volume.top == @top and volume.front == @front
+  }
+
+  claim if @is_on_grid() {
+    every volume in result { volume.is_on_grid() }
   }
 
   claim every x: Int {
