@@ -24,17 +24,44 @@ pub data Facade {
 }
 
 pub fn facades(design: Design, boxes: [Volume], sheet: Sheet) -> List<Facade> {
+  // Every box has a facade, unless it's inside another of its own building's.
+  claim every box in boxes {
+    if 0 <= box.owner < design.buildings.size { is_faced(box, boxes, result) }
+  }
+
+  claim every facade in result {
+    boxes.has(facade.volume) and design.buildings.get(facade.volume.owner) == facade.building
+  }
+
   var found = List<Facade>()
   for owner, building in design.buildings {
+    invariant every box in boxes {
+      if 0 <= box.owner < owner { is_faced(box, boxes, found) }
+    }
+
     tiers = outermost(boxes.filter(box => box.owner == owner))
     roof = highest_roof(design, building, tiers)
-    for volume in tiers {
+    for i, volume in tiers {
+      invariant every box in boxes {
+        if 0 <= box.owner < owner { is_faced(box, boxes, found) }
+      }
+
+      invariant every tier in tiers[..i] {
+        any facade in found { facade.volume == tier }
+      }
+
       (wall, floor) = wall_and_floor(volume, tiers)
       found.push(Facade { sheet, building, volume, wall, floor, is_top: volume.top == roof })
     }
   }
 
   found
+}
+
+pub spec fn is_faced(box: Volume, boxes: [Volume], all: [Facade]) -> Bool {
+  (any facade in all { facade.volume == box }) or any other in boxes {
+    other != box and other.owner == box.owner and is_inside(box, other)
+  }
 }
 
 fn wall_and_floor(volume: Volume, tiers: [Volume]) -> (Volume, Int) {
@@ -52,8 +79,15 @@ fn wall_and_floor(volume: Volume, tiers: [Volume]) -> (Volume, Int) {
 
 // Evening out can leave a tier inside another, where its cutouts would only be in the way.
 fn outermost(boxes: [Volume]) -> List<Volume> {
+  claim every box in result { boxes.has(box) }
+  claim every box in boxes {
+    result.has(box) != any other in boxes { other != box and is_inside(box, other) }
+  }
+
   var distinct = List<Volume>()
-  for box in boxes {
+  for i, box in boxes {
+    invariant every other: Volume { distinct.has(other) == boxes[..i].has(other) }
+
     if not distinct.has(box) { distinct.push(box) }
   }
 

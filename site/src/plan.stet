@@ -34,6 +34,9 @@ pub fn Plan.new(design: Design) -> Plan {
   spec uncut = Sheet(design.card, design.reach(), design.thinnest_strip(), design.boxes())
   claim result.sheet.card == design.card and result.sheet.gap == design.thinnest_strip()
   claim result.sheet.reach == design.reach() and result.sheet.strips == uncut.strips
+  claim if not design.is_easy_to_cut {
+    result.sheet.gap == design.gap and result.sheet.reach == design.card.reach
+  }
 
   // Each proposal is either cut or listed as omitted, just once, and nothing else is.
   claim every cutout: Cutout {
