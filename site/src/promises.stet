@@ -182,7 +182,7 @@ proof fn panel_is_of_a_block(strip: Strip, leaf: Int, cutout: Cutout, gap: Gap) 
   prove cutout.is_held_by(strip.blocks[(n - 1) / 2], gap)
 }
 
-proof fn strips_cover(strips: [Strip], left: Int, right: Int, x: Int) {
+pub proof fn strips_cover(strips: [Strip], left: Int, right: Int, x: Int) {
   require are_side_by_side(strips, left, right) and left <= x < right
   claim any strip in strips { strip.left <= x < strip.right }
 
@@ -190,6 +190,6 @@ proof fn strips_cover(strips: [Strip], left: Int, right: Int, x: Int) {
 }
 
 // The position of the block that holds a cutout, in a strip that's near it.
-spec fn holder(sheet: Sheet, strip: Strip, cutout: Cutout) -> Int {
+pub spec fn holder(sheet: Sheet, strip: Strip, cutout: Cutout) -> Int {
   strip.blocks.find_where(block => cutout.is_held_by(block, sheet.gap)) else -1
 }

@@ -64,6 +64,11 @@ pub spec fn is_outline_of(strip: Strip, volumes: [Volume]) -> Bool {
     }
 }
 
+// The sheet may be sliced here.
+pub spec fn is_side(x: Int, volumes: [Volume], card: Card) -> Bool {
+  x.abs() == card.half_width or any volume in volumes { x == volume.left or x == volume.right }
+}
+
 // Slices the sheet into strips wherever a volume begins or ends.
 pub fn Sheet.new(card: Card, reach: Int, gap: Gap, volumes: [Volume]) -> Sheet {
   proved require reach <= card.reach and every volume in volumes { volume.fits(card, reach) }
@@ -72,6 +77,9 @@ pub fn Sheet.new(card: Card, reach: Int, gap: Gap, volumes: [Volume]) -> Sheet {
 
   // All of the volumes are built, and nothing else is.
   claim every strip in result.strips { is_outline_of(strip, volumes) }
+  claim every strip in result.strips {
+    is_side(strip.left, volumes, card) and is_side(strip.right, volumes, card)
+  }
 
   var strips = List<Strip>(), left = -card.half_width
   while left < card.half_width {
@@ -87,6 +95,7 @@ fn strip_from(left: Int, volumes: [Volume], card: Card, reach: Int) -> Strip {
   proved require left < card.half_width and every volume in volumes { volume.fits(card, reach) }
   claim result.left == left and left < result.right <= card.half_width
   claim stays_inside(result, card, reach) and is_outline_of(result, volumes)
+  claim is_side(result.right, volumes, card)
 
   var right = card.half_width
   for i, volume in volumes {
