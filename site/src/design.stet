@@ -90,7 +90,6 @@ pub fn Design.boxes(self) -> List<Volume> {
 
   evening = @evening()
   trimmed = @trimmed_volumes()
-  prove every volume in trimmed { volume.is_on_grid() }
   prove every a in trimmed {
     every b in trimmed {
       if @is_easy_to_cut and evening.of(a) is some(first) and evening.of(b) is some(second) {

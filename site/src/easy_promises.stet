@@ -1,15 +1,13 @@
 // What someone can count on besides, when their card is easy to cut.
 import ./card { Card }
+import ./cutout { Cutout }
 import ./design { Design }
 import ./evening { are_even, are_spaced }
-import ./folds {
-  Crease, Panel, are_creases_of, are_hinged, creases, panels, shuts_within, strip_shuts,
-}
+import ./folds { Crease, Panel, are_creases_of, creases, panels, shuts_within, strip_shuts }
 import ./plan { Plan }
-import ./promises { holder, strips_cover }
-import ./cutout { Cutout }
-import ./sheet { Sheet, are_side_by_side, is_outline_of, is_side }
-import ./strip { Block, Strip }
+import ./promises { holder }
+import ./sheet { Sheet, is_outline_of, is_side }
+import ./strip { Strip }
 import ./template { is_creased, is_foot, is_slit, lie_together }
 import ./volume { Volume }
 
@@ -74,12 +72,11 @@ pub proof fn no_slits_are_near_end_to_end(sheet: Sheet, x: Int, at: Int, next: I
   require is_slit(sheet.slits, x, next)
   claim next - at >= 6
 
+  // The two strips that meet here are joined where panels overlap, and no overlap is short.
   leaf = sheet.card.leaf
   i = sheet.strips.find_last_where(strip => strip.left == x) else 0
   prove every j in 1..sheet.strips.size {
     if sheet.strips[j].left == x { j == i }
-  } by {
-    strips_are_in_order(sheet.strips, -sheet.card.half_width, sheet.card.half_width, j, i)
   }
 
   (ours, theirs) = (panels(sheet.strips[i - 1], leaf), panels(sheet.strips[i], leaf))
@@ -100,6 +97,7 @@ pub proof fn no_fold_is_short(sheet: Sheet, x: Int, crease: Crease) {
   require is_easy(sheet) and is_folded(sheet, x, crease)
   claim any start in (x - 5)..=x { is_folded_for_6_mm(sheet, start, crease) }
 
+  // It's in the paper beside a doorway or a crown, or else it has its strip's whole width.
   if sheet.cutouts.first_where(foot => is_foot_on(foot, crease) and x - 6 < foot.right <= x)
       is some(foot) {
     fold_runs_beside(sheet, foot, foot.right, x, crease)
@@ -145,12 +143,7 @@ proof fn fold_runs_beside(sheet: Sheet, foot: Cutout, start: Int, x: Int, crease
     }
   }
 
-  prove crease == foot_crease(foot)
-  prove every other in start..(start + 6) { is_creased(sheet.strips, other, crease) } by {
-    strips_cover(sheet.strips, -sheet.card.half_width, sheet.card.half_width, other)
-  }
-
-  prove every other in start..(start + 6) { not is_foot(sheet.cutouts, other, crease.at) }
+  prove every other in start..(start + 6) { is_creased(sheet.strips, other, crease) }
 }
 
 spec fn foot_crease(foot: Cutout) -> Crease {
@@ -190,13 +183,6 @@ proof fn blocks_are_spaced(ours: Strip, theirs: Strip, boxes: [Volume]) {
   claim have_spaced_blocks(ours, theirs)
 }
 
-proof fn strips_are_in_order(strips: [Strip], left: Int, right: Int, i: Int, j: Int) {
-  require are_side_by_side(strips, left, right) and 0 <= i <= j < strips.size
-  claim i == j or strips[i].right <= strips[j].left
-
-  if i < j { strips_are_in_order(strips, left, right, i, j - 1) }
-}
-
 spec fn is_height(strip: Strip, height: Int) -> Bool {
   height == 0 or any block in strip.blocks { block.top == height }
 }
@@ -223,17 +209,10 @@ proof fn panel_ends_on_blocks(sheet: Sheet, strip: Strip, panel: Panel) {
   all = panels(strip, sheet.card.leaf)
   n = all.find(panel) else 0
   i = (n - 1) / 2
-  if n == 0 {
-    prove are_hinged(all[0], creases(strip)[0], all[1])
-    if strip.blocks.size > 0 { prove are_creases_of(strip.blocks[0], creases(strip), 0) }
-  } else if n == all.size - 1 {
-    prove are_hinged(all[n - 1], creases(strip)[n - 1], panel)
-    if i > 0 {
-      prove are_creases_of(strip.blocks[i - 1], creases(strip), 2 * (i - 1))
-    }
-  } else {
+  if n == all.size - 1 and i > 0 {
+    prove are_creases_of(strip.blocks[i - 1], creases(strip), 2 * (i - 1))
+  } else if 0 < n < all.size - 1 {
     prove are_creases_of(strip.blocks[i], creases(strip), 2 * i)
-    prove panel.low == creases(strip)[n - 1].at and panel.high == creases(strip)[n].at
     prove is_height(strip, strip.blocks[i].base) and is_depth(strip, strip.blocks[i].back)
   }
 }

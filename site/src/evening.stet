@@ -27,8 +27,8 @@ pub spec fn are_even_pair(a: Volume, b: Volume) -> Bool {
     and are_spaced(a.right, b.right)
 }
 
-// No side, top or front has moved more than 3 mm, and none has moved outward from the spine's
-// middle.
+// No side, top or front has moved more than 3 mm, and each toward the middle, the ground or the
+// backdrop.
 pub spec fn is_nudged_from(evened: Volume, box: Volume) -> Bool {
   evened.owner == box.owner
     and 0 <= box.top - evened.top <= 3

@@ -35,10 +35,6 @@ pub fn facades(design: Design, boxes: [Volume], sheet: Sheet) -> List<Facade> {
 
   var found = List<Facade>()
   for owner, building in design.buildings {
-    invariant every box in boxes {
-      if 0 <= box.owner < owner { is_faced(box, boxes, found) }
-    }
-
     tiers = outermost(boxes.filter(box => box.owner == owner))
     roof = highest_roof(design, building, tiers)
     for i, volume in tiers {

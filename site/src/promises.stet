@@ -182,7 +182,7 @@ proof fn panel_is_of_a_block(strip: Strip, leaf: Int, cutout: Cutout, gap: Gap) 
   prove cutout.is_held_by(strip.blocks[(n - 1) / 2], gap)
 }
 
-pub proof fn strips_cover(strips: [Strip], left: Int, right: Int, x: Int) {
+proof fn strips_cover(strips: [Strip], left: Int, right: Int, x: Int) {
   require are_side_by_side(strips, left, right) and left <= x < right
   claim any strip in strips { strip.left <= x < strip.right }
 
