@@ -2,6 +2,7 @@
 import ./building { Building }
 import ./cutout { Cutout }
 import ./design { Design }
+import ./facade { facades }
 import ./outline { outline }
 import ./plan { Plan }
 import ./polygon { Bounds, Point, Polygon, closed_path }
@@ -12,13 +13,14 @@ import ./volume { Volume }
 pub fn skyline(design: Design) -> List<Text> {
   // Windows are most of the work in a plan.
   buildings = design.buildings.map(building => Building { ..building, windows: :blank })
-  cutouts = Plan(Design { ..design, buildings }).sheet.cutouts
+  sheet = Plan(Design { ..design, buildings }).sheet
+  volumes = facades(design, design.boxes(), sheet).map(facade => facade.volume)
   var layers = Map<Int, List<Polygon>>()
-  for volume in design.boxes().sorted_by(volume => volume.front) {
+  for volume in volumes.sorted_by(volume => volume.front) {
     layers.get_or_insert(volume.front, []).push(wall(volume))
   }
 
-  for cutout in cutouts {
+  for cutout in sheet.cutouts {
     layers.get_or_insert(cutout.front, []).push(standing(cutout))
   }
 
@@ -42,4 +44,10 @@ test "a skyline has each wall as it's trimmed, with its ornaments, and the neare
   expect skyline(Design { card: :a6, buildings: [stairs, Building { ..tower, windows: :square }] })
     == ["M-9 -60L-9 0L9 0L9 -60ZM6 -60L0 -67L0 -67L-6 -60Z", "M48 -9L48 0L66 0L66 -9Z"]
   expect skyline(Design { buildings: [] }).is_empty()
+}
+
+test "a tier that was evened into another leaves no outline" {
+  tower = Building { kind: :tower, width: 36, height: 90, depth: 24, parts: 3 }
+  expect skyline(Design { is_easy_to_cut: true, buildings: [tower] })
+    == ["M-12 -90L-12 0L12 0L12 -90Z", "M-18 -54L-18 0L18 0L18 -54Z"]
 }

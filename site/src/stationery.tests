@@ -163,6 +163,5 @@ test "the preview, the side view and an earlier city's picture all show the even
   expect tab.texts(css("tbody tr")) == ["1. Tower 1 15 27 42"]
   choose(tab, "Blank sheet")
   tab.click("Start from")
-  expect tab.attribute(css(".skyline path"), "d")
-    == "M-24 -15L-24 0L24 0L24 -15ZM-18 -15L-18 0L18 0L18 -15Z"
+  expect tab.attribute(css(".skyline path"), "d") == "M-24 -15L-24 0L24 0L24 -15Z"
 }
