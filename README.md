@@ -9,7 +9,7 @@ Design a pop-up card of a city, and print the one sheet that it's cut and folded
    **Side view** shows why it lies flat.
 4. **Print template** at 100% on A4 or Letter. Solid black lines are cuts, red dashes and dots fold
    outward, and blue dots fold inward. The **Template** tab has instructions, and an SVG file for a
-   cutting machine.
+   cutting machine. If it tints places that are too narrow for your knife, turn on **Easy to cut**.
 
 The city is kept in your browser, and **Copy link** sends it to a friend. Ctrl+Z undoes a change.
 A city of your own that you replace is kept under **Start from**.
@@ -33,15 +33,16 @@ templates have been folded only in software, as paper with no thickness.
 
 ## How it works
 
-Each building asks for a few boxes (`massing`), which are trimmed to the card (`volume`). The sheet
-is sliced into strips wherever a box begins or ends (`sheet`), and the boxes on each strip settle
-into a staircase of blocks (`strip`, `folds`). Windows, doorways and roof ornaments are proposed by
-`facade`, and the sheet cuts or refuses each one. The preview (`scene`) and the template
-(`template`, `pattern`) are both drawn from that one sheet. All of these are in site/src.
+Each building asks for a few boxes (`massing`), which are trimmed to the card (`volume`), and evened
+out if it's to be easy to cut (`evening`). The sheet is sliced into strips wherever a box begins or
+ends (`sheet`), and the boxes on each strip settle into a staircase of blocks (`strip`, `folds`).
+Windows, doorways and roof ornaments are proposed by `facade`, and the sheet cuts or refuses each
+one. The preview (`scene`), the template (`template`, `pattern`) and its tint (`narrows`) are all
+drawn from that one sheet. All of these are in site/src.
 
 ## The rules
 
-These are **proved** of every design.
+These are **proved** of every design, with Easy to cut on or off.
 
 - **A block's paper is exactly its height plus its depth,** from the crease at its lower attachment
   to the one at its upper (`folds`).
@@ -53,7 +54,8 @@ These are **proved** of every design.
 - **The card has the buildings that were asked for.** A building's boxes have the width, depth,
   height and position on its dials, and a twin's boxes are their reflection (`massing`). A box loses
   no more than it must to fit, and loses height before depth (`volume`, `card`). All that's left of
-  every box is built, and nothing else is (`design`, `sheet`, `plan`).
+  every box is built, and nothing else is (`design`, `sheet`, `plan`). Easy to cut trims 3 mm more,
+  and evens the boxes out before they're built.
 - **The folds and slits are the ones that those blocks need.** Each strip is one unbroken run of
   panels, hinged at its creases (`folds`). There's a fold line just where there's a crease, and it
   points the same way, but there's none at the foot of a doorway or an ornament. Two strips are slit
@@ -66,6 +68,16 @@ These are **proved** of every design.
   card (`promises`). Which ones are proposed, and what the notes say of them, is only tested.
 - **Nothing is cut or folded near the greeting.** Every crease, slit and cutout is at least 13 mm
   behind the line that it's written on, and its type is at most 10 mm (`promises`, `design`).
+
+These are **proved** of every design that has Easy to cut on.
+
+- **Nothing is narrower than 6 mm** (`easy_promises`). No block is narrower, lower or shallower. No
+  two slits are nearer, side by side or end to end, and no unbroken stretch of fold is shorter. The
+  thinnest strip is 6 mm, so cutouts keep that from slits and from each other. Blocks and ornaments
+  stay 6 mm inside the shut card. A window or an ornament may itself be smaller.
+- **Evening out moves no side, top or front by more than 3 mm.** It adds no box, and can drop only
+  one that's under 6 mm high or deep, or at most 6 mm wide (`design`, `evening`). That it moves just
+  the lengths that the three lists say is only tested.
 
 This is **proved** of the list of earlier cities (`shelf`). Keeping a city or putting one back lists
 it, never twice, and leaves the others as they were, with their numbers. Removing one takes out just
@@ -80,11 +92,16 @@ don't cover SVG or any view, and don't say that the code never panics. These are
   no fold is scored twice, and that each cutout is in its place, has its room, and is cut free or
   left joined as it should be. That's done to the files of generated cities, and to the page's own
   printout and download of one city, on every size of card and both sides of the paper.
+- That the boxes that are easy to cut are those of a plain model (`evening_model.tests`), and that
+  each fold is drawn as one line of at least 6 mm.
+- That with Easy to cut off, the downloads of the samples and 200 other cities are byte for byte
+  what they were before it, and that switching it on and off gives back the same download.
+- Which places are tinted, that none is with Easy to cut on, and that the tint isn't printed.
 - That the printout is at its true size, fits A4 and Letter, and matches its key.
 - That the preview draws each strip unbroken and with its holes, and wholly under the shut cover
   (`scene.tests` for generated cities and viewpoints, and `preview.tests` for the page).
 - How a building's tiers step back, that no block is under 3 mm, where cutouts are proposed, and
-  that a twin's cutouts mirror its building's.
+  that a twin's cutouts mirror its building's. Evened tiers don't crowd out each other's cutouts.
 - That the notes say why, if a building asks for windows, arches or ornaments and gets none.
 - That each cutout's shape stays within its bounding box.
 - That the greeting's letters fit the sheet, for a few alphabets and emoji.
@@ -101,7 +118,7 @@ length and the number of buildings, whenever a saved city or a link is read.
 - The card opens to 90°. Buildings sit on a 3 mm grid, so no block is narrower, lower or shallower
   than that. A card holds 16 buildings, and each may have a mirror twin.
 - The thinnest strip is 3 mm, and can be set from 2 to 6. It's about the paper around a cutout, and
-  doesn't widen the gaps between buildings.
+  doesn't widen the ribbons between buildings. Those are what Easy to cut is for.
 - Where buildings overlap, the one that's further forward supports the taller one behind it. A
   window, an arch or an ornament isn't proposed if another building covers its middle.
 - A block may stand on one that's no wider than itself. The two then hold each other up, with no
@@ -126,9 +143,9 @@ This switch is under **Paper and greeting**, and starts off. With it on:
    is dropped.
 3. The thinnest strip is 6 mm. Your own setting and the dials are left alone.
 4. Cutouts are laid out on the evened boxes, and an ornament goes on the highest roof that its
-   building has left. A tier that's now inside another has none. Where two tiers share a wall, the
-   upper one's windows begin above the lower one. Twins that only touch once they're evened out
-   keep their own windows and arches.
+   building has left. A tier that's now inside another has none. Two tiers that share a wall share
+   its rows of windows, and each row is as wide as the wall is there. Twins that only touch once
+   they're evened out keep their own windows and arches.
 5. A building that step 2 changed says so, even if it's hidden. "Lowered by" and "Narrowed by" give
    what step 1 took from the boxes that are left.
 
