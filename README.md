@@ -24,12 +24,11 @@ templates have been folded only in software, as paper with no thickness.
 
 ## Open question
 
-- **Should the band at the sheet's top edge be tinted?** The request for Easy to cut has a tower
-  that's 78 mm high and 24 deep on A6, and asks for a tint on "the 3 mm between its roof and the
-  sheet's top edge". On the flat sheet that's 27 mm, and no fold is ever within 6 mm of the edge.
-  It's 3 mm only once the card is shut. So that's what is tinted: the band between the edge and
-  where a ridge lands. It isn't hard to cut, so the tint could go, and so could the 3 mm of height
-  that Easy to cut gives up for it.
+- **What should happen when a building is in the moon's way?** The request doesn't say. A tall
+  building at the right is cut from the very paper that the moon would be, so the moon would cross
+  its slits, folds or windows. The moon has a fixed place and may change nothing else, and no cutout
+  may leave a strip too thin. So it's omitted, as a window would be, and the page says why. It could
+  move to a clear part of the sky instead, if its place needn't be fixed.
 
 ## How it works
 
@@ -153,17 +152,33 @@ The switch is part of the city, so it's saved, undone, sent in a link and kept. 
 samples leave it as it is. Cities and links from before have it off.
 
 With it off, the **Template** tab tints the paper that's under 6 mm wide, and offers to turn it on.
-That's between two slits, side by side or end to end, between two folds that are side by side, and
-between the top edge and a ridge of the shut card. The tint is never printed or downloaded.
+That's between two slits, side by side or end to end, and between two folds that are side by side.
+The tint is never printed or downloaded.
+
+## The moon
+
+This switch is under **Paper and greeting**, and starts off. With it on, a crescent is cut out of
+the backdrop, with its horns to the left. It just fills a box that's 16 mm wide and 20 high, 15 mm
+below the sheet's top edge and 20 mm in from its right. It counts as one shape, and changes nothing
+else on the card. The side view and the pictures of earlier cities don't show it.
+
+- It needs the thinnest strip of bare backdrop all round its box. Otherwise it's omitted from the
+  preview, the printout and the download, and the **Template** tab shows it pale, like any omitted
+  shape. A note under the switch names the buildings in its way, and their own notes say so too.
+- The switch stays on meanwhile, so the moon comes back when there's room.
+- A building that only stands in front of it, or a spire that rises before it, just hides it.
+
+The switch is part of the city, so it's saved, undone, sent in a link and kept. Surprise me and the
+samples leave it as it is. Cities and links from before have it off.
 
 ## Earlier cities
 
 - When **Surprise me** or anything under **Start from** replaces a city of your own, that's kept
   under **Start from**, whole, as "My earlier city". The same city is never listed twice.
 - A city is your own unless it has no buildings, or they're just as a sample or Surprise me made
-  them. Its greeting, paper, size, thinnest strip and Easy to cut don't count. The browser keeps a
-  64-bit fingerprint of each surprise. One that it has no record of is kept, and so is a link's city
-  that's replaced while it's on the screen, since either may be yours.
+  them. Its greeting, paper, size, thinnest strip, Easy to cut and Moon don't count. The browser
+  keeps a 64-bit fingerprint of each surprise. One that it has no record of is kept, and so is a
+  link's city that's replaced while it's on the screen, since either may be yours.
 - A city that's opened from a link replaces the saved one only when it's changed. The saved one is
   then kept, whether or not it's your own. So is the one that an earlier city replaces.
 - Each entry has its greeting, and a picture of its skyline without the windows (`skyline`).
