@@ -12,7 +12,7 @@ pub fn Patch.bounds(self) -> Bounds {
 }
 
 pub fn narrow_places(sheet: Sheet) -> List<Patch> {
-  between_slits(sheet.slits) + between_folds(fold_lines(sheet)) + along_top_edge(sheet)
+  between_slits(sheet.slits) + between_folds(fold_lines(sheet))
 }
 
 fn is_narrow(width: Int) -> Bool { 0 < width < easy_width }
@@ -45,14 +45,4 @@ fn between_folds(folds: [Fold]) -> List<Patch> {
   }
 
   found
-}
-
-// No fold is near the edge of the flat sheet, but a ridge can be once the card is shut.
-pub fn along_top_edge(sheet: Sheet) -> List<Patch> {
-  leaf = sheet.card.leaf
-  sheet.strips.filter_map(strip => {
-    low = try strip.blocks.map(block => block.top + block.front).max()
-    if not is_narrow(leaf - low) { return none }
-    Patch { left: strip.left, right: strip.right, low, high: leaf }
-  })
 }

@@ -37,9 +37,9 @@ test "two slits that nearly meet end to end leave a narrow bridge" {
     == [(-1, 1, 3, 6)]
 }
 
-test "the top edge is narrow where a ridge comes within 6 mm of it in the shut card" {
+test "the top edge isn't narrow, however near to it a ridge comes in the shut card" {
   tallest = Building { ..tower, height: 120, depth: 24 }
-  expect places(Design { card: :a6, buildings: [tallest] }) == [(-12, 12, 102, 105)]
+  expect places(Design { card: :a6, buildings: [tallest] }).is_empty()
   expect places(Design { card: :a6, buildings: [Building { ..tallest, height: 75 }] }).is_empty()
 }
 
@@ -81,7 +81,7 @@ test "a millimeter is in a narrow place just if it's between two near slits or t
   }
 
   var tinted = Set<(Int, Int)>()
-  for patch in narrow_places(sheet).filter(patch => patch.high < sheet.card.leaf) {
+  for patch in narrow_places(sheet) {
     for x in patch.left..patch.right {
       for at in patch.low..patch.high { tinted.add((x, at)) }
     }

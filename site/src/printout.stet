@@ -3,7 +3,7 @@ import browser
 import icons { Icon }
 import extra/zoomable { Zoomable }
 import ./card { easy_width }
-import ./narrows { Patch, along_top_edge, narrow_places }
+import ./narrows { Patch, narrow_places }
 import ./outline { outline }
 import ./pattern { Side, Stroke }
 import ./studio
@@ -136,9 +136,6 @@ view TintNotice() {
   <div class="tint-notice">
     <p>
       "The green tint marks paper under {easy_width} mm wide, which is hard to cut and fold. It won't be printed."
-      if not along_top_edge(studio.plan.sheet).is_empty() {
-        " At the top edge, it's all that a roof leaves once the card is shut."
-      }
     </p>
     <button class="small" on.click={studio.set_easy_to_cut(true)}>"Turn on Easy to cut"</button>
   </div>

@@ -73,7 +73,6 @@ test "narrow places are tinted on the screen alone, until the button evens them 
   expect tab.texts(css(".tally")) == ["178 × 254 mm · 6 slits · 0 shapes · 13 folds"]
   expect tints(tab) == 6 and tab.count(css(".printout .tint")) == 0
   expect tab.has_text(css(".leaflet"), "The green tint marks paper under 6 mm wide")
-  expect not tab.has_text(css(".leaflet"), "At the top edge")
   tab.click("SVG for a cutting machine")
   expect trace_file(tab.downloads()[0].text(), :front).holes.is_empty()
 
@@ -99,14 +98,21 @@ test "with nothing narrow, there's no tint and no button" {
   expect printed(tab, "cut") == edge + "M41 142L41 82M65 142L65 82M113 142L113 82M137 142L137 82"
 }
 
-test "the 3 mm that a roof leaves at the top edge is tinted, on either side of the paper" {
-  tower = Building { kind: :tower, position: 12, width: 24, height: 120, depth: 24 }
-  tab = open_template_of(Design { card: :a6, buildings: [tower] })
-  expect tab.attribute(css(".tint"), "d") == "M74 3L74 0L98 0L98 3"
-  expect tab.has_text(css(".leaflet"), "At the top edge")
+test "the tint is mirrored on the back of the paper" {
+  left = Building { kind: :tower, position: 12, width: 24, height: 45, depth: 15 }
+  tab = open_template_of(Design { card: :a6, buildings: [left, Building { ..left, position: 39 }] })
+  expect tab.attribute(css(".tint"), "d") == "M98 120L98 60L101 60L101 120"
   tab.click("Print on the back")
-  expect tab.attribute(css(".tint"), "d") == "M74 3L74 0L50 0L50 3"
-  tab.click("Turn on Easy to cut")
+  expect tab.attribute(css(".tint"), "d") == "M50 120L50 60L47 60L47 120"
+}
+
+test "a tower as tall as the card allows isn't tinted, and is 3 mm lower if it's easy to cut" {
+  tower = Building { kind: :tower, width: 24, height: 120, depth: 24 }
+  tab = open_template_of(Design { card: :a6, buildings: [tower] })
+  expect tab.texts(css(".notes .changed")) == ["Lowered by 42 mm to stay inside the shut card."]
+  expect tints(tab) == 0 and not tab.is_visible("Turn on Easy to cut")
+  expect not tab.has_text(css(".leaflet"), "tint")
+  show(tab, Design { card: :a6, is_easy_to_cut: true, buildings: [tower] })
   expect tints(tab) == 0
   expect tab.texts(css(".notes .changed")) == ["Lowered by 45 mm to stay inside the shut card."]
 }
