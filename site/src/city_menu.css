@@ -1,5 +1,5 @@
 .earlier-city { display: grid; grid-template-columns: minmax(0, 1fr) auto; max-width: 20rem; }
-.earlier-city > * { height: auto; padding-block: 0.25rem; }
+.earlier-city > :global(*) { height: auto; padding-block: 0.25rem; }
 .earlier-city span { min-width: 0; white-space: normal; }
 .earlier-city small { display: block; overflow-wrap: anywhere; }
 

@@ -85,6 +85,16 @@ test "each earlier city has its own picture, and its greeting if it has one" {
   expect tab.texts(css(".earlier-city")) == ["My earlier city 1", "My earlier city 2 For <Bo>"]
 }
 
+test "there's a little space between one picture and the next" {
+  tab = open_with([one_tower(30), one_tower(33), one_tower(36)])
+  tab.resize(each(1280, 360), 740)
+  tab.click("Start from")
+  [first, second, third] = tab.bounding_boxes(css(".skyline")) else panic("not three pictures")
+  for (above, below) in [(first, second), (second, third)] {
+    expect 4.0 <= below.y - (above.y + above.height) <= 12.0
+  }
+}
+
 test "a long list stays on a phone's screen, and its last entry can be reached" {
   greeting = "W".repeat(36)
   tab = open_with(List.filled_by(30, i => Design { ..one_tower(6 + 3 * i), greeting }))
