@@ -1,17 +1,19 @@
-// Shapes that are cut in a block's front or its roof, and the paper that each has to leave.
-import ./strip { Block }
+// Shapes that are cut in a block or in the backdrop, and the paper that each has to leave.
+import ./strip { Block, Strip }
 import ./template { Slit }
 
-// A window is cut out of a front, and so is a doorway, which goes right down to the fold. A crown
-// is cut from a roof but stays joined to the front, so it stands up above the ridge.
+// A window is cut out of a front or the backdrop. A doorway is cut out of a front, and goes right
+// down to the fold. A crown is cut from a roof but stays joined to the front, so it stands up above
+// the ridge.
 pub type Role = window | doorway | crown
 
-pub type Shape = square | arched | pointed | round | gable | spire | dome
+pub type Shape = square | arched | pointed | round | gable | spire | dome | crescent
 
 // `left`, `right`, `low` and `high` are its bounds on the flat sheet. `front` is how far from the
 // backdrop the wall that it belongs to stands. A doorway that `is_raised` is cut as a window.
+// One that's in the backdrop has no owner.
 pub data Cutout {
-  owner: Int,
+  owner: Int?,
   role: Role,
   shape: Shape,
   front: Int,
@@ -38,6 +40,12 @@ pub fn Cutout.is_held_by(self, block: Block, gap: Int) -> Bool {
     :doorway => block.lower_fold() == @low and @high + gap <= block.ridge()
     :crown => block.ridge() == @low and @high + gap <= block.upper_fold()
   }
+}
+
+// Whether it's a window in a strip's backdrop, with `gap` of paper below and above it.
+pub fn Cutout.is_in_sky_of(self, strip: Strip, leaf: Int, gap: Int) -> Bool {
+  skyline = strip.blocks.last()?.upper_fold() else 0
+  @role == :window and @front == 0 and skyline + gap <= @low and @high + gap <= leaf
 }
 
 // Whether no slit comes within `gap` below the foot of a doorway or a crown. That paper is past a

@@ -225,7 +225,8 @@ test "once a building's tiers are evened out, none of their cutouts is omitted f
   sheet = plan.sheet
   for cutout in plan.omitted {
     // An arch has no tiers. A low one's doorways crowd its windows, with or without Easy to cut.
-    if design.buildings[cutout.owner].kind == :arch { continue }
+    owner = cutout.owner else continue
+    if design.buildings[owner].kind == :arch { continue }
     expect not is_held(cutout, sheet.strips, sheet.card, sheet.reach, 6)
       or sheet.cutouts.all(other => other.owner != cutout.owner or cutout.is_apart_from(other, 6))
   }

@@ -138,5 +138,6 @@ pub fn is_held(cutout: Cutout, strips: [Strip], card: Card, reach: Int, gap: Int
     and strips.all(strip => {
       not cutout.is_near(strip.left, strip.right, gap)
         or strip.blocks.any(block => cutout.is_held_by(block, gap))
+        or cutout.is_in_sky_of(strip, card.leaf, gap)
     })
 }

@@ -1,4 +1,4 @@
-import ./cutout { Cutout }
+import ./cutout { Cutout, Role }
 import ./design { Design }
 import ./volume { Volume }
 
@@ -67,6 +67,16 @@ test "windows keep the gap between them" {
   expect sheet.cut(Cutout { ..window, right: 10 })
   expect not sheet.cut(Cutout { ..window, left: 12 })
   expect sheet.cut(Cutout { ..window, left: 13 })
+}
+
+test "a window in the backdrop needs the whole gap from each roof, each slit and the spine" {
+  above = Cutout { ..window, owner: none, front: 0, low: 33, high: 50 }
+  expect can_cut(above, [house]) and not can_cut(Cutout { ..above, low: 32 }, [house])
+  beside = Cutout { ..above, left: 33, right: 50, low: 3 }
+  expect can_cut(beside, [house]) and not can_cut(Cutout { ..beside, left: 32 }, [house])
+  expect not can_cut(Cutout { ..beside, low: 2 }, [house])
+  expect not can_cut(above, [house, Volume { ..house, top: 60, front: 6 }])
+  expect not can_cut(Cutout { ..above, role: each(Role.doorway, Role.crown) }, [house])
 }
 
 test "a doorway goes right down to the fold, and never leaves a sliver of a sill" {
