@@ -27,6 +27,7 @@ pub data Design {
   paper: Paper = :midnight,
   gap: Gap = 3,
   is_easy_to_cut: Bool = false,
+  has_moon: Bool = false,
   greeting: Greeting = "",
   buildings: List<Building>,
 } where buildings.size <= max_buildings

@@ -10,15 +10,18 @@ const header_size = 5
 const choices = 4
 const building_size = choices + Dial.all.size
 
-// Easy to cut adds this to the thinnest strip's byte, so that a link without it is as it always
-// was.
+// Each switch adds one of these to the thinnest strip's byte, so that a link without it is as it
+// always was.
 const easy_flag = 128
+const moon_flag = 64
 
 pub fn encode(design: Design) -> Text {
   header: List<Int> = [
     Int(design.card),
     Int(design.paper),
-    design.gap + if design.is_easy_to_cut { easy_flag } else { 0 },
+    design.gap
+      + (if design.is_easy_to_cut { easy_flag } else { 0 })
+      + (if design.has_moon { moon_flag } else { 0 }),
     design.buildings.size,
     design.greeting.size,
   ]
@@ -47,8 +50,9 @@ pub fn decode(code: Str) -> Design? {
   Design {
     card: try Card.all.get(card),
     paper: try Paper.all.get(paper),
-    gap: try Gap.of(gap % easy_flag),
+    gap: try Gap.of(gap % moon_flag),
     is_easy_to_cut: gap >= easy_flag,
+    has_moon: gap % easy_flag >= moon_flag,
     greeting: try Greeting.of(try bytes[greeting_start..].utf8()),
     buildings,
   }
@@ -118,4 +122,10 @@ test "a link that has already been sent still reads the same" {
 test "so does one with Easy to cut, which also has its maker's own thinnest strip" {
   expect decode(codec.base64_url([0, 0, 130, 0, 0]))
     == Design { gap: 2, is_easy_to_cut: true, buildings: [] }
+}
+
+test "so does one with the moon, whether or not it's easy to cut" {
+  (byte, is_easy_to_cut) = each((u8(70), false), (u8(198), true))
+  expect decode(codec.base64_url([0, 0, byte, 0, 0]))
+    == Design { gap: 6, is_easy_to_cut, has_moon: true, buildings: [] }
 }

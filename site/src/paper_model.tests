@@ -15,7 +15,9 @@ pub fn expect_card_of(design: Design, tracing: Tracing) {
   expect paper.do_edges_meet()
   expect paper.furthest_when_shut() <= design.card.leaf - if design.is_easy_to_cut { 6 } else { 3 }
   expect paper.is_slit_just_where_it_parts()
-  expect paper.is_clear_around_cutouts(if design.is_easy_to_cut { 6 } else { design.gap })
+  gap = if design.is_easy_to_cut { 6 } else { design.gap }
+  expect paper.is_clear_around_cutouts(gap)
+  paper.expect_moon(design.has_moon, gap)
   expect paper.has_shape_of(expected_boxes(design))
   if design.is_easy_to_cut { expect_nothing_narrow(tracing) }
 
@@ -171,4 +173,27 @@ fn PaperModel.is_clear_around_cutouts(self, gap: Int) -> Bool {
         other.left < right and left < other.right and other.low < high and low < other.high
       }) == 1
   })
+}
+
+// The backdrop has no hole but the moon, and has that just if there's room for it.
+fn PaperModel.expect_moon(self, is_wanted: Bool, gap: Int) {
+  (left, right, low, high) = (@half_width - 36, @half_width - 20, @leaf - 35, @leaf - 15)
+  var has_room = true
+  for x in (left - gap)..(right + gap) {
+    if not @is_backdrop(x, low - gap) { has_room = false }
+  }
+
+  in_sky = @cutouts.filter(hole => @is_backdrop(hole.left, hole.low))
+  expect in_sky.size == if is_wanted and has_room { 1 } else { 0 }
+  moon = in_sky.first() else return
+  expect (moon.left, moon.right, moon.low, moon.high) == (left, right, low, high)
+  expect moon.role == :window
+
+  // Its two horns are at the left, and it's hollow between them.
+  expect moon.edge.count(point => point.x == F64(left)) == 2
+  expect moon.edge.all(point => (point.y - F64(low + 10)).abs() > 3.0 or point.x > F64(left + 6))
+}
+
+fn PaperModel.is_backdrop(self, x: Int, at: Int) -> Bool {
+  @lanes[x + @half_width][at + @leaf].forward == 0
 }

@@ -2,6 +2,7 @@
 import ./cutout { Cutout }
 import ./design { Design }
 import ./facade { Facade, facades }
+import ./moon { moon }
 import ./sheet { Sheet }
 
 // `trimmed_crowns` has the buildings whose crowns would have poked out of the shut card, and
@@ -40,7 +41,9 @@ pub fn Plan.new(design: Design) -> Plan {
 
   // Each proposal is either cut or listed as omitted, just once, and nothing else is.
   claim every cutout: Cutout {
-    result.tally(cutout) == proposals(facades(design, design.boxes(), uncut)).count_of(cutout)
+    result.tally(cutout)
+      == proposals(facades(design, design.boxes(), uncut)).count_of(cutout)
+        + if design.has_moon and cutout == moon(design.card) { 1 } else { 0 }
   }
 
   boxes = design.boxes()
@@ -52,6 +55,9 @@ pub fn Plan.new(design: Design) -> Plan {
 
     plan.decorate(facade)
   }
+
+  // The moon comes last, so that it can't take another cutout's place.
+  if design.has_moon { plan.cut_or_omit([moon(design.card)]) }
 
   plan
 }

@@ -107,9 +107,14 @@ test "a spire is as tall as its roof and the card allow" {
   expect standing(tight.sheet.cutouts) == [(-6, 6, 84, 90)] and tight.trimmed_crowns.has(0)
 }
 
+// The moon has no twin.
+fn cut_in_buildings(design: Design) -> List<Cutout> {
+  Plan(design).sheet.cutouts.filter(cutout => cutout.owner is not none)
+}
+
 test "a city of twins is symmetrical, down to its windows" (design: Design) {
   twins = design.buildings.map(building => Building { ..building, has_twin: true })
-  cutouts = Plan(Design { ..design, buildings: twins }).sheet.cutouts
+  cutouts = cut_in_buildings(Design { ..design, buildings: twins })
   for cutout in cutouts {
     expect cutouts.has(Cutout { ..cutout, left: -cutout.right, right: -cutout.left })
   }
@@ -121,8 +126,8 @@ test "a twin that stands apart is a reflection, and leaves its building as it wa
 ) {
   single = Building { ..building, has_twin: false, width: min(building.width, 60) }
   apart = single.turned(:position, each(-1, 1) * (single.width / 2 + 6))
-  alone = Plan(Design { ..design, buildings: [apart] }).sheet.cutouts
-  both = Plan(Design { ..design, buildings: [Building { ..apart, has_twin: true }] }).sheet.cutouts
+  alone = cut_in_buildings(Design { ..design, buildings: [apart] })
+  both = cut_in_buildings(Design { ..design, buildings: [Building { ..apart, has_twin: true }] })
   expect both.size == 2 * alone.size
   for cutout in alone {
     expect both.has(cutout)

@@ -13,7 +13,7 @@ import ./volume { Volume }
 pub fn skyline(design: Design) -> List<Text> {
   // Windows are most of the work in a plan.
   buildings = design.buildings.map(building => Building { ..building, windows: :blank })
-  sheet = Plan(Design { ..design, buildings }).sheet
+  sheet = Plan(Design { ..design, buildings, has_moon: false }).sheet
   volumes = facades(design, design.boxes(), sheet).map(facade => facade.volume)
   var layers = Map<Int, List<Polygon>>()
   for volume in volumes.sorted_by(volume => volume.front) {
@@ -50,4 +50,8 @@ test "a tier that was evened into another leaves no outline" {
   tower = Building { kind: :tower, width: 36, height: 90, depth: 24, parts: 3 }
   expect skyline(Design { is_easy_to_cut: true, buildings: [tower] })
     == ["M-12 -90L-12 0L12 0L12 -90Z", "M-18 -54L-18 0L18 0L18 -54Z"]
+}
+
+test "a skyline has no moon" {
+  expect skyline(Design { has_moon: true, buildings: [] }).is_empty()
 }

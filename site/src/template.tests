@@ -4,6 +4,7 @@ import ./building { Building, Dial, Kind, Roof, Windows }
 import ./card { Card }
 import ./cities { City }
 import ./design { Design, max_buildings }
+import ./link
 import ./surprise { invent_city }
 import ./paper_model { expect_card_of }
 import ./pattern { Side, svg_file }
@@ -47,6 +48,7 @@ test "so does that of each city to start from, on each card" {
     ..each(City.all).design(),
     card: each(Card.all),
     is_easy_to_cut: each(false, true),
+    has_moon: each(false, true),
   })
 }
 
@@ -99,6 +101,25 @@ test "the templates are as they were before there was Easy to cut" {
   designs = City.all.map(city => city.design()) + List.filled_by(200, seed => scattered_city(seed))
   files = designs.map(design => svg_file(Plan(design).sheet, :front))
   expect fnv.hash_64(files.join("")).hex(16) == "0455c8b8bbfb530c"
+}
+
+test "with no moon, the templates and the links are as they were before there was one" {
+  set_time_limit(120s)
+  var sent = ""
+  for city in City.all.map(city => city.design())
+      + List.filled_by(100, seed => scattered_city(seed)) {
+    for is_easy_to_cut in [false, true] {
+      design = Design { ..city, is_easy_to_cut }
+      sent.add(link.encode(design) + svg_file(Plan(design).sheet, :back))
+    }
+  }
+
+  expect fnv.hash_64(sent).hex(16) == "e8bf735c38df0b2c"
+}
+
+test "a scattered city with a moon makes a card that works" (seed: u32, is_easy_to_cut: Bool) {
+  set_time_limit(120s)
+  try_on_paper(Design { ..scattered_city(Int(seed)), is_easy_to_cut, has_moon: true })
 }
 
 test "a scattered city that's easy to cut makes a card that works" (seed: u32) {

@@ -1,0 +1,24 @@
+// The crescent that can be cut out of the backdrop.
+import ./card { Card }
+import ./cutout { Cutout }
+
+const width = 16
+const height = 20
+const from_top = 15
+const from_right = 20
+
+// This is only a proposal. A tall building may be cut from the same paper, and then the sheet
+// refuses it.
+pub fn moon(card: Card) -> Cutout {
+  (right, high) = (card.half_width - from_right, card.leaf - from_top)
+  Cutout {
+    owner: none,
+    role: :window,
+    shape: :crescent,
+    front: 0,
+    left: right - width,
+    right,
+    low: high - height,
+    high,
+  }
+}
