@@ -48,3 +48,13 @@ pub fn is_easy_to_cut(tab: BrowserTab) -> Bool {
   tab.click("Paper and greeting")
   tab.is_checked("Easy to cut")
 }
+
+pub fn switch_moon(tab: BrowserTab) {
+  tab.click("Paper and greeting")
+  tab.click("Moon")
+}
+
+pub fn has_moon(tab: BrowserTab) -> Bool {
+  tab.click("Paper and greeting")
+  tab.is_checked("Moon")
+}

@@ -2,9 +2,11 @@ import test_tabs { BrowserTab, css, open_tab }
 import ./building { Building }
 import ./camera { Camera }
 import ./card { Card }
+import ./cities { City }
 import ./design { Design }
 import ./helpers { open_one_tower, set, show }
-import ./screen_model { Matrix, expect_covered }
+import ./polygon { Bounds }
+import ./screen_model { Matrix, corners, expect_covered }
 
 with test_tabs
 
@@ -208,6 +210,25 @@ test "a window is a hole in the front, and a gable moves paper from the roof to 
   // Paper goes up its left side first, and a hole up its right.
   expect roof.ends_with("ZM36 18L30 25L30 25L24 18Z")
   expect front.ends_with("ZM36 -3L36 9L24 9L24 -3ZM24 18L30 25L30 25L36 18Z")
+}
+
+test "the moon is a hole in the backdrop, which shows the cover until the card is shut" {
+  tab = open_tab("/")
+  tab.type("Opening", "90")
+  show(tab, Design { ..City.old_town.design(), has_moon: true })
+  backdrop = Camera {}.transform(:upright(0))
+  expect tab.attribute(css(".preview > .cover:nth-child(2)"), "transform") == backdrop
+  var holes = List<Bounds>()
+  for n in 1..=tab.count(css(".preview .face")) {
+    face = ".preview .face:nth-of-type({n})"
+    if tab.attribute(css(face), "transform") != backdrop { continue }
+    rings = (tab.attribute(css("{face} .paper"), "d") else "").split('Z').list()
+    holes += rings[1..rings.size - 1].map(ring => Bounds.around(corners(ring)))
+  }
+
+  expect holes == [Bounds { left: 53.0, right: 69.0, low: 92.0, high: 112.0 }]
+  tab.type("Opening", "0")
+  expect tab.count(css(".preview > .cover:last-child")) == 1
 }
 
 test "the far side of the card is painted first, whichever side that is" {

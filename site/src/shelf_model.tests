@@ -41,7 +41,7 @@ fn Account.take_step(edit self, tab: BrowserTab, edit dice: random.Rng) {
     }
     :restyle => {
       tab.click("Paper and greeting")
-      tab.click(["A6", "Square", "Snow on pine", "Easy to cut"][dice.below(4)])
+      tab.click(["A6", "Square", "Snow on pine", "Easy to cut", "Moon"][dice.below(5)])
       tab.click("Buildings")
     }
     :surprise => {

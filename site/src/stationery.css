@@ -11,4 +11,4 @@ fieldset { display: flex; flex-flow: row; gap: 0.6rem; margin-block: 0.4rem; }
   background: linear-gradient(135deg, var(--paper) 50%, var(--cover) 50%) border-box;
 }
 
-.easy { display: grid; gap: 0.35rem; }
+.option { display: grid; gap: 0.35rem; }

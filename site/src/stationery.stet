@@ -16,6 +16,7 @@ pub view Stationery() {
   </label>
   <Sizes/>
   <Papers/>
+  <Moon/>
   <EasyToCut/>
   <label>
     "Thinnest strip: {studio.design.thinnest_strip()} mm"
@@ -45,8 +46,26 @@ fn set_gap(millimeters: Int) {
   studio.change(Design { ..studio.design, gap }, part_of: :setting_gap)
 }
 
+view Moon() {
+  <div class="option">
+    <label>
+      <input
+        type="checkbox"
+        role="switch"
+        aria-describedby="moon-hint"
+        checked={studio.design.has_moon}
+        on.change={studio.change(Design { ..studio.design, has_moon: checked })}
+      />
+      "Moon"
+    </label>
+    <small id="moon-hint" class="muted">
+      "Cuts a crescent out of the sky, so the cover shows through."
+    </small>
+  </div>
+}
+
 view EasyToCut() {
-  <div class="easy">
+  <div class="option">
     <label>
       <input
         type="checkbox"

@@ -2,8 +2,11 @@ import test_tabs { BrowserTab, css, open_blank_tab, open_tab, role }
 import ./building { Building }
 import ./design { Design }
 import ./helpers {
-  choose, earlier_cities, is_easy_to_cut, open_one_tower, set, show, switch_easy_to_cut,
+  choose, earlier_cities, has_moon, is_easy_to_cut, open_one_tower, set, show, switch_easy_to_cut,
+  switch_moon,
 }
+import ./polygon { Bounds }
+import ./screen_model { corners }
 import ./tracing { trace_file }
 
 with test_tabs
@@ -164,4 +167,113 @@ test "the preview, the side view and an earlier city's picture all show the even
   choose(tab, "Blank sheet")
   tab.click("Start from")
   expect tab.attribute(css(".skyline path"), "d") == "M-24 -15L-24 0L24 0L24 -15Z"
+}
+
+fn tally(tab: BrowserTab) -> Text {
+  tab.click(role(:tab, "Template"))
+  tab.texts(css(".tally"))[0].cut_text(" mm · ").1 else panic("the tally has no size")
+}
+
+// The left, right, top and bottom of a blank sheet's one cut, and how far across its horns are.
+fn downloaded_moon(tab: BrowserTab) -> (F64, F64, F64, F64, F64) {
+  cuts = download(tab).cut_text(` d="`).1?.cut('"').0 else panic("nothing is cut")
+  for copy_of_it in [".proof", ".printout"] {
+    expect tab.attribute(css("{copy_of_it} [data-lines=cut]"), "d") == cuts
+  }
+
+  [_, moon, ""] = cuts.split('Z').list() else panic("{cuts} isn't the edge and one closed cut")
+  expect moon.split('M').list().size == 2
+  box = Bounds.around(corners(moon))
+  [horn, other] = corners(moon)
+      .filter(point => point.y == 17.0 or point.y == 33.0)
+      .filter(point => point.x == box.left or point.x == box.right)
+    else panic("it hasn't two horns")
+  expect horn.x == other.x
+  (box.left, box.right, box.low, box.high, horn.x)
+}
+
+test "the moon is one closed cut, in its place on every card, and mirrored on the back" {
+  tab = open_tab("/")
+  choose(tab, "Blank sheet")
+  expect not has_moon(tab)
+  switch_moon(tab)
+  expect tally(tab) == "0 slits · 1 shape · 1 fold"
+  expect downloaded_moon(tab) == (142.0, 158.0, 15.0, 35.0, 142.0)
+  tab.click("Print on the back")
+  expect downloaded_moon(tab) == (20.0, 36.0, 15.0, 35.0, 36.0)
+  tab.click("Print on the back")
+  tab.click("A6")
+  expect downloaded_moon(tab) == (112.0, 128.0, 15.0, 35.0, 112.0)
+  tab.click("Square")
+  expect downloaded_moon(tab) == (88.0, 104.0, 15.0, 35.0, 88.0)
+}
+
+test "the moon adds one shape to Old town, and switching it off gives back the same download" {
+  tab = open_tab("/")
+  first = download(tab)
+  expect tally(tab) == "18 slits · 64 shapes · 58 folds"
+  switch_moon(tab)
+  expect tally(tab) == "18 slits · 65 shapes · 58 folds" and download(tab) != first
+  switch_moon(tab)
+  expect download(tab) == first
+}
+
+test "the moon and Easy to cut are sent together in a link" {
+  tab = open_tab("/")
+  switch_moon(tab)
+  switch_easy_to_cut(tab)
+  expect tally(tab) == "10 slits · 37 shapes · 50 folds"
+  tab.click("Copy link")
+  friend = open_tab("/#{(tab.copied() else "").cut('#').1 else ""}", browser: "friend")
+  expect has_moon(friend) and is_easy_to_cut(friend) and download(friend) == download(tab)
+}
+
+test "the moon is undone and saved, outlasts a sample and a surprise, and makes no city my own" {
+  tab = open_tab("/")
+  switch_moon(tab)
+  tab.click("Undo")
+  expect not has_moon(tab)
+  tab.click("Redo")
+  expect has_moon(tab)
+  choose(tab, "Palace")
+  expect tally(tab) == "22 slits · 49 shapes · 55 folds"
+  tab.click("Surprise me")
+  tab.reload()
+  expect has_moon(tab) and earlier_cities(tab).is_empty()
+}
+
+test "the moon is kept with an earlier city" {
+  tab = open_tab("/")
+  switch_moon(tab)
+  tab.click("Buildings")
+  tab.type("Height", "60")
+  choose(tab, "Castle")
+  switch_moon(tab)
+  expect not has_moon(tab)
+  choose(tab, "My earlier city 1")
+  expect has_moon(tab)
+  tab.click("Buildings")
+  expect tab.value("Height") == "60"
+}
+
+test "the moon is off in a link from before, which is copied unchanged" {
+  (code, is_easy) = each(("AAADAQAAAAAAHAYEBBsCAA", false), ("AACDAQAAAAAAHAYEBBsCAA", true))
+  tab = open_tab("/")
+  switch_moon(tab)
+  tab.visit("/#{code}")
+  expect not has_moon(tab) and is_easy_to_cut(tab) == is_easy
+  tab.click("Copy link")
+  expect (tab.copied() else "").ends_with("/#{code}")
+}
+
+test "and in cities that were saved or kept before" {
+  city = `{"is_easy_to_cut":true,"buildings":[{"kind":"tower","width":24,"height":30,"depth":12}]}`
+  tab = open_blank_tab()
+  tab.store(:local, "city", city)
+  tab.store(:local, "earlier_cities", "[{city}]")
+  tab.visit("/")
+  expect not has_moon(tab) and is_easy_to_cut(tab)
+  switch_moon(tab)
+  choose(tab, "My earlier city 1")
+  expect not has_moon(tab) and is_easy_to_cut(tab)
 }

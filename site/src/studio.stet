@@ -120,6 +120,7 @@ pub fn start_from(city: City) {
     greeting: @design.greeting,
     gap: @design.gap,
     is_easy_to_cut: @design.is_easy_to_cut,
+    has_moon: @design.has_moon,
   })
 }
 
