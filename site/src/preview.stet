@@ -27,13 +27,13 @@ pub view Preview() {
   >
     <Cover plane={:level(0)}/>
     if @sees_inside { <Cover plane={:upright(0)}/> }
-    for i, face in @faces key i { <PaperFace face={face}/> }
+    for i, face in @faces key i { <PaperFace face={face} number={i}/> }
     <Greeting/>
     if not @sees_inside { <Cover plane={:upright(0)}/> }
   </svg>
 }
 
-view PaperFace(face: Face) {
+view PaperFace(face: Face, number: Int) {
   <g
     class="face"
     class.built={face.owner is not none}
@@ -43,7 +43,13 @@ view PaperFace(face: Face) {
     on.pointerdown={grip.touch(face)}
   >
     <path class="paper" d={face.paper}/>
-    <path class="shadows" d={face.shadows}/>
+    if face.has_moon {
+      // Strips overlap, so a shadow that fell through the moon would be darker at each seam.
+      <clipPath id="paper-{number}"><path d={face.paper}/></clipPath>
+      <path class="shadows" d={face.shadows} clip-path="url(#paper-{number})"/>
+    } else {
+      <path class="shadows" d={face.shadows}/>
+    }
     <path class="edges" d={face.edges}/>
   </g>
 }

@@ -231,6 +231,20 @@ test "the moon is a hole in the backdrop, which shows the cover until the card i
   expect tab.count(css(".preview > .cover:last-child")) == 1
 }
 
+test "a shadow stops at the moon's edge, in each strip that has some of it" {
+  below = Building { kind: :tower, position: 54, width: 24, height: 87, depth: 21 }
+  beside = Building { kind: :tower, position: 78, width: 12, height: 105, depth: 18 }
+  tab = open_tab("/")
+  show(tab, Design { has_moon: true, buildings: [below, beside] })
+  expect tab.count(css(".shadows[clip-path]")) == 2
+  for n in 1..=tab.count(css(".preview .face")) {
+    face = ".preview .face:nth-of-type({n})"
+    clip = tab.attribute(css("{face} .shadows"), "clip-path") else continue
+    id = clip.strip_prefix("url(")?.strip_suffix(")") else panic("{clip} names no path")
+    expect tab.attribute(css("{id} path"), "d") == tab.attribute(css("{face} .paper"), "d")
+  }
+}
+
 test "the far side of the card is painted first, whichever side that is" {
   tab = open_one_tower()
   first = css(".preview .face:nth-child(3) .paper")

@@ -7,7 +7,7 @@ import ./sheet { Sheet }
 import ./template { Fold, Slit, fold_lines }
 
 // A piece of paper, the shadows on it and its edges, as SVG paths in the sheet's coordinates.
-pub data Face { plane: Plane, owner: Int?, paper: Text, shadows: Text, edges: Text }
+pub data Face { plane: Plane, owner: Int?, paper: Text, shadows: Text, edges: Text, has_moon: Bool }
 
 pub type Scene { strips: List<List<Face>> }
 
@@ -25,6 +25,7 @@ fn face(piece: Piece, casters: [Piece], cuts: [Slit], folds: [Fold]) -> Face {
     paper: closed_path(piece.rings),
     shadows: closed_path(shadows_on(piece, casters)),
     edges: rims + slit_edges(piece, cuts) + folded_edges(piece, folds),
+    has_moon: piece.panel.plane == :upright(0) and piece.rings.size > 1,
   }
 }
 
