@@ -1,6 +1,7 @@
 // The crescent that can be cut out of the backdrop.
 import ./card { Card }
 import ./cutout { Cutout }
+import ./volume { Volume }
 
 const width = 16
 const height = 20
@@ -21,4 +22,10 @@ pub fn moon(card: Card) -> Cutout {
     low: high - height,
     high,
   }
+}
+
+// A box's paper runs up the sheet as far as the box is high.
+pub fn crowds_moon(box: Volume, card: Card, gap: Int) -> Bool {
+  place = moon(card)
+  place.is_near(box.left, box.right, gap) and place.low < box.top + gap
 }

@@ -3,6 +3,7 @@ import ./building { Building }
 import ./cutout { Cutout, Role }
 import ./design { Design }
 import ./massing
+import ./moon { crowds_moon }
 import ./plan { Plan }
 
 // A warning says that the card differs from what the dials asked for.
@@ -23,11 +24,38 @@ pub fn notes_on(owner: Int, design: Design, plan: Plan) -> List<Note> {
     [Note { text: "Evened out to be easy to cut." }]
   }
 
-  support = support_of(owner, design, plan)
-    else return [Note { text: "Hidden inside other buildings. Make it taller or deeper." }] + evened
+  crowding: List<Note> = if in_moons_way(design).has(owner) {
+    [Note { text: "In the way of the moon, so that's omitted." }]
+  } else {
+    []
+  }
 
-  warnings = trims(owner, design, plan) + omissions(owner, design, plan)
-  [Note { text: support, is_warning: false }] + evened + warnings.map(text => Note { text })
+  support = support_of(owner, design, plan) else {
+    hidden = Note { text: "Hidden inside other buildings. Make it taller or deeper." }
+    return [hidden] + evened + crowding
+  }
+
+  warnings =
+    (trims(owner, design, plan) + omissions(owner, design, plan)).map(text => Note { text })
+  [Note { text: support, is_warning: false }] + evened + warnings + crowding
+}
+
+// Returns none unless the moon was asked for and omitted.
+pub fn note_on_moon(design: Design) -> Text? {
+  names = in_moons_way(design).map(owner => design.name_of(owner))
+  if names.is_empty() { return none }
+  "The moon is omitted, to leave no strip under {design.thinnest_strip()} mm. Lower or move {in_words(names)}."
+}
+
+fn in_moons_way(design: Design) -> List<Int> {
+  if not design.has_moon { return [] }
+  boxes = design.boxes().filter(box => crowds_moon(box, design.card, design.thinnest_strip()))
+  var owners = List<Int>()
+  for box in boxes {
+    if not owners.has(box.owner) { owners.push(box.owner) }
+  }
+
+  owners
 }
 
 // Returns none if the building has no blocks.
@@ -54,7 +82,12 @@ fn listed(supports: Set<Int?>, owner: Int, leaf: Str, design: Design) -> Text {
     if other != owner and supports.has(other) { names.push(design.name_of(other)) }
   }
 
-  last = names.pop() else panic("a building's outermost blocks rest on something else")
+  // A building's outermost blocks rest on something else, so there's at least one.
+  in_words(names)
+}
+
+fn in_words(take names: List<Text>) -> Text {
+  last = names.pop() else panic("there's nothing to name")
   if names.is_empty() { last } else { "{names.join(", ")} and {last}" }
 }
 

@@ -1,6 +1,7 @@
 import ./building { Building }
 import ./card { Card }
 import ./design { Design }
+import ./moon { moon }
 import ./plan { Plan }
 
 const tower = Building { kind: :tower, width: 24, height: 60, depth: 15 }
@@ -115,5 +116,28 @@ test "the notes name whatever a building asked for and didn't get, and nothing e
     if plan.omitted.any(cutout => cutout.owner == owner) {
       expect notes.any(note => note.text.contains("omitted") or note.text.contains("left off"))
     }
+  }
+}
+
+test "each building that's in the moon's way is named and told, even if it's hidden" {
+  tall = Building { ..tower, position: 60, height: 105, has_twin: true }
+  design = Design { has_moon: true, buildings: [tower, tall, Building { ..tall, height: 90 }] }
+  expect note_on_moon(design)
+    == "The moon is omitted, to leave no strip under 3 mm. Lower or move Tower 2 and Tower 3."
+  in_the_way = "In the way of the moon, so that's omitted."
+  expect [0, 1, 2].map(owner => notes_on(owner, design, Plan(design))[1..].map(note => note.text))
+    == [[], [in_the_way], [in_the_way]]
+  expect note_on_moon(Design { ..design, has_moon: false }) is none
+}
+
+test "there's a note on the moon just when it's omitted" (
+  design: Design,
+  position: u8,
+  height: u8,
+) {
+  near = tower.turned(:position, position % 82).turned(:height, 60 + height % 60)
+  for buildings in [design.buildings, [near]] {
+    city = Design { ..design, buildings }
+    expect (note_on_moon(city) is not none) == Plan(city).omitted.has(moon(city.card))
   }
 }

@@ -12,3 +12,4 @@ fieldset { display: flex; flex-flow: row; gap: 0.6rem; margin-block: 0.4rem; }
 }
 
 .option { display: grid; gap: 0.35rem; }
+.omission { color: var(--primary-text); }

@@ -1,6 +1,7 @@
 // The choices that are about the whole card.
 import ./card { Card, easy_width }
 import ./design { Design, Greeting, Paper, max_greeting }
+import ./notes { note_on_moon }
 import ./sheet { Gap }
 import ./studio
 
@@ -47,6 +48,8 @@ fn set_gap(millimeters: Int) {
 }
 
 view Moon() {
+  live omission = note_on_moon(studio.design)
+
   <div class="option">
     <label>
       <input
@@ -58,8 +61,12 @@ view Moon() {
       />
       "Moon"
     </label>
-    <small id="moon-hint" class="muted">
-      "Cuts a crescent out of the sky, so the cover shows through."
+    <small
+      id="moon-hint"
+      class={if @omission is none { "muted" } else { "omission" }}
+      aria-live="polite"
+    >
+      {@omission else "Cuts a crescent out of the sky, so the cover shows through."}
     </small>
   </div>
 }

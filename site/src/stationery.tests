@@ -277,3 +277,31 @@ test "and in cities that were saved or kept before" {
   choose(tab, "My earlier city 1")
   expect not has_moon(tab) and is_easy_to_cut(tab)
 }
+
+test "a moon with no room is omitted everywhere, with a note, and comes back when there's room" {
+  tab = open_one_tower()
+  set(tab, [("Position", "60"), ("Height", "90")])
+  backdrop = css(".face:nth-child(5) .paper")
+  bare = tab.attribute(backdrop, "d")
+  first = download(tab)
+  switch_moon(tab)
+  expect has_moon(tab)
+    and tab.texts(css("#moon-hint"))
+      == ["The moon is omitted, to leave no strip under 3 mm. Lower or move Tower 1."]
+  expect download(tab) == first and tally(tab) == "2 slits · 0 shapes · 5 folds"
+  expect first.contains(
+    `d="` + (tab.attribute(css(".printout [data-lines=cut]"), "d") else "") + `"`
+  )
+  expect Bounds.around(corners(tab.attribute(css(".proof .omitted"), "d") else ""))
+    == Bounds { left: 142.0, right: 158.0, low: 15.0, high: 35.0 }
+  tab.click(role(:tab, "Card"))
+  expect tab.attribute(backdrop, "d") == bare
+  tab.click("Buildings")
+  expect tab.texts(css(".notes .changed")) == ["In the way of the moon, so that's omitted."]
+
+  tab.type("Height", "87")
+  expect tab.count(css(".notes .changed")) == 0
+  expect (tab.attribute(backdrop, "d") else "").split('M').list().size == 3
+  expect tally(tab) == "2 slits · 1 shape · 5 folds"
+  expect has_moon(tab) and tab.has_text(css("#moon-hint"), "Cuts a crescent")
+}
