@@ -39,7 +39,7 @@ pub proof fn no_crease_is_near_a_window(sheet: Sheet, strip: Strip, window: Cuto
     crease.at <= window.low - sheet.gap or window.high + sheet.gap <= crease.at
   }
 
-  // The creases are in order, so only the two on either side of the window matter.
+  // The creases are in order, so only those on either side of the window matter.
   i = holder(sheet, strip, window)
   prove creases(strip)[2 * i].at <= window.low - sheet.gap
 }
@@ -78,7 +78,8 @@ pub proof fn cutouts_keep_apart(sheet: Sheet, i: Int, j: Int) {
 }
 
 // A cutout isn't omitted if it has flat paper round it and no slit past its foot, and is clear of
-// the margins and of all that was cut. A crown also has to fit the shut card.
+// the margins and of all that was cut. A crown also has to fit the shut card, and a window in the
+// backdrop has to be as far from the top edge.
 pub proof fn nothing_is_omitted_needlessly(plan: Plan, cutout: Cutout) {
   spec sheet = plan.sheet
 
@@ -96,7 +97,9 @@ pub proof fn nothing_is_omitted_needlessly(plan: Plan, cutout: Cutout) {
 
   require -sheet.card.half_span <= cutout.left and cutout.right <= sheet.card.half_span
   require every other in sheet.cutouts { distance(cutout, other) >= sheet.gap }
-  require if cutout.role == :crown { cutout.high + 2 * cutout.front <= sheet.reach }
+  require if cutout.role == :crown or cutout.front == 0 {
+    cutout.high + 2 * cutout.front <= sheet.reach
+  }
 
   // This only leaves out a cutout whose numbers are so large that they overflow.
   require is_held(cutout, sheet.strips, sheet.card, sheet.reach, sheet.gap) returns _
@@ -105,10 +108,11 @@ pub proof fn nothing_is_omitted_needlessly(plan: Plan, cutout: Cutout) {
 
   prove every strip in sheet.strips {
     if is_beside(strip, cutout, sheet.gap) {
-      any block in strip.blocks { cutout.is_held_by(block, sheet.gap) }
+      cutout.is_in_sky_of(strip, sheet.card.leaf, sheet.gap)
+        or any block in strip.blocks { cutout.is_held_by(block, sheet.gap) }
     }
   } by {
-    panel_is_of_a_block(strip, sheet.card.leaf, cutout, sheet.gap)
+    panel_holds_it(strip, sheet.card.leaf, cutout, sheet.gap)
   }
 
   // A slit that reached the paper past its foot would have a lowest millimeter there.
@@ -162,7 +166,8 @@ pub spec fn is_beside(strip: Strip, cutout: Cutout, gap: Int) -> Bool {
 }
 
 pub spec fn surrounds(panel: Panel, cutout: Cutout, gap: Int) -> Bool {
-  panel.owner is not none and panel.high - cutout.high >= gap and match cutout.role {
+  may_be_cut = panel.owner is not none or (cutout.role == :window and cutout.front == 0)
+  may_be_cut and panel.high - cutout.high >= gap and match cutout.role {
     :window => panel.plane == :upright(cutout.front) and cutout.low - panel.low >= gap
     :doorway => panel.plane == :upright(cutout.front) and cutout.low == panel.low
     :crown =>
@@ -174,12 +179,13 @@ pub spec fn distance(a: Cutout, b: Cutout) -> Int {
   max(max(a.left - b.right, b.left - a.right), max(a.low - b.high, b.low - a.high))
 }
 
-proof fn panel_is_of_a_block(strip: Strip, leaf: Int, cutout: Cutout, gap: Gap) {
+proof fn panel_holds_it(strip: Strip, leaf: Int, cutout: Cutout, gap: Gap) {
   require any panel in panels(strip, leaf) { surrounds(panel, cutout, gap) }
-  claim any block in strip.blocks { cutout.is_held_by(block, gap) }
+  claim cutout.is_in_sky_of(strip, leaf, gap)
+    or any block in strip.blocks { cutout.is_held_by(block, gap) }
 
   n = panels(strip, leaf).find_where(panel => surrounds(panel, cutout, gap)) else 0
-  prove cutout.is_held_by(strip.blocks[(n - 1) / 2], gap)
+  if n <= 2 * strip.blocks.size { prove cutout.is_held_by(strip.blocks[(n - 1) / 2], gap) }
 }
 
 proof fn strips_cover(strips: [Strip], left: Int, right: Int, x: Int) {
@@ -189,7 +195,8 @@ proof fn strips_cover(strips: [Strip], left: Int, right: Int, x: Int) {
   if strips[0].right <= x { strips_cover(strips[1..], strips[0].right, right, x) }
 }
 
-// The position of the block that holds a cutout, in a strip that's near it.
+// The position of the block that holds a cutout, in a strip that's near it. The backdrop comes
+// after the last block.
 pub spec fn holder(sheet: Sheet, strip: Strip, cutout: Cutout) -> Int {
-  strip.blocks.find_where(block => cutout.is_held_by(block, sheet.gap)) else -1
+  strip.blocks.find_where(block => cutout.is_held_by(block, sheet.gap)) else strip.blocks.size
 }
