@@ -116,6 +116,8 @@ table window_style(windows: Windows) -> (Shape, Int)? {
 // Rows and columns of windows. There's always at least one of each, even where it won't fit, but
 // those that are behind another building are left out.
 pub fn Facade.windows(self) -> List<Cutout> {
+  claim every cutout in result { cutout.front == @volume.front }
+
   (shape, _) = window_style(@building.windows) else return []
   lowest = @blocks().map(block => block.base).min() else return []
   base = if @building.kind == :arch { max(lowest, @volume.top - @attic()) } else { lowest }
@@ -159,6 +161,8 @@ fn Facade.attic(self) -> Int {
 }
 
 pub fn Facade.doorways(self) -> List<Cutout> {
+  claim every cutout in result { cutout.front == @volume.front }
+
   if @building.kind != :arch { return [] }
   count = @arch_count()
   pitch = max(smallest + @pier(), even((@width() - @sheet.gap) / count))
@@ -206,6 +210,8 @@ fn slope(bay: Int, count: Int, lean: Int) -> Int {
 
 // The crowns along the ridge, cut down to the roof that they come from and to the shut card.
 pub fn Facade.crowns(self) -> List<Cutout> {
+  claim every cutout in result { cutout.front == @volume.front }
+
   (shape, width, _) = @crown_style() else return []
   @crown_places().map(x => {
     height = max(lowest_crown, min(@crown_height(x), @headroom()))

@@ -11,6 +11,10 @@ const from_right = 20
 // This is only a proposal. A tall building may be cut from the same paper, and then the sheet
 // refuses it.
 pub fn moon(card: Card) -> Cutout {
+  claim result.right - result.left == 16 and result.high - result.low == 20
+  claim card.leaf - result.high == 15 and card.half_width - result.right == 20
+  claim result.role == :window and result.front == 0
+
   (right, high) = (card.half_width - from_right, card.leaf - from_top)
   Cutout {
     owner: none,

@@ -31,7 +31,27 @@ pub spec fn Plan.tally(self, cutout: Cutout) -> Int {
   @sheet.cutouts.count_of(cutout) + @omitted.count_of(cutout)
 }
 
+// The moon comes last, so that it can't take another cutout's place.
 pub fn Plan.new(design: Design) -> Plan {
+  spec city = Plan.of_buildings(design)
+  spec added = if design.has_moon { [moon(design.card)] } else { [] }
+  claim result.sheet.card == design.card and result.sheet.gap == design.thinnest_strip()
+  claim result.sheet.reach == design.reach()
+  claim result.sheet.strips == city.sheet.strips and result.sheet.slits == city.sheet.slits
+  claim if city.sheet.has_room_for(moon(design.card)) {
+    result.sheet.cutouts == city.sheet.cutouts + added and result.omitted == city.omitted
+  } else {
+    result.sheet.cutouts == city.sheet.cutouts and result.omitted == city.omitted + added
+  }
+
+  var plan = Plan.of_buildings(design)
+  crescent = moon(design.card)
+  if design.has_moon and not plan.sheet.cut(crescent) { plan.omitted.push(crescent) }
+
+  plan
+}
+
+pub fn Plan.of_buildings(design: Design) -> Plan {
   spec uncut = Sheet(design.card, design.reach(), design.thinnest_strip(), design.boxes())
   claim result.sheet.card == design.card and result.sheet.gap == design.thinnest_strip()
   claim result.sheet.reach == design.reach() and result.sheet.strips == uncut.strips
@@ -41,10 +61,11 @@ pub fn Plan.new(design: Design) -> Plan {
 
   // Each proposal is either cut or listed as omitted, just once, and nothing else is.
   claim every cutout: Cutout {
-    result.tally(cutout)
-      == proposals(facades(design, design.boxes(), uncut)).count_of(cutout)
-        + if design.has_moon and cutout == moon(design.card) { 1 } else { 0 }
+    result.tally(cutout) == proposals(facades(design, design.boxes(), uncut)).count_of(cutout)
   }
+
+  // None of them is in the backdrop.
+  claim every cutout in result.sheet.cutouts { cutout.front > 0 }
 
   boxes = design.boxes()
   bare = Sheet(design.card, design.reach(), design.thinnest_strip(), boxes)
@@ -52,12 +73,10 @@ pub fn Plan.new(design: Design) -> Plan {
   var plan = Plan { sheet: bare }
   for i, facade in all {
     invariant every cutout: Cutout { plan.tally(cutout) == proposals(all[..i]).count_of(cutout) }
+    invariant every cutout in plan.sheet.cutouts { cutout.front > 0 }
 
     plan.decorate(facade)
   }
-
-  // The moon comes last, so that it can't take another cutout's place.
-  if design.has_moon { plan.cut_or_omit([moon(design.card)]) }
 
   plan
 }
@@ -66,6 +85,8 @@ fn Plan.decorate(edit self, facade: Facade) {
   claim every cutout: Cutout {
     @tally(cutout) == old @tally(cutout) + proposals_on(facade).count_of(cutout)
   }
+
+  claim every cutout in @sheet.cutouts { (old @sheet.cutouts).has(cutout) or cutout.front > 0 }
 
   @cut_or_omit(facade.doorways() + facade.windows())
   if facade.building.kind == :arch and facade.arch_count() < facade.building.parts {
@@ -81,6 +102,8 @@ fn Plan.cut_or_omit(edit self, cutouts: [Cutout]) {
   claim every cutout: Cutout {
     @tally(cutout) == old @tally(cutout) + cutouts.count_of(cutout)
   }
+
+  claim every cutout in @sheet.cutouts { (old @sheet.cutouts).has(cutout) or cutouts.has(cutout) }
 
   for i, cutout in cutouts {
     invariant every other: Cutout {

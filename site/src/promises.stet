@@ -188,7 +188,7 @@ proof fn panel_holds_it(strip: Strip, leaf: Int, cutout: Cutout, gap: Gap) {
   if n <= 2 * strip.blocks.size { prove cutout.is_held_by(strip.blocks[(n - 1) / 2], gap) }
 }
 
-proof fn strips_cover(strips: [Strip], left: Int, right: Int, x: Int) {
+pub proof fn strips_cover(strips: [Strip], left: Int, right: Int, x: Int) {
   require are_side_by_side(strips, left, right) and left <= x < right
   claim any strip in strips { strip.left <= x < strip.right }
 
