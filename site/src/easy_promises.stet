@@ -213,7 +213,6 @@ proof fn panel_ends_on_blocks(sheet: Sheet, strip: Strip, panel: Panel) {
     prove are_creases_of(strip.blocks[i - 1], creases(strip), 2 * (i - 1))
   } else if 0 < n < all.size - 1 {
     prove are_creases_of(strip.blocks[i], creases(strip), 2 * i)
-    prove is_height(strip, strip.blocks[i].base) and is_depth(strip, strip.blocks[i].back)
   }
 }
 

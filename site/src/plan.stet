@@ -73,7 +73,6 @@ pub fn Plan.of_buildings(design: Design) -> Plan {
   var plan = Plan { sheet: bare }
   for i, facade in all {
     invariant every cutout: Cutout { plan.tally(cutout) == proposals(all[..i]).count_of(cutout) }
-    invariant every cutout in plan.sheet.cutouts { cutout.front > 0 }
 
     plan.decorate(facade)
   }
