@@ -35,13 +35,14 @@ templates have been folded only in software, as paper with no thickness.
 Each building asks for a few boxes (`massing`), which are trimmed to the card (`volume`), and evened
 out if it's to be easy to cut (`evening`). The sheet is sliced into strips wherever a box begins or
 ends (`sheet`), and the boxes on each strip settle into a staircase of blocks (`strip`, `folds`).
-Windows, doorways and roof ornaments are proposed by `facade`, and the sheet cuts or refuses each
-one. The preview (`scene`), the template (`template`, `pattern`) and its tint (`narrows`) are all
-drawn from that one sheet. All of these are in site/src.
+Windows, doorways and roof ornaments are proposed by `facade`, and then the `moon`, which is a
+window in the backdrop. The sheet cuts or refuses each one. The preview (`scene`), the template
+(`template`, `pattern`) and its tint (`narrows`) are all drawn from that one sheet. All of these are
+in site/src.
 
 ## The rules
 
-These are **proved** of every design, with Easy to cut on or off.
+These are **proved** of every design, with Easy to cut and Moon on or off.
 
 - **A block's paper is exactly its height plus its depth,** from the crease at its lower attachment
   to the one at its upper (`folds`).
@@ -60,11 +61,16 @@ These are **proved** of every design, with Easy to cut on or off.
   points the same way, but there's none at the foot of a doorway or an ornament. Two strips are slit
   apart just where their panels lie in different planes (`template`, `sheet`).
 - **A cutout is omitted if it would leave a strip too thin.** No slit or other cutout comes within
-  the chosen width of a window, a doorway or an ornament, on any of its four sides. Nor does a
-  crease, except on the side of a doorway's or an ornament's foot, which is on one (`promises`).
+  the chosen width of a window, a doorway, an ornament or the moon, on any of its four sides. Nor
+  does a crease, except on the side of a doorway's or an ornament's foot, which is on one
+  (`promises`).
 - **No proposed cutout is omitted needlessly.** Each is either cut or listed as omitted (`plan`).
   It's omitted only if it lacks that room, is in the card's margin, or would poke out of the shut
   card (`promises`). Which ones are proposed, and what the notes say of them, is only tested.
+- **The moon changes nothing else.** With it on and off, a card has the same blocks and slits, and
+  cuts and omits the same other cutouts (`moon_promises`). Its box has the size and place that are
+  given below (`moon`). It's cut just when it's switched on, and no building's box comes within the
+  thinnest strip of it. The crescent's shape and the notes on it are only tested.
 - **Nothing is cut or folded near the greeting.** Every crease, slit and cutout is at least 13 mm
   behind the line that it's written on, and its type is at most 10 mm (`promises`, `design`).
 
@@ -73,7 +79,8 @@ These are **proved** of every design that has Easy to cut on.
 - **Nothing is narrower than 6 mm** (`easy_promises`). No block is narrower, lower or shallower. No
   two slits are nearer, side by side or end to end, and no unbroken stretch of fold is shorter. The
   thinnest strip is 6 mm, so cutouts keep that from slits and from each other. Blocks and ornaments
-  stay 6 mm inside the shut card. A window or an ornament may itself be smaller.
+  stay 6 mm inside the shut card. A window or an ornament may itself be smaller, and the moon's
+  horns taper to points.
 - **Evening out moves no side, top or front by more than 3 mm.** It adds no box, and can drop only
   one that's under 6 mm high or deep, or at most 6 mm wide (`design`, `evening`). That it moves just
   the lengths that the three lists say is only tested.
@@ -95,6 +102,10 @@ don't cover SVG or any view, and don't say that the code never panics. These are
   each fold is drawn as one line of at least 6 mm.
 - That with Easy to cut off, the downloads of the samples and 200 other cities are byte for byte
   what they were before it, and that switching it on and off gives back the same download.
+- That with Moon off, the downloads and links of the samples and 100 other cities are what they were
+  before it, and that switching it on adds one closed cut or nothing.
+- That the preview, the template, the printout and the download agree about the moon, both when
+  it's cut and when it's omitted.
 - Which places are tinted, that none is with Easy to cut on, and that the tint isn't printed.
 - That the printout is at its true size, fits A4 and Letter, and matches its key.
 - That the preview draws each strip unbroken and with its holes, and wholly under the shut cover
