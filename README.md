@@ -42,6 +42,11 @@ in site/src.
 
 ## The rules
 
+Some words first. A **box** is one tier or step of a building. A **strip** is a slice of the sheet
+from its bottom edge to its top, and a **block** is one wall and its roof in a strip. A **slit** is
+a cut between two strips. A **cutout** is a window, a doorway, a roof ornament or the moon, and its
+room is measured from the rectangle around it. The **thinnest strip** is the setting of that name.
+
 These are **proved** of every design, with Easy to cut and Moon on or off.
 
 - **A block's paper is exactly its height plus its depth,** from the crease at its lower attachment
@@ -51,46 +56,47 @@ These are **proved** of every design, with Easy to cut and Moon on or off.
 - **Nothing sticks out of the shut card.** Pressed flat along its creases, everything that pops up
   stays 3 mm inside the edge, roof ornaments included, and the card's two edges meet (`promises`).
   Blocks keep 8 mm from the sides (`sheet`, `card`).
-- **The card has the buildings that were asked for.** A building's boxes have the width, depth,
-  height and position on its dials, and a twin's boxes are their reflection (`massing`). A box loses
-  no more than it must to fit, and loses height before depth (`volume`, `card`). All that's left of
-  every box is built, and nothing else is (`design`, `sheet`, `plan`). Easy to cut trims 3 mm more,
-  and evens the boxes out before they're built.
-- **The folds and slits are the ones that those blocks need.** Each strip is one unbroken run of
-  panels, hinged at its creases (`folds`). There's a fold line just where there's a crease, and it
-  points the same way, but there's none at the foot of a doorway or an ornament. Two strips are slit
-  apart just where their panels lie in different planes (`template`, `sheet`).
-- **A cutout is omitted if it would leave a strip too thin.** No slit or other cutout comes within
-  the chosen width of a window, a doorway, an ornament or the moon, on any of its four sides. Nor
-  does a crease, except on the side of a doorway's or an ornament's foot, which is on one
-  (`promises`).
-- **No proposed cutout is omitted needlessly.** Each is either cut or listed as omitted (`plan`).
-  It's omitted only if it lacks that room, is in the card's margin, or would poke out of the shut
-  card (`promises`). Which ones are proposed, and what the notes say of them, is only tested.
-- **The moon changes nothing else.** With it on and off, a card has the same blocks and slits, and
-  cuts and omits the same other cutouts (`moon_promises`). Its box has the size and place that are
-  given below (`moon`). It's cut just when it's switched on, and no building's box comes within the
-  thinnest strip of it. The crescent's shape and the notes on it are only tested.
+- **The card has the buildings that were asked for.** Together, a building's boxes have the width,
+  depth, height and position on its dials, and a twin's boxes are their reflection (`massing`). How
+  many tiers or steps it has, and how they lean, is only tested.
+- **A box is trimmed no more than it must be,** and loses height before depth (`volume`, `card`).
+  All that's left of it is built, and nothing else is (`design`, `sheet`, `plan`). Easy to cut trims
+  more, and then evens the boxes out. That it trims just 3 mm more is only tested.
+- **The folds and slits are the ones that the blocks need.** Each strip is one unbroken run of flat
+  panels, hinged at its creases (`folds`). Every crease has a fold line that points the same way,
+  except across the foot of a doorway or an ornament, and there are no other fold lines. Two strips
+  are slit apart just where they lie in different planes (`template`, `sheet`).
+- **A cutout is omitted if it would leave a strip too thin.** On all four sides, it keeps the
+  thinnest strip from every slit, crease and other cutout (`promises`). The one exception is that a
+  doorway or an ornament stands on a crease, and the next crease below that may be nearer.
+- **No cutout is omitted needlessly.** Each one that a building proposes is either cut or listed as
+  omitted (`plan`). It's omitted only if it lacks that room, or would be too near the edge of the
+  card, open or shut (`promises`). Which ones are proposed, such as how many arches, and what the
+  notes say of them, is only tested.
+- **The moon changes nothing else.** With it on and off, a card has the same blocks, slits and other
+  cutouts (`moon_promises`). Its rectangle has the size and place that are given below (`moon`).
+  With the switch on, it's cut unless a building's paper comes within the thinnest strip of that
+  rectangle. The crescent's shape and the notes on it are only tested.
 - **Nothing is cut or folded near the greeting.** Every crease, slit and cutout is at least 13 mm
   behind the line that it's written on, and its type is at most 10 mm (`promises`, `design`).
 
 These are **proved** of every design that has Easy to cut on.
 
-- **Nothing is narrower than 6 mm** (`easy_promises`). No block is narrower, lower or shallower. No
-  two slits are nearer, side by side or end to end, and no unbroken stretch of fold is shorter. The
-  thinnest strip is 6 mm, so cutouts keep that from slits and from each other. Blocks and ornaments
-  stay 6 mm inside the shut card. A window or an ornament may itself be smaller, and the moon's
-  horns taper to points.
-- **Evening out moves no side, top or front by more than 3 mm.** It adds no box, and can drop only
-  one that's under 6 mm high or deep, or at most 6 mm wide (`design`, `evening`). That it moves just
-  the lengths that the three lists say is only tested.
+- **No block, fold or gap between cuts is under 6 mm** (`easy_promises`). No block is narrower,
+  lower or shallower. No two slits are nearer, side by side or end to end, and no unbroken stretch
+  of fold is shorter. Cutouts keep 6 mm from slits and from each other. Blocks and ornaments stay
+  6 mm inside the shut card. A cutout may itself be smaller, or taper to a point.
+- **Evening out moves no box's side, top or front by more than 3 mm,** and adds no box. It may drop
+  a box that's under 6 mm high or deep, or at most 6 mm wide (`design`, `evening`). So a building
+  with a shallow top tier can lose all of that tier's height. Just which edges move is only tested.
 
-This is **proved** of the list of earlier cities (`shelf`). Keeping a city or putting one back lists
-it, never twice, and leaves the others as they were, with their numbers. Removing one takes out just
-that one. When a city is kept, and that the list is stored, are only tested.
+This is **proved** of the list of earlier cities (`shelf`). A city that's kept or put back is listed
+once, and the others stay as they were, with their numbers. Removing one takes out just that one.
+When a city is kept, and that the list is stored, are only tested.
 
-The proofs stop at the lists of panels, folds and slits, and at the cutouts' bounding boxes. They
-don't cover SVG or any view, and don't say that the code never panics. These are **only tested**.
+The proofs are about the sheet that the page works out, and stop at each cutout's rectangle. They
+don't cover how it's drawn, printed or downloaded, and don't say that the code never panics. These
+are **only tested**.
 
 - That the lines which are printed and downloaded make the card. `tracing.tests` reads them back
   from the SVG, and a model that knows nothing of blocks (`paper_model.tests`) folds them. It checks
@@ -113,7 +119,7 @@ don't cover SVG or any view, and don't say that the code never panics. These are
 - How a building's tiers step back, that no block is under 3 mm, where cutouts are proposed, and
   that a twin's cutouts mirror its building's. Evened tiers don't crowd out each other's cutouts.
 - That the notes say why, if a building asks for windows, arches or ornaments and gets none.
-- That each cutout's shape stays within its bounding box.
+- That each cutout's shape stays within its rectangle.
 - That the greeting's letters fit the sheet, for a few alphabets and emoji.
 - That Surprise me, Start from and links never lose a city of your own, and which cities those are.
   `shelf_model.tests` has two tabs act at random, and checks the list after each step.
