@@ -43,3 +43,54 @@ README.md allows each of these, but each could hurt someone. To see one, put its
    reload. The city is gone. Should Redo keep it, as choosing Castle did?
 7. **Very wide letters run off the sheet.** A greeting of twenty ‱ is 267 mm wide on the 178 mm
    sheet. Capitals, dashes and emoji fit.
+
+## 2027-01-08, of b681f0e
+
+**Four bugs were found,** and none is in the lines to cut or fold. This review looked where the last
+one didn't. The released page was tried in Chromium, with phones and touch emulated.
+
+- Scrolling by touch, eight sizes of screen, a refused clipboard, and high contrast.
+- Ctrl+Z from a dial, a list, a switch and the greeting. Greetings that are typed through a Japanese
+  input method, run right to left, or end in an emoji at the limit.
+- Leaving and coming back, with and without the browser's page cache, a drag that ends outside the
+  preview, a double click on a bin, and removing seven earlier cities in a row.
+- 1,000 random cities of two to five buildings, each compared with a changed copy. Their order moved
+  no slit, and repeating a building changed nothing. With Easy to cut off, nor did removing one
+  whose note says it's hidden or off the card. About one in ten has other cutouts when it's reordered
+  or mirrored. Those that were looked at share a wall, or have a row that's 1 mm to one side.
+
+### Bugs, worst first
+
+To see a city, put its code after `/#`.
+
+1. **On a phone, scrolling over a dial changes the city, and saves it.** Open the page at 390 × 844
+   with nothing saved. Put a finger on the middle of the Height dial, at the foot of the screen, and
+   swipe straight up. The page should only scroll, since that's the way to the other dials and the
+   notes. It scrolls, and Tower 1 also goes from 90 mm to 63. The same swipe takes Depth from 24 to
+   42, and Width from 36 to 90. Undo mends it if it's noticed, but after a reload the old value is
+   gone. On a linked city, the swipe also replaces the saved city, which moves to Start from.
+   A bare slider in Chromium jumps too, but here the dials fill much of what there is to swipe on.
+2. **When Copy link is refused, the link and the notice's × are off the screen.** Deny the page the
+   clipboard, and press Copy link on Old town. The notice gives the link to copy by hand, so all of
+   it should show, and it should be possible to close it. In a window that's 1300 px wide, about 22
+   of the code's 104 characters show, and the × is 2059 px from the left. A phone is the same. The
+   page doesn't scroll to it, the notice doesn't time out, and each press adds another. A triple
+   click does select the link, and Tab can reach the unseen ×.
+3. **A right-to-left greeting is printed with its last punctuation mark at its start.** Open
+   `AAADAA7XnteW15wg15jXldeRIQ`, which is "mazal tov!" in Hebrew, and print it. The "!" was typed
+   last, so it belongs at the left end. It's at the right end, before the first letter, on the
+   printout as in the field and the preview.
+4. **The greeting shows through a building while the card shuts.** Open
+   `AAADAQ4BAAAADRgEEhsAAEhhcHB5IGJpcnRoZGF5`, and set the slider to 5°. The greeting is on the
+   ground, so the terrace that leans over it should hide it. It's drawn on top of the terrace's roof.
+   That's plainer at 14°, seen from as high as the preview allows. The template is right.
+
+### For the owner to decide
+
+The last review's seven still stand.
+
+8. **In dark high contrast, the Template tab's cuts can hardly be seen.** The sheet turns black,
+   and the cuts, the greeting and the key's words stay nearly black. The papers that aren't chosen
+   are empty circles. Should these keep their own colors?
+9. **A phone on its side has a tiny preview.** At 844 × 340, a linked card is about 60 px high.
+   Should it have the layout of an upright phone?
