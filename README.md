@@ -124,6 +124,8 @@ are **only tested**.
 - That Surprise me, Start from and links never lose a city of your own, and which cities those are.
   `shelf_model.tests` has two tabs act at random, and checks the list after each step.
 - That with the thinnest strip at 2 or 3 mm, nothing is omitted for a slit past its foot.
+- That a swipe which scrolls changes nothing that's shown or saved, from any dial or slider
+  (`touch.tests`, on an emulated phone). Stopping a page that's coasting was only tried by hand.
 - All else that the page draws and does: the side view, dragging, undo, saving and links.
 
 These are **checked at run time**: the limits on the dials, the thinnest strip, the greeting's
@@ -143,6 +145,8 @@ length and the number of buildings, whenever a saved city or a link is read.
   and its two halves lean opposite ways.
 - Trimming takes height before depth. It leaves the dials alone, so a building grows back when
   there's room.
+- Scrolling never changes a city. A finger sets a dial or a slider only when it lifts from a tap, or
+  once it has slid 16 px sideways (`slider`). One that lands to stop a coasting page isn't a tap.
 - A sample comes on the 7 × 5 in card that it was laid out for.
 - The greeting's width is an estimate, so rare, very wide letters can run off the sheet. The preview
   shows it when they do.

@@ -1,6 +1,7 @@
 // The dials of the selected building. Each is a real slider, lying unseen over its drawing, so it
 // works by mouse, finger, keyboard and screen reader alike.
 import ./building { Building, Dial }
+import ./slider { Slider }
 import ./studio
 
 // How far the needle swings to each side, in degrees.
@@ -13,18 +14,18 @@ pub view DialControl(dial: Dial, building: Building) {
 
   <div class="dial" class.idle={@is_idle} data-dial={dial.name}>
     <div class="face">
-      <input
-        type="range"
+      <Slider
+        class="slider"
         aria-label={label_of(dial, building)}
         aria-valuetext={@caption}
         min={dial.low}
         max={dial.high}
         step={dial.step}
         disabled={@is_idle}
-        value={@reading}
-        on.input={studio.change_building(building.turned(dial, value), part_of: :turning(dial))}
+        reading={@reading}
+        on.slide={studio.change_building(building.turned(dial, value), part_of: :turning(dial))}
         on.pointerdown={studio.end_gesture()}
-        on.change={studio.end_gesture()}
+        on.finish={studio.end_gesture()}
       />
       <Gauge dial={dial} reading={@reading}/>
     </div>

@@ -7,5 +7,5 @@
 }
 
 button { flex: none; width: 7rem; }
-input { flex: 1; min-width: 0; }
+.slider { flex: 1; min-width: 0; }
 .angle { width: 2.5rem; font: 1.15rem var(--font-heading); font-variant-numeric: lining-nums tabular-nums; }

@@ -1,5 +1,6 @@
 // How far the card is open, and the slider that opens it.
 import icons { Icon }
+import ./slider { Slider }
 
 pub const fully_open = 90
 const swing_ms = 1400.0
@@ -38,13 +39,13 @@ pub view OpeningSlider() {
       <Icon name={if @is_open { icons.book } else { icons.book_open }}/>
       if @is_open { "Shut it" } else { "Open it" }
     </button>
-    <input
-      type="range"
+    <Slider
+      class="slider"
       aria-label="Opening"
       min="0"
       max={fully_open}
-      value={@degrees}
-      on.input={hold_at(value)}
+      reading={@degrees}
+      on.slide={hold_at(value)}
     />
     <span class="angle">"{@degrees}°"</span>
   </div>

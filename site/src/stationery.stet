@@ -3,6 +3,7 @@ import ./card { Card, easy_width }
 import ./design { Design, Greeting, Paper, max_greeting }
 import ./notes { note_on_moon }
 import ./sheet { Gap }
+import ./slider { Slider }
 import ./studio
 
 pub view Stationery() {
@@ -21,15 +22,14 @@ pub view Stationery() {
   <EasyToCut/>
   <label>
     "Thinnest strip: {studio.design.thinnest_strip()} mm"
-    <input
-      type="range"
+    <Slider
       aria-label="Thinnest strip"
       min="2"
       max="6"
       disabled={studio.design.is_easy_to_cut}
-      value={Int(studio.design.thinnest_strip())}
-      on.input={set_gap(value)}
-      on.change={studio.end_gesture()}
+      reading={studio.design.thinnest_strip()}
+      on.slide={set_gap(value)}
+      on.finish={studio.end_gesture()}
     />
     <small>
       "A window is omitted if it would leave less paper than this. Go wider for light paper, or for a first try with a knife."
