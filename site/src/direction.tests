@@ -32,3 +32,54 @@ test "a greeting in Hebrew or Arabic runs right to left, unless a Latin letter c
   )
   expect directions(code) == List.filled(5, some(Text(way)))
 }
+
+// Browsers give a direction to many of these, such as a flag or an Arabic question mark.
+table Sign         | text: Str {
+  digits           | "40"
+  arabic_digit     | "\u{664}"
+  devanagari_digit | "\u{96a}"
+  nko_digit        | "\u{7c4}"
+  space            | " "
+  bracket          | "("
+  arabic_question  | "\u{61f}"
+  hebrew_hyphen    | "\u{5be}"
+  danda            | "\u{964}"
+  unseen_mark      | "\u{200f}"
+  party            | "🎉"
+  flag             | "\u{1f1ee}\u{1f1f1}"
+  congratulations  | "\u{3297}\u{fe0f}"
+  information      | "\u{2139}\u{fe0f}"
+}
+
+table Letter  | text: Str   | way: Str {
+  latin       | "A"         | "ltr"
+  cyrillic    | "Щ"         | "ltr"
+  armenian    | "\u{586}"   | "ltr"
+  devanagari  | "\u{905}"   | "ltr"
+  han         | "祝"        | "ltr"
+  wide_latin  | "\u{ff21}"  | "ltr"
+  hebrew      | "\u{5de}"   | "rtl"
+  arabic      | "\u{639}"   | "rtl"
+  thaana      | "\u{780}"   | "rtl"
+  nko         | "\u{7ca}"   | "rtl"
+  wide_hebrew | "\u{fb21}"  | "rtl"
+  arabic_form | "\u{fefb}"  | "rtl"
+  rohingya    | "\u{10d00}" | "rtl"
+  adlam       | "\u{1e900}" | "rtl"
+}
+
+type Signs = List<Sign> where it.size <= 4
+type Letters = List<Letter> where it.size <= 4
+
+test "any greeting runs the way of its first letter, or left to right if it has none" (
+  before: Signs,
+  letters: Letters,
+  after: Signs,
+) {
+  set_time_limit(120s)
+  pieces = before.map(sign => sign.text) + letters.map(letter => letter.text)
+  greeting = (pieces + after.map(sign => sign.text)).join("")
+  way = letters.first()?.way else "ltr"
+  expect directions(link.encode(Design { greeting, buildings: [] }))
+    == List.filled(5, some(Text(way)))
+}
