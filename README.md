@@ -121,6 +121,8 @@ are **only tested**.
 - That the notes say why, if a building asks for windows, arches or ornaments and gets none.
 - That each cutout's shape stays within its rectangle.
 - That the greeting's letters fit the sheet, for a few alphabets and emoji.
+- That the field, the preview, the template, the printout and the list of earlier cities all give a
+  greeting the direction of its first letter. Laying it out is left to the browser.
 - That Surprise me, Start from and links never lose a city of your own, and which cities those are.
   `shelf_model.tests` has two tabs act at random, and checks the list after each step.
 - That with the thinnest strip at 2 or 3 mm, nothing is omitted for a slit past its foot.
@@ -148,6 +150,9 @@ length and the number of buildings, whenever a saved city or a link is read.
 - Scrolling never changes a city. A finger sets a dial or a slider only when it lifts from a tap, or
   once it has slid 16 px sideways (`slider`). One that lands to stop a coasting page isn't a tap.
 - A sample comes on the 7 × 5 in card that it was laid out for.
+- A greeting runs the way that its first letter does, or left to right if it has no letter. Digits,
+  punctuation and emoji aren't letters. That's the limit for one that mixes alphabets: each word
+  reads its own way, but the first letter decides their order, and which end a closing "!" is at.
 - The greeting's width is an estimate, so rare, very wide letters can run off the sheet. The preview
   shows it when they do.
 

@@ -3,8 +3,6 @@ import test_tabs { BrowserTab, css, open_blank_tab, role }
 import ./design { Design }
 import ./link
 
-with test_tabs
-
 // Opens a link to a city that's also among the earlier ones. Returns the way that its greeting runs
 // in the field, the preview, the template, the printout and the list of earlier cities.
 fn directions(code: Str) -> List<Text?> {
@@ -22,7 +20,8 @@ fn directions(code: Str) -> List<Text?> {
   found
 }
 
-test "a greeting in Hebrew or Arabic runs right to left, unless a Latin letter comes first" {
+test "a greeting in Hebrew or Arabic runs right to left, unless a Latin letter comes first"
+    with test_tabs {
   (code, way) = each(
     ("AAADAA7XnteW15wg15jXldeRIQ", "rtl"),          // This is Hebrew, and then "!".
     ("AAADABDYudmK2K8g2LPYudmK2K8h", "rtl"),        // This is Arabic.
@@ -76,10 +75,15 @@ test "any greeting runs the way of its first letter, or left to right if it has 
   letters: Letters,
   after: Signs,
 ) {
-  set_time_limit(120s)
   pieces = before.map(sign => sign.text) + letters.map(letter => letter.text)
   greeting = (pieces + after.map(sign => sign.text)).join("")
-  way = letters.first()?.way else "ltr"
-  expect directions(link.encode(Design { greeting, buildings: [] }))
-    == List.filled(5, some(Text(way)))
+  expect direction_of(greeting).name == (letters.first()?.way else "ltr")
+}
+
+test "the page goes by that rule everywhere, and not by the browser's" with test_tabs {
+  sign = each(Sign.all)
+  for (letter, way) in [("", "ltr"), ("A", "ltr"), (Letter.hebrew.text, "rtl")] {
+    expect directions(link.encode(Design { greeting: "{sign.text}{letter}!", buildings: [] }))
+      == List.filled(5, some(Text(way)))
+  }
 }

@@ -1,4 +1,5 @@
 // The folded card, standing on a table.
+import ./direction { direction_of }
 import ./folds { Plane }
 import ./grip
 import ./scene { Face, Scene }
@@ -85,6 +86,7 @@ view Greeting() {
     class="greeting"
     transform="{grip.camera.transform(:level(0))} scale(1 -1)"
     y={studio.design.greeting_line()}
+    direction={direction_of(studio.design.greeting)}
     font-size={studio.design.greeting_size()}
   >
     {studio.design.greeting}

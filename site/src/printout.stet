@@ -3,6 +3,7 @@ import browser
 import icons { Icon }
 import extra/zoomable { Zoomable }
 import ./card { easy_width }
+import ./direction { direction_of }
 import ./narrows { Patch, narrow_places }
 import ./outline { outline }
 import ./pattern { Side, Stroke }
@@ -71,6 +72,7 @@ view Template(shows_omitted: Bool, tinted: [Patch]) {
         class="greeting"
         x={@card.half_width}
         y={@card.leaf + studio.design.greeting_line()}
+        direction={direction_of(studio.design.greeting)}
         font-size={studio.design.greeting_size()}
       >
         {studio.design.greeting}

@@ -1,6 +1,7 @@
 // The choices that are about the whole card.
 import ./card { Card, easy_width }
 import ./design { Design, Greeting, Paper, max_greeting }
+import ./direction { direction_of }
 import ./notes { note_on_moon }
 import ./sheet { Gap }
 import ./slider { Slider }
@@ -10,6 +11,7 @@ pub view Stationery() {
   <label>
     "Greeting"
     <input
+      dir={direction_of(studio.design.greeting)}
       maxlength={max_greeting}
       value="{studio.design.greeting}"
       on.input={write_greeting(value)}
