@@ -3,9 +3,12 @@ import widgets/toasts { ToastList }
 import widgets/tooltips { Tooltips }
 import ./inspector { Inspector }
 import ./printout { Printout }
+import ./sharing { BrowserCopier, Copier }
 import ./stage { Stage }
 import ./studio
 import ./toolbar { Toolbar }
+
+with Copier = BrowserCopier {}
 
 type Shortcut = undo | redo
 

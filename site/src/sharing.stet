@@ -6,11 +6,24 @@ import widgets/toasts
 import ./link
 import ./studio
 
+// The clipboard is behind this port so that a test can refuse it.
+pub port Copier {
+  write(text: Str) within forever -> copied | refused
+}
+
+pub data BrowserCopier {}
+
+pub BrowserCopier is Copier {
+  fn write(self, text: Str) -> Copier.write {
+    if await Clipboard.write(text) { :copied } else { :refused }
+  }
+}
+
 action copy_link() {
   skip if running
 
   address = "{window.origin}{window.location.pathname}#{link.encode(studio.design)}"
-  if await Clipboard.write(address) {
+  if await Copier.write(address) is :copied {
     toasts.show("Link copied. It opens this card for anyone.", kind: :success)
   } else {
     toasts.show("This browser wouldn't copy the link: {address}", kind: :error, duration: 0s)
