@@ -1,5 +1,6 @@
 // Copy link, in a browser that refuses the clipboard.
-import test_tabs { BrowserTab, css, open_tab, role }
+import random
+import test_tabs { BrowserTab, css, open_tab, wait }
 import ./building { Building }
 import ./cities { City }
 import ./design { Design, max_buildings, max_greeting }
@@ -58,4 +59,34 @@ test "there's one notice, which has the latest link, fits the screen and closes"
   expect_notice(tab, city, width, height)
   tab.click("Dismiss")
   expect tab.count(notice) == 0
+}
+
+test "whatever is pressed, a notice is there just if the last copy was refused and it wasn't closed" {
+  set_time_limit(120s)
+  (width, height) = each((1300, 800), (390, 844), (320, 568), (844, 340))
+  var dice = random.new(width)
+  tower = Building { kind: :tower, width: 12, height: 30, depth: 6 }
+  tab = open_tab("/")
+  tab.type("Opening", "90")
+  tab.resize(width, height)
+  var refused: Design? = none
+  for _ in 0..12 {
+    buildings = List.filled(dice.below(3) * max_buildings / 2, tower)
+    city = Design { greeting: "🎉".repeat(dice.below(max_greeting + 1)), buildings }
+    show(tab, city)
+    if dice.below(3) > 0 {
+      tab.click("Copy link")
+      refused = if buildings.is_empty() { none } else { city }
+    } else if refused is not none and dice.below(2) == 0 {
+      tab.click("Dismiss")
+      refused = none
+    }
+
+    wait(1m)
+    if refused is some(sent) {
+      expect_notice(tab, sent, width, height)
+    } else {
+      expect tab.count(notice) == 0
+    }
+  }
 }
