@@ -128,6 +128,8 @@ are **only tested**.
 - That with the thinnest strip at 2 or 3 mm, nothing is omitted for a slit past its foot.
 - That a swipe which scrolls changes nothing that's shown or saved, from any dial or slider
   (`touch.tests`, on an emulated phone). Stopping a page that's coasting was only tried by hand.
+- That a link which the browser won't copy is shown whole, in one notice that fits the screen.
+  Selecting it was only tried by hand.
 - All else that the page draws and does: the side view, dragging, undo, saving and links.
 
 These are **checked at run time**: the limits on the dials, the thinnest strip, the greeting's
@@ -149,6 +151,8 @@ length and the number of buildings, whenever a saved city or a link is read.
   there's room.
 - Scrolling never changes a city. A finger sets a dial or a slider only when it lifts from a tap, or
   once it has slid 16 px sideways (`slider`). One that lands to stop a coasting page isn't a tap.
+- If the browser refuses **Copy link**, a notice under the toolbar gives the link, and a click on that
+  selects all of it. The notice stays until it's closed or Copy link is pressed again.
 - A sample comes on the 7 × 5 in card that it was laid out for.
 - A greeting runs the way that its first letter does, or left to right if it has no letter. Digits,
   punctuation and emoji aren't letters. That's the limit for one that mixes alphabets: each word
@@ -223,4 +227,6 @@ extra/zoomable and extra/data_table. It leaves out these:
   which snaps to the grid by its distance from where the drag began.
 - extra/sortable, because support is settled by the buildings' shapes and not by their order.
 - extra/panes, because the dials need one width, and go below the card on a phone.
+- Toasts, for the link that the browser wouldn't copy. A toast has only plain text, so the link
+  couldn't be selected by itself, and one without a button of its own can't be taken back.
 - The dialog widget, because every change can be undone or put back, so nothing needs confirming.

@@ -58,7 +58,7 @@ test "there's one notice, which has the latest link, fits the screen and closes"
   tab.click("Copy link")
   expect_notice(tab, city, width, height)
   tab.click("Dismiss")
-  expect tab.count(notice) == 0
+  expect tab.count(notice) == 0 and tab.is_focused("Copy link")
 }
 
 test "whatever is pressed, a notice is there just if the last copy was refused and it wasn't closed" {

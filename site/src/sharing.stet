@@ -19,21 +19,41 @@ pub BrowserCopier is Copier {
   }
 }
 
+// The link that the browser last refused to copy, until its notice is closed.
+var refused: Text? = none
+
 action copy_link() {
   skip if running
 
+  @refused = none
   address = "{window.origin}{window.location.pathname}#{link.encode(studio.design)}"
   if await Copier.write(address) is :copied {
     toasts.show("Link copied. It opens this card for anyone.", kind: :success)
   } else {
-    toasts.show("This browser wouldn't copy the link: {address}", kind: :error, duration: 0s)
+    @refused = address
   }
 }
 
 pub view ShareButton() {
-  <button class="ghost" aria-label="Copy link" on.click={copy_link()}>
+  <button id="copy-link" class="ghost" aria-label="Copy link" on.click={copy_link()}>
     <Icon name={icons.link}/><span class="wide-only">"Copy link"</span>
   </button>
+}
+
+fn close_refusal() {
+  @refused = none
+  Window.focus("copy-link")
+}
+
+pub view RefusalNotice() {
+  address = @refused else return
+
+  <div class="refusal" role="alert">
+    <p>"This browser wouldn't copy the link: " <span class="address">{address}</span></p>
+    <button class="ghost icon" aria-label="Dismiss" on.click={close_refusal()}>
+      <Icon name={icons.x}/>
+    </button>
+  </div>
 }
 
 pub view LinkNotice() {

@@ -1,7 +1,7 @@
 // The bar along the top of the page.
 import icons { Icon }
 import ./city_menu { CityMenu }
-import ./sharing { LinkNotice, ShareButton }
+import ./sharing { LinkNotice, RefusalNotice, ShareButton }
 import ./studio
 
 pub view Toolbar() {
@@ -38,6 +38,7 @@ pub view Toolbar() {
         <Icon name={icons.printer}/>"Print template"
       </button>
     </div>
+    <RefusalNotice/>
     <LinkNotice/>
   </header>
 }
