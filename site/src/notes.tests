@@ -1,5 +1,6 @@
 import ./building { Building }
 import ./card { Card }
+import ./cities { City }
 import ./design { Design }
 import ./moon { moon }
 import ./plan { Plan }
@@ -72,6 +73,13 @@ test "only a building that was evened out is told so, even if it's hidden" {
   expect easy_notes(:large, [left, right]) == [[alone], [alone, evened]]
   expect easy_notes(:large, [tower, Building { ..tower, height: 63 }])
     == [[alone], ["Hidden inside other buildings. Make it taller or deeper.", evened]]
+}
+
+test "no building in a sample is evened out enough to be told its height" {
+  sample = each(City.all).design()
+  for notes in easy_notes(sample.card, sample.buildings) {
+    expect notes.all(note => note == evened or not note.starts_with(evened))
+  }
 }
 
 test "trimming isn't called evening out, nor the other way round" {

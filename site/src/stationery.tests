@@ -305,3 +305,15 @@ test "a moon with no room is omitted everywhere, with a note, and comes back whe
   expect tally(tab) == "2 slits · 1 shape · 5 folds"
   expect has_moon(tab) and tab.has_text(css("#moon-hint"), "Cuts a crescent")
 }
+
+test "a terrace whose upper level is evened away says how high it is" {
+  tab = open_tab("/#AAADAQABAAAAEgAEBRsBAA")
+  switch_easy_to_cut(tab)
+  tab.click("Buildings")
+  warnings = css(".notes .changed")
+  expect tab.texts(warnings) == ["Evened out to be easy to cut. It's now 30 mm high."]
+  tab.type("Height", "120")
+  expect tab.texts(warnings) == ["Evened out to be easy to cut. It's now 60 mm high."]
+  set(tab, [("Height", "60"), ("Depth", "12")])
+  expect tab.texts(warnings) == ["Evened out to be easy to cut."]
+}
