@@ -5,11 +5,21 @@ import ./design { Design }
 import ./massing
 import ./moon { crowds_moon }
 import ./plan { Plan }
+import ./volume { Volume }
 
 // A warning says that the card differs from what the dials asked for.
 pub data Note { text: Text, is_warning: Bool = true }
 
 pub fn notes_on(owner: Int, design: Design, plan: Plan) -> List<Note> {
+  // A building that evening out leaves more than 3 mm lower is told how high it is.
+  claim every box in design.boxes() {
+    if box.owner == owner and is_highest(box, design.boxes()) and is_far_below(box, design) {
+      any note in result {
+        note.text == "Evened out to be easy to cut. It's now {box.top} mm high."
+      }
+    }
+  }
+
   wanted = massing.volumes(design.buildings[owner], owner)
   trimmed = wanted.filter_map(volume => design.trim(volume))
   if trimmed.is_empty() {
@@ -38,6 +48,17 @@ pub fn notes_on(owner: Int, design: Design, plan: Plan) -> List<Note> {
   warnings =
     (trims(owner, design, plan) + omissions(owner, design, plan)).map(text => Note { text })
   [Note { text: support, is_warning: false }] + evened + warnings + crowding
+}
+
+spec fn is_highest(box: Volume, boxes: [Volume]) -> Bool {
+  every other in boxes { other.owner != box.owner or other.top <= box.top }
+}
+
+// Before it was evened out, the box's building had a roof that was more than 3 mm above it.
+spec fn is_far_below(box: Volume, design: Design) -> Bool {
+  any volume in massing.volumes(design.buildings[box.owner], box.owner) {
+    design.trim(volume) is some(before) and before.top - box.top > 3
+  }
 }
 
 // Returns none unless the moon was asked for and omitted.

@@ -2,6 +2,7 @@ import ./building { Building }
 import ./card { Card }
 import ./cities { City }
 import ./design { Design }
+import ./evening_model { expected_boxes }
 import ./moon { moon }
 import ./plan { Plan }
 
@@ -79,6 +80,27 @@ test "no building in a sample is evened out enough to be told its height" {
   sample = each(City.all).design()
   for notes in easy_notes(sample.card, sample.buildings) {
     expect notes.all(note => note == evened or not note.starts_with(evened))
+  }
+}
+
+test "a building is told its height just when evening out took more than 3 mm of it" (
+  city: Design,
+  is_shallow: Bool,
+) {
+  // It's the tiers of shallow buildings that get dropped.
+  buildings =
+    city.buildings.map(it => if is_shallow { it.turned(:depth, it.depth / 6) } else { it })
+  design = Design { ..city, is_easy_to_cut: true, buildings }
+  (before, after) = (design.trimmed_volumes(), expected_boxes(design))
+  for owner, notes in easy_notes(design.card, buildings) {
+    told = notes.filter(note => note.contains("mm high"))
+    was = before.filter(box => box.owner == owner).map(box => box.top).max() else 0
+    if after.filter(box => box.owner == owner).map(box => box.top).max() is some(now)
+        and was - now > 3 {
+      expect told == ["{evened} It's now {now} mm high."]
+    } else {
+      expect told.is_empty()
+    }
   }
 }
 
