@@ -89,6 +89,9 @@ These are **proved** of every design that has Easy to cut on.
 - **Evening out moves no box's side, top or front by more than 3 mm,** and adds no box. It may drop
   a box that's under 6 mm high or deep, or at most 6 mm wide (`design`, `evening`). So a building
   with a shallow top tier can lose all of that tier's height. Just which edges move is only tested.
+- **A building that evening out leaves more than 3 mm lower has a note that gives its height,** if
+  any of it is left (`notes`). That no other building has one, and that the page shows it, are only
+  tested.
 
 This is **proved** of the list of earlier cities (`shelf`). A city that's kept or put back is listed
 once, and the others stay as they were, with their numbers. Removing one takes out just that one.
@@ -175,8 +178,10 @@ This switch is under **Paper and greeting**, and starts off. With it on:
    building has left. A tier that's now inside another has none. Two tiers that share a wall share
    its rows of windows, and each row is as wide as the wall is there. Twins that only touch once
    they're evened out keep their own windows and arches.
-5. A building that step 2 changed says so, even if it's hidden. "Lowered by" and "Narrowed by" give
-   what step 1 took from the boxes that are left.
+5. A building that step 2 changed says so, even if it's hidden. If that lowered its highest roof by
+   more than 3 mm, the note goes on to give the height that's left, without ornaments. One with no
+   box left says only that it's too small. "Lowered by" and "Narrowed by" give what step 1 took from
+   the boxes that are left.
 
 The switch is part of the city, so it's saved, undone, sent in a link and kept. Surprise me and the
 samples leave it as it is. Cities and links from before have it off.

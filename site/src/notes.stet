@@ -1,5 +1,6 @@
 // Tells a building's maker what the sheet made of it.
 import ./building { Building }
+import ./card { grid }
 import ./cutout { Cutout, Role }
 import ./design { Design }
 import ./massing
@@ -31,7 +32,17 @@ pub fn notes_on(owner: Int, design: Design, plan: Plan) -> List<Note> {
   evened: List<Note> = if boxes == trimmed {
     []
   } else {
-    [Note { text: "Evened out to be easy to cut." }]
+    [Note { text: note_on_evening(trimmed, boxes) }]
+  }
+
+  prove every box in design.boxes() {
+    if box.owner == owner and is_highest(box, design.boxes()) and is_far_below(box, design) {
+      boxes.has(box)
+        and highest_roof(boxes) == box.top
+        and highest_roof(trimmed) > box.top + 3
+        and evened.size == 1
+        and evened[0].text == "Evened out to be easy to cut. It's now {box.top} mm high."
+    }
   }
 
   crowding: List<Note> = if in_moons_way(design).has(owner) {
@@ -59,6 +70,20 @@ spec fn is_far_below(box: Volume, design: Design) -> Bool {
   any volume in massing.volumes(design.buildings[box.owner], box.owner) {
     design.trim(volume) is some(before) and before.top - box.top > 3
   }
+}
+
+// An edge moves by a square of the grid at most, but a whole tier may be dropped.
+fn note_on_evening(before: [Volume], after: [Volume]) -> Text {
+  height = highest_roof(after)
+  if highest_roof(before) - height <= grid { return "Evened out to be easy to cut." }
+  "Evened out to be easy to cut. It's now {height} mm high."
+}
+
+fn highest_roof(boxes: [Volume]) -> Int {
+  claim every box in boxes { box.top <= result }
+  claim any box in boxes { box.top == result }
+
+  boxes.map(box => box.top).max() else panic("there's no roof")
 }
 
 // Returns none unless the moon was asked for and omitted.
