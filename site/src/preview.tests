@@ -5,8 +5,9 @@ import ./card { Card }
 import ./cities { City }
 import ./design { Design }
 import ./helpers { open_one_tower, set, show }
-import ./polygon { Bounds }
-import ./screen_model { Matrix, corners, expect_covered }
+import ./polygon { Bounds, Point, closed_path }
+import ./screen_model { Matrix, corners, covers, expect_covered }
+import ./tracing { number }
 
 with test_tabs
 
@@ -263,4 +264,75 @@ test "a building that's undone in the middle of a drag takes no other with it" {
   point_at(tab, -30.0, 15.0)
   tab.pointer_up()
   expect tab.texts(css(".picker button")) == ["Tower 1"] and tab.value("Position") == "30"
+}
+
+// A face or a leaf of the cover, as it's drawn.
+data Layer { path: Text, transform: Text, is_over_greeting: Bool }
+
+fn layers(tab: BrowserTab) -> List<Layer> {
+  var found = List<Layer>(), is_over_greeting = false
+  for n in 1..=tab.count(css(".preview > *")) {
+    child = ".preview > :nth-child({n})"
+    kind = tab.attribute(css(child), "class") else ""
+    if kind.contains("greeting") {
+      is_over_greeting = true
+      continue
+    }
+
+    path = if kind.contains("face") {
+      tab.attribute(css("{child} .paper"), "d") else ""
+    } else {
+      [x, y, width, height] = ["x", "y", "width", "height"].map(
+        name => number(tab.attribute(css(child), name) else "")
+      ) else panic("a rectangle has four numbers")
+      closed_path([Bounds { left: x, right: x + width, low: y, high: y + height }.corners()])
+    }
+
+    found.push(Layer {
+      path,
+      transform: tab.attribute(css(child), "transform") else "",
+      is_over_greeting,
+    })
+  }
+
+  found
+}
+
+// Places on the screen that go from end to end of the longest greeting, low and high in its
+// letters.
+fn greeting_points(tab: BrowserTab, card: Card) -> List<Point> {
+  ground = Matrix(tab.attribute(css(".cover.ground"), "transform") else "")
+  var points = List<Point>()
+  for x in -card.half_span..card.half_span by 5 {
+    for y in [14, 18] {
+      points.push(ground.to_screen(Point(F64(x), F64(y - card.leaf))))
+    }
+  }
+
+  points
+}
+
+// Whether any of the layers is at each point.
+fn are_under(all: [Layer], points: [Point]) -> List<Bool> {
+  points.map(point => all.any(layer => covers(layer.path, Matrix(layer.transform), point)))
+}
+
+// Whether the greeting is painted over, at each of its points.
+fn painted_over(tab: BrowserTab, card: Card) -> List<Bool> {
+  are_under(layers(tab).filter(layer => layer.is_over_greeting), greeting_points(tab, card))
+}
+
+test "a terrace hides the greeting just when it leans over it" {
+  (opening, key, presses, is_hidden) = each(
+    ("90", "up", 0, false),
+    ("5", "up", 0, true),
+    ("14", "down", 9, true),
+    ("14", "up", 3, false),
+  )
+  tab = open_tab("/#AAADAQ4BAAAADRgEEhsAAEhhcHB5IGJpcnRoZGF5")
+  tab.type("Opening", opening)
+  for _ in 0..presses { tab.press_in(css(".preview"), key) }
+
+  // The words reach about 35 mm to each side.
+  expect painted_over(tab, :large)[18..48] == List.filled(30, is_hidden)
 }

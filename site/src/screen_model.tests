@@ -51,3 +51,19 @@ pub fn expect_covered(path: Str, face: Matrix, cover: Matrix, card: Card, is_bui
     expect -rounding <= under.y <= F64(edge) + rounding
   }
 }
+
+// Whether a filled path covers a point of the screen. A hole runs the other way round, and cancels.
+pub fn covers(path: Str, matrix: Matrix, point: Point) -> Bool {
+  var winding = 0
+  for part in path.split('Z') {
+    ring = corners(part).map(corner => matrix.to_screen(corner))
+    for i, from in ring {
+      to = ring[(i + 1) % ring.size]
+      if (from.y <= point.y) == (to.y <= point.y) { continue }
+      crossing = from.x + (to.x - from.x) * (point.y - from.y) / (to.y - from.y)
+      if crossing > point.x { winding += if to.y > from.y { 1 } else { -1 } }
+    }
+  }
+
+  winding != 0
+}
