@@ -1,5 +1,6 @@
+import random
 import test_tabs { BrowserTab, css, open_tab }
-import ./building { Building }
+import ./building { Building, Kind }
 import ./camera { Camera }
 import ./card { Card }
 import ./cities { City }
@@ -335,4 +336,36 @@ test "a terrace hides the greeting just when it leans over it" {
 
   // The words reach about 35 mm to each side.
   expect painted_over(tab, :large)[18..48] == List.filled(30, is_hidden)
+}
+
+test "the greeting is painted over just where there's paper above it, at any opening and viewpoint" {
+  set_time_limit(120s)
+  card = each(Card.all)
+  var dice = random.new(Int(card))
+  var partly_hidden = 0
+  tab = open_tab("/")
+  for _ in 0..25 {
+    // These are deep and tall enough to lean over it, and leave gaps to see it through.
+    buildings = List.filled_by(1 + dice.below(3), _ => {
+      kind = Kind.all[dice.below(Kind.all.size)]
+      Building { kind, width: 36, height: 45, depth: 60, parts: 2, roof: :spire, windows: :square }
+        .turned(:position, dice.below(101) - 50)
+        .turned(:height, 20 + dice.below(60))
+        .turned(:depth, 40 + dice.below(40))
+    })
+
+    show(tab, Design { card, greeting: "Hello", buildings })
+    tab.type("Opening", "{dice.below(if dice.below(4) == 0 { 91 } else { 25 })}")
+    key = ["left", "right", "up", "down"][dice.below(4)]
+    for _ in 0..dice.below(8) { tab.press_in(css(".preview"), key) }
+
+    // The viewpoint is always above the ground, so any paper that's off it is nearer.
+    ground = tab.attribute(css(".cover.ground"), "transform")
+    raised = layers(tab).filter(layer => layer.transform != ground)
+    hidden = are_under(raised, greeting_points(tab, card))
+    expect painted_over(tab, card) == hidden
+    if hidden.has(true) and hidden.has(false) { partly_hidden += 1 }
+  }
+
+  expect partly_hidden >= 3
 }
