@@ -119,6 +119,7 @@ are **only tested**.
 - That the printout is at its true size, fits A4 and Letter, and matches its key.
 - That the preview draws each strip unbroken and with its holes, and wholly under the shut cover
   (`scene.tests` for generated cities and viewpoints, and `preview.tests` for the page).
+- That paper hides just the part of the greeting that it covers, at any opening and viewpoint.
 - How a building's tiers step back, that no block is under 3 mm, where cutouts are proposed, and
   that a twin's cutouts mirror its building's. Evened tiers don't crowd out each other's cutouts.
 - That the notes say why, if a building asks for windows, arches or ornaments and gets none.

@@ -10,6 +10,10 @@ live is_from_right = grip.camera.turn >= 0.0
 live scene = Scene(studio.plan.sheet)
 live faces = @scene.back_to_front(@is_from_right, @sees_inside)
 
+// The viewpoint is always above the ground, so all other paper is in front of the greeting.
+live ground_faces = @faces.filter(face => face.plane == :level(0))
+live raised_faces = @faces.filter(face => face.plane != :level(0))
+
 pub view Preview() {
   // If another view was chosen in the middle of a drag, the end of that drag was never heard.
   task start_empty_handed { grip.release() }
@@ -28,8 +32,9 @@ pub view Preview() {
   >
     <Cover plane={:level(0)}/>
     if @sees_inside { <Cover plane={:upright(0)}/> }
-    for i, face in @faces key i { <PaperFace face={face} number={i}/> }
+    for i, face in @ground_faces key i { <PaperFace face={face} number={i}/> }
     <Greeting/>
+    for i, face in @raised_faces key i { <PaperFace face={face} number={@ground_faces.size + i}/> }
     if not @sees_inside { <Cover plane={:upright(0)}/> }
   </svg>
 }

@@ -28,7 +28,7 @@ fn drag(tab: BrowserTab, from: F64, to: F64, rise: F64 = 0.0) {
 
 test "the preview has the tower's front and roof, and the holes that they leave" {
   tab = open_one_tower()
-  paths = [5, 6, 7, 8].map(n => tab.attribute(css(".face:nth-child({n}) .paper"), "d") else "")
+  paths = [8, 9, 10, 4].map(n => tab.attribute(css(".face:nth-child({n}) .paper"), "d") else "")
 
   // Each is a hair wider than the strip, to hide the seams.
   expect paths == [
@@ -206,8 +206,8 @@ test "a touch that's interrupted lets go" {
 test "a window is a hole in the front, and a gable moves paper from the roof to the front" {
   tab = open_one_tower()
   set(tab, [("Windows", "Square"), ("Window size", "12"), ("Roof", "Gables")])
-  roof = tab.attribute(css(".face:nth-child(6) .paper"), "d") else ""
-  front = tab.attribute(css(".face:nth-child(7) .paper"), "d") else ""
+  roof = tab.attribute(css(".face:nth-child(9) .paper"), "d") else ""
+  front = tab.attribute(css(".face:nth-child(10) .paper"), "d") else ""
 
   // Paper goes up its left side first, and a hole up its right.
   expect roof.ends_with("ZM36 18L30 25L30 25L24 18Z")
@@ -249,7 +249,7 @@ test "a shadow stops at the moon's edge, in each strip that has some of it" {
 
 test "the far side of the card is painted first, whichever side that is" {
   tab = open_one_tower()
-  first = css(".preview .face:nth-child(3) .paper")
+  first = css(each(".preview .face:nth-child(3) .paper", ".greeting + .face .paper"))
   expect (tab.attribute(first, "d") else "").starts_with("M-89.50 ")
   drag(tab, -70.0, 0.0)
   expect (tab.attribute(first, "d") else "").starts_with("M41.50 ")
@@ -324,18 +324,20 @@ fn painted_over(tab: BrowserTab, card: Card) -> List<Bool> {
 }
 
 test "a terrace hides the greeting just when it leans over it" {
-  (opening, key, presses, is_hidden) = each(
-    ("90", "up", 0, false),
-    ("5", "up", 0, true),
-    ("14", "down", 9, true),
-    ("14", "up", 3, false),
+  (opening, key, presses, hides_feet, hides_tops) = each(
+    ("90", "up", 0, false, false),
+    ("5", "up", 0, false, true),
+    ("14", "down", 9, true, true),
+    ("14", "up", 3, false, false),
   )
   tab = open_tab("/#AAADAQ4BAAAADRgEEhsAAEhhcHB5IGJpcnRoZGF5")
   tab.type("Opening", opening)
   for _ in 0..presses { tab.press_in(css(".preview"), key) }
 
-  // The words reach about 35 mm to each side.
-  expect painted_over(tab, :large)[18..48] == List.filled(30, is_hidden)
+  // The words reach about 35 mm to each side. At 5°, their feet can be seen under the ridge.
+  for place in painted_over(tab, :large)[18..48].chunks(2) {
+    expect place == [hides_feet, hides_tops]
+  }
 }
 
 test "the greeting is painted over just where there's paper above it, at any opening and viewpoint" {

@@ -160,7 +160,7 @@ test "the preview, the side view and an earlier city's picture all show the even
   tab = open_one_tower()
   set(tab, [("Width", "48"), ("Height", "18"), ("Depth", "30"), ("Position", "0"), ("Tiers", "2")])
   switch_easy_to_cut(tab)
-  expect tab.attribute(css(".face:nth-child(7) .paper"), "d")
+  expect tab.attribute(css(".face:nth-child(12) .paper"), "d")
     == "M-24.20 -27L-24.20 -12L-17.80 -12L-17.80 -27Z"
   tab.click("Side view")
   expect tab.texts(css("tbody tr")) == ["1. Tower 1 15 27 42"]
@@ -281,7 +281,7 @@ test "and in cities that were saved or kept before" {
 test "a moon with no room is omitted everywhere, with a note, and comes back when there's room" {
   tab = open_one_tower()
   set(tab, [("Position", "60"), ("Height", "90")])
-  backdrop = css(".face:nth-child(5) .paper")
+  backdrop = css(".face:nth-child(8) .paper")
   bare = tab.attribute(backdrop, "d")
   first = download(tab)
   switch_moon(tab)
