@@ -22,14 +22,6 @@ templates have been folded only in software, as paper with no thickness.
     stet test           # some of the tests need Chromium
     stet release        # writes site/dist, to be served at the top of a site
 
-## Open question
-
-- **What should happen when a building is in the moon's way?** The request doesn't say. A tall
-  building at the right is cut from the very paper that the moon would be, so the moon would cross
-  its slits, folds or windows. The moon has a fixed place and may change nothing else, and no cutout
-  may leave a strip too thin. So it's omitted, as a window would be, and the page says why. It could
-  move to a clear part of the sky instead, if its place needn't be fixed.
-
 ## How it works
 
 Each building asks for a few boxes (`massing`), which are trimmed to the card (`volume`), and evened
@@ -145,10 +137,13 @@ length and the number of buildings, whenever a saved city or a link is read.
   than that. A card holds 16 buildings, and each may have a mirror twin.
 - The thinnest strip is 3 mm, and can be set from 2 to 6. It's about the paper around a cutout, and
   doesn't widen the ribbons between buildings. Those are what Easy to cut is for.
+- The thinnest strip isn't kept below the crease that an arch or an ornament stands on. So the fold
+  of a shallow step can be nearer to the arch above it, and the arch is still cut.
 - Where buildings overlap, the one that's further forward supports the taller one behind it. A
   window, an arch or an ornament isn't proposed if another building covers its middle.
 - A block may stand on one that's no wider than itself. The two then hold each other up, with no
-  roof that reaches the backdrop beside them, so real paper may sag there.
+  roof that reaches the backdrop beside them, so real paper may sag there. The preview shows it
+  rigid, and nothing on the page warns of it.
 - A building that touches its twin joins it. A joined arcade has the number of arches on its dial,
   and its two halves lean opposite ways.
 - Trimming takes height before depth. It leaves the dials alone, so a building grows back when
@@ -163,6 +158,9 @@ length and the number of buildings, whenever a saved city or a link is read.
   reads its own way, but the first letter decides their order, and which end a closing "!" is at.
 - The greeting's width is an estimate, so rare, very wide letters can run off the sheet. The preview
   shows it when they do.
+- In dark high contrast, the **Template** tab's sheet turns black, so its cuts, greeting and key can
+  hardly be seen. The papers that aren't chosen are empty circles.
+- A phone on its side has the wide layout, and so a tiny preview.
 
 ## Easy to cut
 
@@ -189,7 +187,8 @@ samples leave it as it is. Cities and links from before have it off.
 
 With it off, the **Template** tab tints the paper that's under 6 mm wide, and offers to turn it on.
 That's between two slits, side by side or end to end, and between two folds that are side by side.
-The tint is never printed or downloaded.
+Paper between cutouts isn't tinted, so a template with no tint can still have strips as thin as your
+thinnest strip. The tint is never printed or downloaded.
 
 ## The moon
 
@@ -201,7 +200,8 @@ else on the card. The side view and the pictures of earlier cities don't show it
 - It needs the thinnest strip of bare backdrop all round its box. Otherwise it's omitted from the
   preview, the printout and the download, and the **Template** tab shows it pale, like any omitted
   shape. A note under the switch names the buildings in its way, and their own notes say so too.
-- The switch stays on meanwhile, so the moon comes back when there's room.
+- Its place is fixed, so it never moves to a clear part of the sky. The switch stays on meanwhile,
+  and the moon comes back when there's room. On A6, Downtown and Castle leave it none.
 - A building that only stands in front of it, or a spire that rises before it, just hides it.
 
 The switch is part of the city, so it's saved, undone, sent in a link and kept. Surprise me and the
@@ -221,6 +221,8 @@ samples leave it as it is. Cities and links from before have it off.
 - An entry leaves the list only when you remove it, with the bin beside it. A notice then offers to
   put it back for ten seconds, and F8 goes to its button. The others keep their numbers, and no
   number is given out twice.
+- Undo and Redo don't keep the city that they replace. So if you remove the entry of the city on the
+  screen and then press Redo, only Undo has that city, and a reload loses it.
 - If the browser's storage is too full to keep a city of your own, it isn't replaced, and the page
   says so. In a browser that stores nothing at all, the list lasts until the page is closed.
 
