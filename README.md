@@ -150,8 +150,8 @@ length and the number of buildings, whenever a saved city or a link is read.
   there's room.
 - Scrolling never changes a city. A finger sets a dial or a slider only when it lifts from a tap, or
   once it has slid 16 px sideways (`slider`). One that lands to stop a coasting page isn't a tap.
-- If the browser refuses **Copy link**, a notice under the toolbar gives the link, and a click on that
-  selects all of it. The notice stays until it's closed or Copy link is pressed again.
+- If the browser refuses **Copy link**, a notice under the toolbar gives the link, and a click on
+  that selects all of it. The notice stays until it's closed or Copy link is pressed again.
 - A sample comes on the 7 × 5 in card that it was laid out for.
 - A greeting runs the way that its first letter does, or left to right if it has no letter. Digits,
   punctuation and emoji aren't letters. That's the limit for one that mixes alphabets: each word

@@ -46,7 +46,9 @@ view EarlierCity(place: Int, city: Design) {
       </svg>
       <span>
         <span class="name">{name_of(place)}</span>
-        <small id="earlier-greeting-{place}" class="muted" dir={direction_of(city.greeting)}>{city.greeting}</small>
+        <small id="earlier-greeting-{place}" class="muted" dir={direction_of(city.greeting)}>
+          {city.greeting}
+        </small>
       </span>
     </menus.MenuItem>
     <menus.MenuItem aria-label="Remove {name_of(place)}" on.click={remove(place)}>

@@ -35,6 +35,7 @@ pub fn notes_on(owner: Int, design: Design, plan: Plan) -> List<Note> {
     [Note { text: note_on_evening(trimmed, boxes) }]
   }
 
+  // The claim's roofs are the ones that the note was worked out from.
   prove every box in design.boxes() {
     if box.owner == owner and is_highest(box, design.boxes()) and is_far_below(box, design) {
       boxes.has(box)

@@ -61,7 +61,9 @@ pub fn covers(path: Str, matrix: Matrix, point: Point) -> Bool {
       to = ring[(i + 1) % ring.size]
       if (from.y <= point.y) == (to.y <= point.y) { continue }
       crossing = from.x + (to.x - from.x) * (point.y - from.y) / (to.y - from.y)
-      if crossing > point.x { winding += if to.y > from.y { 1 } else { -1 } }
+      if crossing > point.x {
+        winding += if to.y > from.y { 1 } else { -1 }
+      }
     }
   }
 

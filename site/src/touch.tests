@@ -49,7 +49,7 @@ test "so does one from the opening slider or the thinnest strip" {
   expect stroke(tab, "Opening", 2, up)
   expect tab.value("Opening") == "90" and tab.texts(css(".angle")) == ["90°"]
   tab.click("Paper and greeting")
-  _ = stroke(tab, "Thinnest strip", 98, up)
+  expect stroke(tab, "Thinnest strip", 98, up)
   expect tab.value("Thinnest strip") == "3" and tab.is_disabled("Undo")
 }
 
