@@ -35,6 +35,17 @@ test "another city keeps the greeting, and Undo brings the last one back" {
   expect tab.attribute(cuts, "d") == first
 }
 
+test "the keys undo and redo a change, and Copy link then says that it has copied" {
+  tab = open_tab("/")
+  tab.type("Height", "72")
+  tab.press("ctrl+z")
+  expect tab.value("Height") == "90"
+  tab.press("ctrl+shift+z")
+  expect tab.value("Height") == "72"
+  tab.click("Copy link")
+  expect tab.is_visible("Link copied. It opens this card for anyone.")
+}
+
 test "every view fits a phone" {
   tab = open_tab("/")
   tab.type("Opening", "90")

@@ -1,4 +1,4 @@
-import test_tabs { BrowserTab, css, open_tab }
+import test_tabs { BrowserTab, css, open_tab, role }
 import ./design { Design }
 import ./link
 
@@ -57,4 +57,16 @@ pub fn switch_moon(tab: BrowserTab) {
 pub fn has_moon(tab: BrowserTab) -> Bool {
   tab.click("Paper and greeting")
   tab.is_checked("Moon")
+}
+
+// What the Template tab counts, after the size of the sheet.
+pub fn tally(tab: BrowserTab) -> Text {
+  tab.click(role(:tab, "Template"))
+  tab.texts(css(".tally"))[0].cut_text(" mm · ").1 else panic("the tally has no size")
+}
+
+// The selected building's warnings.
+pub fn warnings(tab: BrowserTab) -> List<Text> {
+  tab.click("Buildings")
+  tab.texts(css(".notes .changed"))
 }

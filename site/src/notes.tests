@@ -1,8 +1,10 @@
+import test_tabs { css, open_tab }
 import ./building { Building }
 import ./card { Card }
 import ./cities { City }
 import ./design { Design }
 import ./evening_model { expected_boxes }
+import ./helpers { switch_easy_to_cut, tally }
 import ./moon { moon }
 import ./plan { Plan }
 
@@ -149,6 +151,20 @@ test "the notes name whatever a building asked for and didn't get, and nothing e
   }
 }
 
+test "a building's notes go from its support, by way of its size and cutouts, to the moon"
+    with test_tabs {
+  tab = open_tab("/#AQDDAQABAQAAJgEEBisDAA")
+  expect tally(tab) == "2 slits · 0 shapes · 5 folds"
+  expect tab.texts(css(".notes li")) == [
+    "Stands on the ground. Leans on the backdrop.",
+    "Evened out to be easy to cut. It's now 78 mm high.",
+    "Narrowed by 6 mm to keep clear of the card's edge.",
+    "2 roof ornaments omitted, to leave no strip under 6 mm.",
+    "Too small for all 4 levels.",
+    "In the way of the moon, so that's omitted.",
+  ]
+}
+
 test "each building that's in the moon's way is named and told, even if it's hidden" {
   tall = Building { ..tower, position: 60, height: 105, has_twin: true }
   design = Design { has_moon: true, buildings: [tower, tall, Building { ..tall, height: 90 }] }
@@ -158,6 +174,19 @@ test "each building that's in the moon's way is named and told, even if it's hid
   expect [0, 1, 2].map(owner => notes_on(owner, design, Plan(design))[1..].map(note => note.text))
     == [[], [in_the_way], [in_the_way]]
   expect note_on_moon(Design { ..design, has_moon: false }) is none
+}
+
+test "the note on the moon names the buildings that are within the thinnest strip of it"
+    with test_tabs {
+  hint = css("#moon-hint")
+  omitted = "The moon is omitted, to leave no strip under"
+  tab = open_tab("/#AABEAwAAAAAAIQIEACsAAAEAAAAeAgQALwAAAAAAABwCBAAzAAA")
+  tab.click("Paper and greeting")
+  expect tab.texts(hint) == ["{omitted} 4 mm. Lower or move Tower 1, Terrace 1 and Tower 2."]
+  tab.type("Thinnest strip", "2")
+  expect tab.texts(hint) == ["{omitted} 2 mm. Lower or move Tower 1 and Terrace 1."]
+  switch_easy_to_cut(tab)
+  expect tab.texts(hint) == ["{omitted} 6 mm. Lower or move Tower 1, Terrace 1 and Tower 2."]
 }
 
 test "there's a note on the moon just when it's omitted" (

@@ -1,6 +1,8 @@
+import test_tabs { open_tab }
 import ./building { Building }
 import ./cutout { Cutout }
 import ./design { Design }
+import ./helpers { switch_easy_to_cut, tally, warnings }
 import ./pattern { svg_file }
 import ./sheet { Gap, is_held }
 import ./surprise { invent_city }
@@ -81,6 +83,14 @@ test "arches that don't fit don't spill onto a twin" {
   plan = Plan(Design { buildings: [arcade] })
   expect plan.sheet.cutouts.map(cutout => cutout.left) == [9, 17, -21, -13]
   expect plan.crowded_arcades.has(0)
+}
+
+test "an arcade has as many arches as fit, and a warning if its dial asks for more" with test_tabs {
+  tab = open_tab("/#AAADAQADAAAABgIEAhsIAA")
+  expect tally(tab) == "2 slits · 2 shapes · 7 folds"
+  expect warnings(tab) == ["Too small for all 9 arches."]
+  tab.type("Arches", "2")
+  expect tally(tab) == "2 slits · 2 shapes · 7 folds" and warnings(tab).is_empty()
 }
 
 test "a window that overhangs its tier leaves room for its twin's" {
@@ -202,6 +212,17 @@ test "an ornament goes on the highest roof that's left" {
   expect standing(Plan(Design { card: :square, is_easy_to_cut: true, buildings }).sheet.cutouts)
       .map(bounds => bounds.2)
     == [15]
+}
+
+test "a terrace whose upper level is off the side has a gable only if it's easy to cut"
+    with test_tabs {
+  narrowed = "Narrowed by 48 mm to keep clear of the card's edge."
+  tab = open_tab("/#AgADAQABAwAACAYICjEBAA")
+  expect tally(tab) == "2 slits · 0 shapes · 5 folds"
+  expect warnings(tab)
+    == [narrowed, "No roof ornaments, because their places are covered or off the card."]
+  switch_easy_to_cut(tab)
+  expect tally(tab) == "2 slits · 1 shape · 6 folds" and warnings(tab) == [narrowed]
 }
 
 test "twins that touch once they're evened out still mirror each other" {

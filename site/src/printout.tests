@@ -3,7 +3,7 @@ import ./building { Building }
 import ./card { Card }
 import ./cities { City }
 import ./design { Design, max_greeting }
-import ./helpers { is_easy_to_cut, open_one_tower, set, show }
+import ./helpers { choose, is_easy_to_cut, open_one_tower, set, show }
 import ./paper_model { expect_card_of }
 import ./tracing { trace, trace_file }
 
@@ -53,6 +53,15 @@ test "an omitted window is shown on the screen, and isn't printed" {
   expect printed(tab, "cut") == edge + "M113 139L113 109M125 139L125 109"
   tab.click("Print on the back")
   expect tab.attribute(css(".omitted"), "d") == "M63 134L63 126L55 126L55 134"
+}
+
+test "the instructions explain the pale shapes only when something was omitted" {
+  line = "The pale shapes were omitted, and won't be printed."
+  tab = open_tab("/")
+  tab.click(role(:tab, "Template"))
+  expect tab.is_visible(line)
+  choose(tab, "Castle")
+  expect not tab.is_visible(line)
 }
 
 fn open_template_of(design: Design) -> BrowserTab {

@@ -1,5 +1,5 @@
-import test_tabs { css }
-import ./helpers { open_one_tower, set }
+import test_tabs { css, open_tab }
+import ./helpers { open_one_tower, set, switch_easy_to_cut, warnings }
 
 with test_tabs
 
@@ -21,6 +21,18 @@ test "a spire is drawn, and counts toward the room that's needed" {
   tab.click("Side view")
   expect corners(tab.attribute(css(".crown"), "d")) == [(12, -30), (12, -39)]
   expect tab.texts(css(".spare")) == ["Shut, these blocks stop 76 mm short of the edge."]
+}
+
+test "a spire that's trimmed stops 3 mm short of the edge, or 6 mm if it's easy to cut" {
+  trimmed = "Roof ornaments trimmed or left off, or they'd poke out."
+  tab = open_tab("/#AQADAQAAAQAAFwQEARsAAA")
+  tab.click("Side view")
+  expect tab.texts(css("tbody tr")) == ["1. Tower 1 75 18 93"]
+  expect tab.texts(css(".spare")) == ["Shut, these blocks stop 3 mm short of the edge."]
+  expect warnings(tab) == [trimmed]
+  switch_easy_to_cut(tab)
+  expect tab.texts(css(".spare")) == ["Shut, these blocks stop 6 mm short of the edge."]
+  expect warnings(tab) == [trimmed]
 }
 
 test "a blank sheet has nothing to measure" {

@@ -3,7 +3,7 @@ import ./building { Building }
 import ./design { Design }
 import ./helpers {
   choose, earlier_cities, has_moon, is_easy_to_cut, open_one_tower, set, show, switch_easy_to_cut,
-  switch_moon,
+  switch_moon, tally,
 }
 import ./polygon { Bounds }
 import ./screen_model { corners }
@@ -56,21 +56,21 @@ fn on_light_paper(buildings: List<Building>) -> (List<Text>, Text) {
 }
 
 test "an arch is omitted, with a note, when slits end too near its foot" {
-  (notes, tally) = on_light_paper([
+  (notes, counts) = on_light_paper([
     Building { kind: :arch, width: 42, height: 42, depth: 18 },
     Building { kind: :terrace, width: 66, height: 12, depth: 21 },
     Building { kind: :terrace, width: 12, height: 12, depth: 36 },
   ])
-  expect tally.contains("· 6 slits · 0 shapes ·")
+  expect counts.contains("· 6 slits · 0 shapes ·")
   expect notes == ["1 arch omitted, to leave no strip under 6 mm."]
 }
 
 test "so is a spire" {
-  (notes, tally) = on_light_paper([
+  (notes, counts) = on_light_paper([
     Building { kind: :tower, width: 36, height: 60, depth: 24, roof: :spire },
     Building { kind: :terrace, width: 12, height: 57, depth: 36 },
   ])
-  expect tally.contains("· 4 slits · 0 shapes ·")
+  expect counts.contains("· 4 slits · 0 shapes ·")
   expect notes == ["1 roof ornament omitted, to leave no strip under 6 mm."]
 }
 
@@ -167,11 +167,6 @@ test "the preview, the side view and an earlier city's picture all show the even
   choose(tab, "Blank sheet")
   tab.click("Start from")
   expect tab.attribute(css(".skyline path"), "d") == "M-24 -15L-24 0L24 0L24 -15Z"
-}
-
-fn tally(tab: BrowserTab) -> Text {
-  tab.click(role(:tab, "Template"))
-  tab.texts(css(".tally"))[0].cut_text(" mm · ").1 else panic("the tally has no size")
 }
 
 // The left, right, top and bottom of a blank sheet's one cut, and how far across its horns are.

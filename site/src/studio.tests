@@ -1,7 +1,7 @@
 import json
 import test_tabs { css, open_blank_tab, open_tab }
 import ./design { Design }
-import ./helpers { choose, earlier_cities, show, shown_city }
+import ./helpers { choose, earlier_cities, set, show, shown_city }
 import ./surprise { invent_city }
 
 with test_tabs
@@ -51,6 +51,19 @@ test "a city of my own outlasts Surprise me and a reload" {
   expect tab.count(css(".earlier-city .skyline")) == 1
   tab.click("My earlier city 1")
   expect tab.value("Height") == "72" and own.card == :a6 and shown_city(tab) == own
+}
+
+test "a surprise keeps my settings, and a sample brings its own size and paper" {
+  tab = open_tab("/")
+  for choice in ["Paper and greeting", "A6", "Snow on pine"] { tab.click(choice) }
+  set(tab, [("Thinnest strip", "5"), ("Greeting", "Hi")])
+  tab.click("Surprise me")
+  expect tab.value("Thinnest strip") == "5" and tab.value("Greeting") == "Hi"
+  expect tab.attribute("A6", "aria-pressed") == "true" and tab.is_visible("Paper: Snow on pine")
+  choose(tab, "Palace")
+  expect tab.value("Thinnest strip") == "5" and tab.value("Greeting") == "Hi"
+  expect tab.attribute("7 × 5 in", "aria-pressed") == "true"
+  expect tab.is_visible("Paper: Blush on berry")
 }
 
 test "surprises, samples and a blank sheet aren't kept, even with a new greeting" {
