@@ -35,7 +35,7 @@ pub data Design {
 pub Paper is Json
 pub Design is Json
 
-pub fn Design.volumes(self) -> List<Volume> {
+pub fn Design.wanted_volumes(self) -> List<Volume> {
   // Every building's volumes are here, and no others.
   claim every owner, building in @buildings {
     every volume in massing.volumes(building, owner) { result.has(volume) }
@@ -63,7 +63,7 @@ pub fn Design.thinnest_strip(self) -> Gap {
 pub fn Design.trim(self, volume: Volume) -> Volume? { volume.trimmed(@card, @reach()) }
 
 pub fn Design.trimmed_volumes(self) -> List<Volume> {
-  @volumes().filter_map(volume => @trim(volume))
+  @wanted_volumes().filter_map(volume => @trim(volume))
 }
 
 // This moves nothing unless the card is to be easy to cut.
@@ -74,7 +74,7 @@ pub fn Design.evening(self) -> Evening {
 // The boxes that the card is made of.
 pub fn Design.boxes(self) -> List<Volume> {
   claim if not @is_easy_to_cut {
-    result == @volumes().filter_map(volume => volume.trimmed(@card, @card.reach))
+    result == @wanted_volumes().filter_map(volume => volume.trimmed(@card, @card.reach))
   }
 
   claim every box in result { box.fits(@card, @reach()) }

@@ -1,4 +1,5 @@
-// Evens out a card's boxes, so that no two of their edges are just one square of the grid apart.
+// Evens out a card's trimmed volumes, so that no two of their edges are just one square of the grid
+// apart.
 import ./card { easy_width, grid }
 import ./volume { Volume }
 
@@ -29,28 +30,30 @@ pub spec fn are_even_pair(a: Volume, b: Volume) -> Bool {
 
 // No side, top or front has moved more than 3 mm, and each toward the middle, the ground or the
 // backdrop.
-pub spec fn is_nudged_from(evened: Volume, box: Volume) -> Bool {
-  evened.owner == box.owner
-    and 0 <= box.top - evened.top <= 3
-    and 0 <= box.front - evened.front <= 3
-    and (box.left - evened.left).abs() <= 3
-    and (box.right - evened.right).abs() <= 3
-    and evened.left.abs() <= box.left.abs()
-    and evened.right.abs() <= box.right.abs()
+pub spec fn is_nudged_from(box: Volume, volume: Volume) -> Bool {
+  box.owner == volume.owner
+    and 0 <= volume.top - box.top <= 3
+    and 0 <= volume.front - box.front <= 3
+    and (volume.left - box.left).abs() <= 3
+    and (volume.right - box.right).abs() <= 3
+    and box.left.abs() <= volume.left.abs()
+    and box.right.abs() <= volume.right.abs()
 }
 
-// Evening out could leave nothing of this box.
-pub spec fn is_slight(box: Volume) -> Bool {
-  box.top < easy_width or box.front < easy_width or box.right - box.left <= easy_width
+// Evening out could leave nothing of this volume.
+pub spec fn is_slight(volume: Volume) -> Bool {
+  volume.top < easy_width or volume.front < easy_width or volume.right - volume.left <= easy_width
 }
 
 pub fn Evening.idle() -> Evening { Evening {} }
 
-pub fn Evening.new(boxes: [Volume]) -> Evening {
+pub fn Evening.new(trimmed: [Volume]) -> Evening {
   Evening {
-    tops: moving([0] + boxes.map(box => box.top)),
-    fronts: moving([0] + boxes.map(box => box.front)),
-    sides: moving(boxes.map(box => box.left.abs()) + boxes.map(box => box.right.abs())),
+    tops: moving([0] + trimmed.map(volume => volume.top)),
+    fronts: moving([0] + trimmed.map(volume => volume.front)),
+    sides: moving(
+      trimmed.map(volume => volume.left.abs()) + trimmed.map(volume => volume.right.abs())
+    ),
   }
 }
 
@@ -73,14 +76,14 @@ fn moving(lengths: [Int]) -> Set<Int> {
   found
 }
 
-// Returns none if the box is left with no width, height or depth.
-pub fn Evening.of(self, box: Volume) -> Volume? {
-  claim if result is some(evened) { is_nudged_from(evened, box) } else { is_slight(box) }
+// Returns none if the volume is left with no width, height or depth.
+pub fn Evening.of(self, volume: Volume) -> Volume? {
+  claim if result is some(box) { is_nudged_from(box, volume) } else { is_slight(volume) }
 
-  (left, right) = (@side(box.left), @side(box.right))
-  (top, front) = (moved(box.top, @tops), moved(box.front, @fronts))
+  (left, right) = (@side(volume.left), @side(volume.right))
+  (top, front) = (moved(volume.top, @tops), moved(volume.front, @fronts))
   if left >= right or top < grid or front < grid { return none }
-  Volume { owner: box.owner, left, right, top, front }
+  Volume { owner: volume.owner, left, right, top, front }
 }
 
 fn Evening.side(self, x: Int) -> Int {
@@ -91,13 +94,13 @@ fn moved(length: Int, those_moving: Set<Int>) -> Int {
   if those_moving.has(length) { length - grid } else { length }
 }
 
-pub proof fn evens_out(boxes: [Volume], a: Volume, b: Volume) {
-  require boxes.has(a) and boxes.has(b) and a.is_on_grid() and b.is_on_grid()
-  claim if Evening(boxes).of(a) is some(first) and Evening(boxes).of(b) is some(second) {
+pub proof fn evens_out(trimmed: [Volume], a: Volume, b: Volume) {
+  require trimmed.has(a) and trimmed.has(b) and a.is_on_grid() and b.is_on_grid()
+  claim if Evening(trimmed).of(a) is some(first) and Evening(trimmed).of(b) is some(second) {
     are_even_pair(first, second)
   }
 
-  evening = Evening(boxes)
+  evening = Evening(trimmed)
   prove are_spaced(moved(a.top, evening.tops), 0)
   prove are_spaced(moved(a.front, evening.fronts), 0)
   prove are_spaced(moved(a.top, evening.tops), moved(b.top, evening.tops))

@@ -11,7 +11,7 @@ table easy_reach(card: Card) -> Int {
 
 pub fn expected_boxes(design: Design) -> List<Volume> {
   reach = if design.is_easy_to_cut { easy_reach(design.card) } else { design.card.reach }
-  trimmed = design.volumes().filter_map(volume => volume.trimmed(design.card, reach))
+  trimmed = design.wanted_volumes().filter_map(volume => volume.trimmed(design.card, reach))
   if not design.is_easy_to_cut { return trimmed }
 
   var heights: List<Int> = [0], depths: List<Int> = [0], sides = List<Int>()

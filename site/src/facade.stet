@@ -17,7 +17,7 @@ const lowest_crown = 3
 pub data Facade {
   sheet: read Sheet,
   building: Building,
-  volume: Volume,
+  box: Volume,
   wall: Volume,
   floor: Int,
   is_top: Bool,
@@ -30,24 +30,24 @@ pub fn facades(design: Design, boxes: [Volume], sheet: Sheet) -> List<Facade> {
   }
 
   claim every facade in result {
-    boxes.has(facade.volume) and design.buildings.get(facade.volume.owner) == facade.building
+    boxes.has(facade.box) and design.buildings.get(facade.box.owner) == facade.building
   }
 
   var found = List<Facade>()
   for owner, building in design.buildings {
-    tiers = outermost(boxes.filter(box => box.owner == owner))
-    roof = highest_roof(design, building, tiers)
-    for i, volume in tiers {
-      invariant every box in boxes {
-        if 0 <= box.owner < owner { is_faced(box, boxes, found) }
+    own = outermost(boxes.filter(box => box.owner == owner))
+    roof = highest_roof(design, building, own)
+    for i, box in own {
+      invariant every other in boxes {
+        if 0 <= other.owner < owner { is_faced(other, boxes, found) }
       }
 
-      invariant every tier in tiers[..i] {
-        any facade in found { facade.volume == tier }
+      invariant every earlier in own[..i] {
+        any facade in found { facade.box == earlier }
       }
 
-      (wall, floor) = wall_and_floor(volume, tiers)
-      found.push(Facade { sheet, building, volume, wall, floor, is_top: volume.top == roof })
+      (wall, floor) = wall_and_floor(box, own)
+      found.push(Facade { sheet, building, box, wall, floor, is_top: box.top == roof })
     }
   }
 
@@ -55,19 +55,19 @@ pub fn facades(design: Design, boxes: [Volume], sheet: Sheet) -> List<Facade> {
 }
 
 pub spec fn is_faced(box: Volume, boxes: [Volume], all: [Facade]) -> Bool {
-  (any facade in all { facade.volume == box }) or any other in boxes {
+  (any facade in all { facade.box == box }) or any other in boxes {
     other != box and other.owner == box.owner and is_inside(box, other)
   }
 }
 
-fn wall_and_floor(volume: Volume, tiers: [Volume]) -> (Volume, Int) {
-  var wall = volume, floor = 0
-  for tier in tiers {
-    is_flush = tier.front == volume.front and tier.left < volume.right and volume.left < tier.right
+fn wall_and_floor(box: Volume, own: [Volume]) -> (Volume, Int) {
+  var wall = box, floor = 0
+  for other in own {
+    is_flush = other.front == box.front and other.left < box.right and box.left < other.right
     if not is_flush { continue }
-    (left, right) = (min(wall.left, tier.left), max(wall.right, tier.right))
-    wall = Volume { ..wall, left, right, top: max(wall.top, tier.top) }
-    if tier.top < volume.top { floor = tier.top }
+    (left, right) = (min(wall.left, other.left), max(wall.right, other.right))
+    wall = Volume { ..wall, left, right, top: max(wall.top, other.top) }
+    if other.top < box.top { floor = other.top }
   }
 
   (wall, floor)
@@ -90,16 +90,16 @@ fn outermost(boxes: [Volume]) -> List<Volume> {
   distinct.filter(box => not distinct.any(other => other != box and is_inside(box, other)))
 }
 
-fn is_inside(tier: Volume, other: Volume) -> Bool {
-  other.left <= tier.left
-    and tier.right <= other.right
-    and tier.top <= other.top
-    and tier.front <= other.front
+fn is_inside(box: Volume, other: Volume) -> Bool {
+  other.left <= box.left
+    and box.right <= other.right
+    and box.top <= other.top
+    and box.front <= other.front
 }
 
 // Without Easy to cut, a building whose top tier is off the side of the card has no roof to crown.
-fn highest_roof(design: Design, building: Building, tiers: [Volume]) -> Int? {
-  if design.is_easy_to_cut { return tiers.map(tier => tier.top).max() }
+fn highest_roof(design: Design, building: Building, own: [Volume]) -> Int? {
+  if design.is_easy_to_cut { return own.map(box => box.top).max() }
   design.trim(try massing.tiers(building, 0).last())?.top
 }
 
@@ -116,11 +116,11 @@ table window_style(windows: Windows) -> (Shape, Int)? {
 // Rows and columns of windows. There's always at least one of each, even where it won't fit, but
 // those that are behind another building are left out.
 pub fn Facade.windows(self) -> List<Cutout> {
-  claim every cutout in result { cutout.front == @volume.front }
+  claim every cutout in result { cutout.front == @box.front }
 
   (shape, _) = window_style(@building.windows) else return []
   lowest = @blocks().map(block => block.base).min() else return []
-  base = if @building.kind == :arch { max(lowest, @volume.top - @attic()) } else { lowest }
+  base = if @building.kind == :arch { max(lowest, @box.top - @attic()) } else { lowest }
   (width, gap) = (@building.window_width, @sheet.gap)
   height = (@wall.top - base - 2 * gap).clamp(width, @window_height())
   rows = max(1, (@wall.top - base - gap) / (height + gap))
@@ -132,7 +132,7 @@ pub fn Facade.windows(self) -> List<Cutout> {
     sill = first_sill + row * (height + gap)
 
     // Tiers that share a wall share its rows, and each goes to the lowest that's tall enough.
-    if not (@floor < min(sill + height + gap, @wall.top) <= @volume.top) { continue }
+    if not (@floor < min(sill + height + gap, @wall.top) <= @box.top) { continue }
     for x in columns {
       if @shows(x, sill + height / 2) {
         found.push(@cutout(:window, shape, x, width, sill, height))
@@ -161,7 +161,7 @@ fn Facade.attic(self) -> Int {
 }
 
 pub fn Facade.doorways(self) -> List<Cutout> {
-  claim every cutout in result { cutout.front == @volume.front }
+  claim every cutout in result { cutout.front == @box.front }
 
   if @building.kind != :arch { return [] }
   count = @arch_count()
@@ -170,7 +170,7 @@ pub fn Facade.doorways(self) -> List<Cutout> {
 
   var found = List<Cutout>()
   for bay, x in @row(count, pitch) {
-    if @shows(x, @volume.top) { found.push(@doorway(x, width, bay)) }
+    if @shows(x, @box.top) { found.push(@doorway(x, width, bay)) }
   }
 
   found
@@ -185,7 +185,7 @@ fn Facade.doorway(self, x: Int, width: Int, bay: Int) -> Cutout {
   base = bases.max() else 0
   is_level = bases.all(other => other == base)
   sill = if is_level { base } else { base + @sheet.gap }
-  height = (@volume.top - @attic() - sill) * @percent_tall(bay) / 100
+  height = (@box.top - @attic() - sill) * @percent_tall(bay) / 100
   doorway = @cutout(:doorway, :arched, x, width, sill, max(smallest, height))
   if is_level { doorway } else { Cutout { ..doorway, role: :window, is_raised: true } }
 }
@@ -195,8 +195,8 @@ fn Facade.percent_tall(self, bay: Int) -> Int {
   (count, lean) = (@arch_count(), @building.lean)
   if not @building.has_twin { return slope(bay, count, lean) }
   lean_on_right = if @building.position < 0 { -lean } else { lean }
-  if @volume.left >= 0 { return slope(bay, count, lean_on_right) }
-  if @volume.right <= 0 { return slope(bay, count, -lean_on_right) }
+  if @box.left >= 0 { return slope(bay, count, lean_on_right) }
+  if @box.right <= 0 { return slope(bay, count, -lean_on_right) }
   bays_from_middle = max(bay, count - 1 - bay) - count / 2
   slope(bays_from_middle, (count + 1) / 2, lean_on_right)
 }
@@ -210,12 +210,12 @@ fn slope(bay: Int, count: Int, lean: Int) -> Int {
 
 // The crowns along the ridge, cut down to the roof that they come from and to the shut card.
 pub fn Facade.crowns(self) -> List<Cutout> {
-  claim every cutout in result { cutout.front == @volume.front }
+  claim every cutout in result { cutout.front == @box.front }
 
   (shape, width, _) = @crown_style() else return []
   @crown_places().map(x => {
     height = max(lowest_crown, min(@crown_height(x), @headroom()))
-    @cutout(:crown, shape, x, width, @volume.top, height)
+    @cutout(:crown, shape, x, width, @box.top, height)
   })
 }
 
@@ -225,7 +225,7 @@ pub fn Facade.would_crown_poke_out(self) -> Bool {
 
 fn Facade.crown_places(self) -> List<Int> {
   (_, width, _) = @crown_style() else return []
-  @fill_row(width).map(x => @clear_of_twin(x, width)).filter(x => @shows(x, @volume.top))
+  @fill_row(width).map(x => @clear_of_twin(x, width)).filter(x => @shows(x, @box.top))
 }
 
 fn Facade.crown_height(self, x: Int) -> Int {
@@ -234,7 +234,7 @@ fn Facade.crown_height(self, x: Int) -> Int {
   max(lowest_crown, min(wanted, roof - @sheet.gap))
 }
 
-fn Facade.headroom(self) -> Int { @sheet.reach - @volume.top - @volume.front }
+fn Facade.headroom(self) -> Int { @sheet.reach - @box.top - @box.front }
 
 // A crown's shape, width and height.
 fn Facade.crown_style(self) -> (Shape, Int, Int)? {
@@ -248,7 +248,7 @@ fn Facade.crown_style(self) -> (Shape, Int, Int)? {
   }
 }
 
-fn Facade.width(self) -> Int { @volume.right - @volume.left }
+fn Facade.width(self) -> Int { @box.right - @box.left }
 
 // Widths and piers are even, so that a row can be centered exactly.
 fn Facade.pier(self) -> Int { even(@sheet.gap + 1) }
@@ -262,7 +262,7 @@ fn Facade.fill_row(self, width: Int) -> List<Int> {
 }
 
 fn Facade.row(self, count: Int, pitch: Int) -> List<Int> {
-  first = (@volume.left + @volume.right - (count - 1) * pitch) / 2
+  first = (@box.left + @box.right - (count - 1) * pitch) / 2
   List.filled_by(count, i => first + i * pitch)
 }
 
@@ -276,12 +276,12 @@ fn Facade.cutout(
   sill: Int,
   height: Int,
 ) -> Cutout {
-  (left, low) = (x - width / 2, sill - @volume.front)
+  (left, low) = (x - width / 2, sill - @box.front)
   Cutout {
-    owner: @volume.owner,
+    owner: @box.owner,
     role,
     shape,
-    front: @volume.front,
+    front: @box.front,
     left,
     right: left + width,
     low,
@@ -302,6 +302,6 @@ fn Facade.blocks_around(self, x: Int, width: Int) -> List<Block> {
 fn Facade.blocks_between(self, left: Int, right: Int) -> List<Block> {
   @sheet.strips.filter_map(strip => {
     if strip.right <= left or right <= strip.left { return none }
-    strip.blocks.first_where(block => block.owner == @volume.owner and block.front == @volume.front)
+    strip.blocks.first_where(block => block.owner == @box.owner and block.front == @box.front)
   })
 }

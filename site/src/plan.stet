@@ -89,12 +89,12 @@ fn Plan.decorate(edit self, facade: Facade) {
 
   @cut_or_omit(facade.doorways() + facade.windows())
   if facade.building.kind == :arch and facade.arch_count() < facade.building.parts {
-    @crowded_arcades.add(facade.volume.owner)
+    @crowded_arcades.add(facade.box.owner)
   }
 
   if not facade.is_top { return }
   @cut_or_omit(facade.crowns())
-  if facade.would_crown_poke_out() { @trimmed_crowns.add(facade.volume.owner) }
+  if facade.would_crown_poke_out() { @trimmed_crowns.add(facade.box.owner) }
 }
 
 fn Plan.cut_or_omit(edit self, cutouts: [Cutout]) {

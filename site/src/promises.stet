@@ -151,7 +151,7 @@ pub proof fn greeting_is_on_flat_ground(design: Design) {
     }
   }
 
-  prove every volume in design.boxes() { volume.front <= -clear }
+  prove every box in design.boxes() { box.front <= -clear }
   prove every strip in sheet.strips {
     every block in strip.blocks { block.front <= -clear }
   }

@@ -49,41 +49,41 @@ pub spec fn stays_inside(strip: Strip, card: Card, reach: Int) -> Bool {
   }
 }
 
-// Each block is the corner of a volume that spans the strip, and each volume that reaches into the
+// Each block is the corner of a box that spans the strip, and each box that reaches into the
 // strip at all is inside one of its blocks.
-pub spec fn is_outline_of(strip: Strip, volumes: [Volume]) -> Bool {
+pub spec fn is_outline_of(strip: Strip, boxes: [Volume]) -> Bool {
   (every block in strip.blocks {
-    any volume in volumes {
-      volume.left <= strip.left and strip.right <= volume.right and is_corner_of(block, volume)
+    any box in boxes {
+      box.left <= strip.left and strip.right <= box.right and is_corner_of(block, box)
     }
   })
-    and every volume in volumes {
-      if volume.left < strip.right and strip.left < volume.right {
-        any block in strip.blocks { is_within(volume, block) }
+    and every box in boxes {
+      if box.left < strip.right and strip.left < box.right {
+        any block in strip.blocks { is_within(box, block) }
       }
     }
 }
 
 // The sheet may be sliced here.
-pub spec fn is_side(x: Int, volumes: [Volume], card: Card) -> Bool {
-  x.abs() == card.half_width or any volume in volumes { x == volume.left or x == volume.right }
+pub spec fn is_side(x: Int, boxes: [Volume], card: Card) -> Bool {
+  x.abs() == card.half_width or any box in boxes { x == box.left or x == box.right }
 }
 
-// Slices the sheet into strips wherever a volume begins or ends.
-pub fn Sheet.new(card: Card, reach: Int, gap: Gap, volumes: [Volume]) -> Sheet {
-  proved require reach <= card.reach and every volume in volumes { volume.fits(card, reach) }
+// Slices the sheet into strips wherever a box begins or ends.
+pub fn Sheet.new(card: Card, reach: Int, gap: Gap, boxes: [Volume]) -> Sheet {
+  proved require reach <= card.reach and every box in boxes { box.fits(card, reach) }
   claim result.card == card and result.reach == reach and result.gap == gap
   claim result.cutouts.is_empty()
 
-  // All of the volumes are built, and nothing else is.
-  claim every strip in result.strips { is_outline_of(strip, volumes) }
+  // All of the boxes are built, and nothing else is.
+  claim every strip in result.strips { is_outline_of(strip, boxes) }
   claim every strip in result.strips {
-    is_side(strip.left, volumes, card) and is_side(strip.right, volumes, card)
+    is_side(strip.left, boxes, card) and is_side(strip.right, boxes, card)
   }
 
   var strips = List<Strip>(), left = -card.half_width
   while left < card.half_width {
-    strip = strip_from(left, volumes, card, reach)
+    strip = strip_from(left, boxes, card, reach)
     left = strip.right
     strips.push(strip)
   }
@@ -91,23 +91,23 @@ pub fn Sheet.new(card: Card, reach: Int, gap: Gap, volumes: [Volume]) -> Sheet {
   Sheet { card, reach, gap, strips, slits: slits(strips, card), cutouts: [] }
 }
 
-fn strip_from(left: Int, volumes: [Volume], card: Card, reach: Int) -> Strip {
-  proved require left < card.half_width and every volume in volumes { volume.fits(card, reach) }
+fn strip_from(left: Int, boxes: [Volume], card: Card, reach: Int) -> Strip {
+  proved require left < card.half_width and every box in boxes { box.fits(card, reach) }
   claim result.left == left and left < result.right <= card.half_width
-  claim stays_inside(result, card, reach) and is_outline_of(result, volumes)
-  claim is_side(result.right, volumes, card)
+  claim stays_inside(result, card, reach) and is_outline_of(result, boxes)
+  claim is_side(result.right, boxes, card)
 
   var right = card.half_width
-  for i, volume in volumes {
-    invariant every other in volumes[..i] {
+  for i, box in boxes {
+    invariant every other in boxes[..i] {
       not (left < other.left < right) and not (left < other.right < right)
     }
 
-    if left < volume.left < right { right = volume.left }
-    if left < volume.right < right { right = volume.right }
+    if left < box.left < right { right = box.left }
+    if left < box.right < right { right = box.right }
   }
 
-  Strip.settle(left, right, volumes.filter(volume => volume.left <= left and right <= volume.right))
+  Strip.settle(left, right, boxes.filter(box => box.left <= left and right <= box.right))
 }
 
 pub spec fn Sheet.has_room_for(self, cutout: Cutout) -> Bool {

@@ -16,12 +16,12 @@ const window = Cutout {
   high: 12,
 }
 
-fn can_cut(cutout: Cutout, volumes: [Volume]) -> Bool {
-  var sheet = Sheet(:large, 123, 3, volumes)
+fn can_cut(cutout: Cutout, boxes: [Volume]) -> Bool {
+  var sheet = Sheet(:large, 123, 3, boxes)
   sheet.cut(cutout)
 }
 
-test "the sheet is sliced wherever a volume begins or ends" {
+test "the sheet is sliced wherever a box begins or ends" {
   sheet =
     Sheet(:large, 123, 3, [house, Volume { owner: 1, left: 21, right: 81, top: 9, front: 24 }])
   expect sheet.strips.map(strip => (strip.left, strip.blocks.size))
@@ -31,18 +31,18 @@ test "the sheet is sliced wherever a volume begins or ends" {
 test "at every millimeter across, the blocks are the outline of what was asked for" (
   design: Design,
 ) {
-  wanted = design.boxes()
-  for strip in Sheet(design.card, design.reach(), design.thinnest_strip(), wanted).strips {
+  boxes = design.boxes()
+  for strip in Sheet(design.card, design.reach(), design.thinnest_strip(), boxes).strips {
     expect strip.right - strip.left >= 3
     expect strip.blocks.all(block => block.height() >= 3 and block.depth() >= 3)
     for x in strip.left..strip.right {
-      here = wanted.filter(volume => volume.left <= x < volume.right)
-      for volume in here {
-        expect strip.blocks.any(block => volume.top <= block.top and volume.front <= block.front)
+      here = boxes.filter(box => box.left <= x < box.right)
+      for box in here {
+        expect strip.blocks.any(block => box.top <= block.top and box.front <= block.front)
       }
 
       for block in strip.blocks {
-        expect here.any(volume => volume.top == block.top and volume.front == block.front)
+        expect here.any(box => box.top == block.top and box.front == block.front)
       }
     }
   }

@@ -15,7 +15,7 @@ table typical(kind: Kind) -> Building {
 // is shallowest, and stands in front of it.
 pub fn new_building(kind: Kind, design: Design) -> Building {
   building = typical(kind)
-  volumes = design.volumes()
+  volumes = design.wanted_volumes()
   furthest = (design.card.half_span - building.width / 2) / grid
   sites = List.filled_by(2 * furthest + 1, i => building.turned(:position, (i - furthest) * grid))
   best = sites.min_by(site => (obstacle(site, volumes), site.position.abs())) else building

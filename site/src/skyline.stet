@@ -14,10 +14,10 @@ pub fn skyline(design: Design) -> List<Text> {
   // Windows are most of the work in a plan.
   buildings = design.buildings.map(building => Building { ..building, windows: :blank })
   sheet = Plan(Design { ..design, buildings, has_moon: false }).sheet
-  volumes = facades(design, design.boxes(), sheet).map(facade => facade.volume)
+  boxes = facades(design, design.boxes(), sheet).map(facade => facade.box)
   var layers = Map<Int, List<Polygon>>()
-  for volume in volumes.sorted_by(volume => volume.front) {
-    layers.get_or_insert(volume.front, []).push(wall(volume))
+  for box in boxes.sorted_by(box => box.front) {
+    layers.get_or_insert(box.front, []).push(wall(box))
   }
 
   for cutout in sheet.cutouts {
@@ -27,9 +27,9 @@ pub fn skyline(design: Design) -> List<Text> {
   layers.values().map(rings => closed_path(rings))
 }
 
-fn wall(volume: Volume) -> Polygon {
-  (left, right) = (F64(volume.left), F64(volume.right))
-  Bounds { left, right, low: F64(-volume.top), high: 0.0 }.corners()
+fn wall(box: Volume) -> Polygon {
+  (left, right) = (F64(box.left), F64(box.right))
+  Bounds { left, right, low: F64(-box.top), high: 0.0 }.corners()
 }
 
 // A hole runs the other way round from its wall, so that the two cancel when they're filled.

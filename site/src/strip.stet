@@ -29,25 +29,25 @@ pub spec fn is_supported(blocks: [Block]) -> Bool {
 pub type Strip { pub readonly left: Int, pub readonly right: Int, pub readonly blocks: List<Block> }
   claim is_supported(@blocks)
 
-// Settles which of some overlapping volumes supports which. The one that's furthest forward stands
-// on the ground, the next that rises above it stands on its roof, and so on. A volume that's wholly
+// Settles which of some overlapping boxes supports which. The one that's furthest forward stands
+// on the ground, the next that rises above it stands on its roof, and so on. A box that's wholly
 // inside another gets no block.
-pub fn Strip.settle(left: Int, right: Int, volumes: [Volume]) -> Strip {
+pub fn Strip.settle(left: Int, right: Int, boxes: [Volume]) -> Strip {
   claim result.left == left and result.right == right
 
   // Nothing is built that wasn't asked for, and nothing that was asked for is lost.
   claim every block in result.blocks {
-    any volume in volumes { is_corner_of(block, volume) }
+    any box in boxes { is_corner_of(block, box) }
   }
 
-  claim every volume in volumes {
-    any block in result.blocks { is_within(volume, block) }
+  claim every box in boxes {
+    any block in result.blocks { is_within(box, block) }
   }
 
   var blocks = List<Block>(), base = 0
-  var next = foremost_above(volumes, 0)
-  while next is some(volume) {
-    invariant next == foremost_above(volumes, base)
+  var next = foremost_above(boxes, 0)
+  while next is some(box) {
+    invariant next == foremost_above(boxes, base)
     invariant base == (blocks.last()?.top else 0)
     invariant if blocks.size > 0 {
       blocks[0].base == 0 and blocks[blocks.size - 1].back == (next?.front else 0)
@@ -57,42 +57,42 @@ pub fn Strip.settle(left: Int, right: Int, volumes: [Volume]) -> Strip {
       blocks[i].base == blocks[i - 1].top and blocks[i - 1].back == blocks[i].front
     }
 
-    invariant every other in volumes {
+    invariant every other in boxes {
       other.top > base or any block in blocks { is_within(other, block) }
     }
 
-    next = foremost_above(volumes, volume.top)
+    next = foremost_above(boxes, box.top)
     back = next?.front else 0
-    blocks.push(Block { owner: volume.owner, base, top: volume.top, back, front: volume.front })
-    base = volume.top
+    blocks.push(Block { owner: box.owner, base, top: box.top, back, front: box.front })
+    base = box.top
   }
 
   Strip { left, right, blocks }
 }
 
-pub spec fn is_corner_of(block: Block, volume: Volume) -> Bool {
-  block.owner == volume.owner and block.top == volume.top and block.front == volume.front
+pub spec fn is_corner_of(block: Block, box: Volume) -> Bool {
+  block.owner == box.owner and block.top == box.top and block.front == box.front
 }
 
-pub spec fn is_within(volume: Volume, block: Block) -> Bool {
-  volume.top <= block.top and volume.front <= block.front
+pub spec fn is_within(box: Volume, block: Block) -> Bool {
+  box.top <= block.top and box.front <= block.front
 }
 
-// Of the volumes that rise above `level`, the one that's furthest forward. A tie goes to the
+// Of the boxes that rise above `level`, the one that's furthest forward. A tie goes to the
 // tallest, and then to the first.
-fn foremost_above(volumes: [Volume], level: Int) -> Volume? {
-  claim (result is none) == (every volume in volumes { volume.top <= level })
+fn foremost_above(boxes: [Volume], level: Int) -> Volume? {
+  claim (result is none) == (every box in boxes { box.top <= level })
   claim if result is some(best) {
     best.top > level
-      and volumes.has(best)
-      and every volume in volumes { volume.top <= level or not is_ahead(volume, best) }
+      and boxes.has(best)
+      and every box in boxes { box.top <= level or not is_ahead(box, best) }
   }
 
   var foremost: Volume? = none
-  for volume in volumes {
-    if volume.top <= level { continue }
-    if foremost is some(best) and not is_ahead(volume, best) { continue }
-    foremost = volume
+  for box in boxes {
+    if box.top <= level { continue }
+    if foremost is some(best) and not is_ahead(box, best) { continue }
+    foremost = box
   }
 
   foremost

@@ -12,7 +12,7 @@ test "a tower stands on the terrace in front of it, whichever came first" {
   expect Strip.settle(0, 9, [terrace, tower]).blocks == expected
 }
 
-test "a volume inside another gets no block, even if they share a face" {
+test "a box inside another gets no block, even if they share a face" {
   inside = Volume { ..tower, owner: 1, top: each(30, 60), front: each(6, 12) }
   expect Strip.settle(0, 9, [tower, inside]).blocks.map(block => block.owner) == [0]
 }

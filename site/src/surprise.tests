@@ -5,7 +5,7 @@ import ./plan { Plan }
 fn is_whole(design: Design) -> Bool {
   blocks = Plan(design).sheet.strips.flat_map(strip => strip.blocks)
   Set.of(blocks.map(block => block.owner)).size == design.buildings.size
-    and design.volumes().all(volume => design.trim(volume) == volume)
+    and design.wanted_volumes().all(volume => design.trim(volume) == volume)
 }
 
 test "a made-up city fits its card, and shows every building" (seed: u32, card: Card) {

@@ -1,13 +1,14 @@
 // The room that a building asks for, and how much of it a card can give.
 import ./card { Card, grid }
 
-// A box that stands on the ground with its back against the backdrop. `left` and `right` are
+// A solid that stands on the ground with its back against the backdrop. `left` and `right` are
 // measured from the middle of the card, `top` from the ground and `front` from the backdrop.
-// `owner` is the position of its building in the design.
+// `owner` is the position of its building in the design. Only a finished one, which has been
+// trimmed and evened out, is called a box.
 pub data Volume { owner: Int, left: Int, right: Int, top: Int, front: Int }
   where left < right and top >= grid and front >= grid
 
-// Shutting the card flattens a box until its top front edge is `top + front` from the spine, and
+// Shutting the card flattens a volume until its top front edge is `top + front` from the spine, and
 // `reach` is the most that may be.
 pub spec fn Volume.fits(self, card: Card, reach: Int) -> Bool {
   @top + @front <= reach and -card.half_span <= @left and @right <= card.half_span
