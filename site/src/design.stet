@@ -3,9 +3,10 @@ import json { Json }
 import ./building { Building }
 import ./card { Card, easy_width, grid }
 import ./evening { Evening, are_even, are_even_pair, evens_out, is_nudged_from, is_slight }
+import ./fitting { Fitting, boxes_of, owned_by }
 import ./massing
 import ./sheet { Gap }
-import ./volume { Volume }
+import ./volume { Volume, highest_roof }
 
 pub const max_buildings = 16
 pub const max_greeting = 36
@@ -67,9 +68,45 @@ pub fn Design.trimmed_volumes(self) -> List<Volume> {
 }
 
 // This moves nothing unless the card is to be easy to cut.
-pub fn Design.evening(self) -> Evening {
+fn Design.evening(self) -> Evening {
   if @is_easy_to_cut { Evening(@trimmed_volumes()) } else { Evening.idle() }
 }
+
+// Trims each volume and evens it out. One that's wholly off the side of the card is left out.
+pub fn Design.fit(self, volumes: [Volume]) -> List<Fitting> {
+  claim every fitting in result {
+    volumes.has(fitting.wanted)
+      and @trim(fitting.wanted) == fitting.trimmed
+      and @evening().of(fitting.trimmed) == fitting.box
+  }
+
+  claim every volume in volumes {
+    @trim(volume) is none or any fitting in result { fitting.wanted == volume }
+  }
+
+  claim if not @is_easy_to_cut {
+    boxes_of(result) == volumes.filter_map(volume => @trim(volume))
+  }
+
+  evening = @evening()
+  var found = List<Fitting>()
+  for i, wanted in volumes {
+    invariant every volume in volumes[..i] {
+      @trim(volume) is none or any fitting in found { fitting.wanted == volume }
+    }
+
+    invariant if not @is_easy_to_cut {
+      boxes_of(found) == volumes[..i].filter_map(volume => @trim(volume))
+    }
+
+    trimmed = @trim(wanted) else continue
+    found.push(Fitting { wanted, trimmed, box: evening.of(trimmed) })
+  }
+
+  found
+}
+
+pub fn Design.fittings(self) -> List<Fitting> { @fit(@wanted_volumes()) }
 
 // The boxes that the card is made of.
 pub fn Design.boxes(self) -> List<Volume> {
@@ -89,19 +126,53 @@ pub fn Design.boxes(self) -> List<Volume> {
     is_slight(volume) or any box in result { is_nudged_from(box, volume) }
   }
 
-  evening = @evening()
-  trimmed = @trimmed_volumes()
-  prove every a in trimmed {
-    every b in trimmed {
-      if @is_easy_to_cut and evening.of(a) is some(first) and evening.of(b) is some(second) {
+  fittings = @fittings()
+  prove every fitting in fittings {
+    @trimmed_volumes().has(fitting.trimmed) and fitting.trimmed.is_on_grid()
+  }
+
+  prove every volume in @trimmed_volumes() {
+    any fitting in fittings { fitting.trimmed == volume }
+  }
+
+  prove every a in fittings {
+    every b in fittings {
+      if @is_easy_to_cut and a.box is some(first) and b.box is some(second) {
         are_even_pair(first, second)
       }
     }
   } by {
-    evens_out(trimmed, a, b)
+    evens_out(@trimmed_volumes(), a.trimmed, b.trimmed)
   }
 
-  trimmed.filter_map(volume => evening.of(volume))
+  boxes_of(fittings)
+}
+
+pub fn Design.fittings_of(self, owner: Int) -> List<Fitting> {
+  require 0 <= owner < @buildings.size
+
+  // These have all of that building's boxes and trimmed volumes, and no other's boxes.
+  claim every box in @boxes() { box.owner != owner or boxes_of(result).has(box) }
+  claim every box in boxes_of(result) { box.owner == owner and @boxes().has(box) }
+  claim every volume in massing.volumes(@buildings[owner], owner) {
+    if @trim(volume) is some(trimmed) {
+      any fitting in result { fitting.trimmed == trimmed }
+    }
+  }
+
+  fittings = @fittings()
+  prove every fitting in fittings {
+    if fitting.box is some(box) { box.owner == fitting.wanted.owner }
+  }
+
+  owned_by(owner, fittings)
+}
+
+// The height of the roof that a building's crowns go on, given its own fittings. They belong to its
+// top tier, and are lost with it. But Easy to cut moves them down to the highest roof that's left.
+pub fn Design.crowned_roof(self, building: Building, fittings: [Fitting]) -> Int? {
+  has_top_tier = fittings.any(fitting => fitting.wanted.top == building.height)
+  if has_top_tier or @is_easy_to_cut { highest_roof(boxes_of(fittings)) } else { none }
 }
 
 // Buildings are numbered among those of their kind, as in "Tower 2".

@@ -46,6 +46,24 @@ test "a box that's hidden counts too" {
   expect sizes(easy(Design { buildings: [tower, hidden] }))[0] == (30, 57, 21)
 }
 
+test "a fitting has a tier as it's wanted, trimmed and built, and one that's off the side has none" {
+  terrace = Building {
+    kind: :terrace,
+    position: 63,
+    width: 72,
+    height: 30,
+    depth: 24,
+    parts: 3,
+    lean: 100,
+  }
+
+  fittings = easy(Design { card: :square, buildings: [terrace] }).fittings()
+  expect fittings.map(
+    fitting => (fitting.wanted.width(), fitting.trimmed.width(), fitting.box?.width())
+  ) == [(72, 27, some(24)), (60, 15, some(12)), (48, 3, none)]
+  expect Design { card: :square, buildings: [terrace.turned(:position, 66)] }.fittings().size == 2
+}
+
 test "boxes and ornaments that are easy to cut have 3 mm less room" {
   steeple = Building { kind: :tower, width: 24, height: 120, depth: 24, roof: :spire }
   (card, reach) = each((Card.large, 120), (Card.a6, 99), (Card.square, 117))

@@ -3,7 +3,7 @@
 import ./building { Building, Roof, Windows }
 import ./cutout { Cutout, Role, Shape }
 import ./design { Design }
-import ./massing
+import ./fitting { Fitting, boxes_of, owned_by }
 import ./sheet { Sheet }
 import ./strip { Block }
 import ./volume { Volume }
@@ -23,20 +23,21 @@ pub data Facade {
   is_top: Bool,
 }
 
-pub fn facades(design: Design, boxes: [Volume], sheet: Sheet) -> List<Facade> {
+pub fn facades(design: Design, fittings: [Fitting], sheet: Sheet) -> List<Facade> {
   // Every box has a facade, unless it's inside another of its own building's.
-  claim every box in boxes {
-    if 0 <= box.owner < design.buildings.size { is_faced(box, boxes, result) }
+  claim every box in boxes_of(fittings) {
+    if 0 <= box.owner < design.buildings.size { is_faced(box, boxes_of(fittings), result) }
   }
 
   claim every facade in result {
-    boxes.has(facade.box) and design.buildings.get(facade.box.owner) == facade.building
+    boxes_of(fittings).has(facade.box) and design.buildings.get(facade.box.owner) == facade.building
   }
 
+  boxes = boxes_of(fittings)
   var found = List<Facade>()
   for owner, building in design.buildings {
     own = outermost(boxes.filter(box => box.owner == owner))
-    roof = highest_roof(design, building, own)
+    roof = design.crowned_roof(building, owned_by(owner, fittings))
     for i, box in own {
       invariant every other in boxes {
         if 0 <= other.owner < owner { is_faced(other, boxes, found) }
@@ -95,12 +96,6 @@ fn is_inside(box: Volume, other: Volume) -> Bool {
     and box.right <= other.right
     and box.top <= other.top
     and box.front <= other.front
-}
-
-// Without Easy to cut, a building whose top tier is off the side of the card has no roof to crown.
-fn highest_roof(design: Design, building: Building, own: [Volume]) -> Int? {
-  if design.is_easy_to_cut { return own.map(box => box.top).max() }
-  design.trim(try massing.tiers(building, 0).last())?.top
 }
 
 // A window's shape, and its height in halves of its width.
@@ -165,7 +160,7 @@ pub fn Facade.doorways(self) -> List<Cutout> {
 
   if @building.kind != :arch { return [] }
   count = @arch_count()
-  pitch = max(smallest + @pier(), even((@width() - @sheet.gap) / count))
+  pitch = max(smallest + @pier(), even((@box.width() - @sheet.gap) / count))
   width = pitch - max(@pier(), even(pitch / 3))
 
   var found = List<Cutout>()
@@ -238,7 +233,7 @@ fn Facade.headroom(self) -> Int { @sheet.reach - @box.top - @box.front }
 
 // A crown's shape, width and height.
 fn Facade.crown_style(self) -> (Shape, Int, Int)? {
-  widest = max(smallest, even(@width() - 2 * @sheet.gap))
+  widest = max(smallest, even(@box.width() - 2 * @sheet.gap))
   match @building.roof {
     :flat => none
     :spire => (:spire, min(widest, 12), 18)
@@ -248,8 +243,6 @@ fn Facade.crown_style(self) -> (Shape, Int, Int)? {
   }
 }
 
-fn Facade.width(self) -> Int { @box.right - @box.left }
-
 // Widths and piers are even, so that a row can be centered exactly.
 fn Facade.pier(self) -> Int { even(@sheet.gap + 1) }
 
@@ -258,7 +251,7 @@ fn even(length: Int) -> Int { length / 2 * 2 }
 // The middles of as many cutouts of this width as fit across.
 fn Facade.fill_row(self, width: Int) -> List<Int> {
   pitch = width + @pier()
-  @row(max(0, @width() - 2 * @sheet.gap - width) / pitch + 1, pitch)
+  @row(max(0, @box.width() - 2 * @sheet.gap - width) / pitch + 1, pitch)
 }
 
 fn Facade.row(self, count: Int, pitch: Int) -> List<Int> {

@@ -1,6 +1,6 @@
 // Dragging in the preview, which moves a building or walks round the card. The arrow keys walk too.
-import ./building { Building }
 import ./camera { Camera }
+import ./fitting { Fitting }
 import ./folds { Plane }
 import ./inspector
 import ./massing
@@ -8,7 +8,6 @@ import ./opening
 import ./polygon { Point }
 import ./scene { Face }
 import ./studio
-import ./volume { Volume }
 
 // A press that moves fewer pixels than this is only a click.
 const slack = 5.0
@@ -44,25 +43,26 @@ fn pick_up(pressed: Face?, at: Point) -> Held? {
   studio.select(index)
   inspector.show_buildings()
   building = studio.design.buildings[index]
-  is_twin = is_on_twin(building, face.plane, at)
+  is_twin = is_on_twin(index, face.plane, at)
   Held.building(index, building.position, building.height, is_twin)
 }
 
 // Twins may have joined into one face, and a tier may lean across the middle. So this goes by
 // where the press was, and by the side that its tier is on.
-fn is_on_twin(building: Building, plane: Plane, at: Point) -> Bool {
+fn is_on_twin(owner: Int, plane: Plane, at: Point) -> Bool {
+  building = studio.design.buildings[owner]
   if not building.has_twin { return false }
-  tier = tier_at(building, plane, @camera.height_at(plane, at))
+  tiers = studio.design.fit(massing.tiers(building, owner))
+  tier = tier_at(tiers, plane, @camera.height_at(plane, at))
     else panic("a building's faces are its tiers' fronts and roofs")
-  (@camera.across_at(plane, at) < 0.0) != (tier.left + tier.right < 0)
+  (@camera.across_at(plane, at) < 0.0) != (tier.trimmed.left + tier.trimmed.right < 0)
 }
 
-// Evening out moves a tier's front and roof, and may leave two tiers in one wall.
-fn tier_at(building: Building, plane: Plane, height: F64) -> Volume? {
-  evening = studio.design.evening()
-  var found: Volume? = none
-  for tier in massing.tiers(building, 0).filter_map(tier => studio.design.trim(tier)) {
-    box = evening.of(tier) else continue
+// Evening out may leave two tiers in one wall, and then the height tells them apart.
+fn tier_at(tiers: [Fitting], plane: Plane, height: F64) -> Fitting? {
+  var found: Fitting? = none
+  for tier in tiers {
+    box = tier.box else continue
     if plane != :upright(box.front) and plane != :level(box.top) { continue }
     found = tier
     if height <= F64(box.top) { break }

@@ -3,10 +3,11 @@ import ./building { Building }
 import ./card { grid }
 import ./cutout { Cutout, Role }
 import ./design { Design }
+import ./fitting { Fitting, boxes_of }
 import ./massing
 import ./moon { crowds_moon }
 import ./plan { Plan }
-import ./volume { Volume }
+import ./volume { Volume, highest_roof }
 
 // A warning says that the card differs from what the dials asked for.
 pub data Note { text: Text, is_warning: Bool = true }
@@ -21,45 +22,23 @@ pub fn notes_on(owner: Int, design: Design, plan: Plan) -> List<Note> {
     }
   }
 
-  wanted = massing.volumes(design.buildings[owner], owner)
-  trimmed = wanted.filter_map(volume => design.trim(volume))
-  if trimmed.is_empty() {
-    return [Note { text: "Off the side of this card. Move it toward the middle." }]
+  fittings = design.fittings_of(owner)
+  proof fittings_show_the_drop(owner, design)
+  if fittings.is_empty() {
+    return as_warnings(["Off the side of this card. Move it toward the middle."])
   }
 
-  boxes = design.boxes().filter(box => box.owner == owner)
-  if boxes.is_empty() { return [Note { text: "Too small to cut easily." }] }
-  evened: List<Note> = if boxes == trimmed {
-    []
-  } else {
-    [Note { text: note_on_evening(trimmed, boxes) }]
-  }
+  boxes = boxes_of(fittings)
+  if boxes.is_empty() { return as_warnings(["Too small to cut easily."]) }
 
-  // The claim's roofs are the ones that the note was worked out from.
-  prove every box in design.boxes() {
-    if box.owner == owner and is_highest(box, design.boxes()) and is_far_below(box, design) {
-      boxes.has(box)
-        and highest_roof(boxes) == box.top
-        and highest_roof(trimmed) > box.top + 3
-        and evened.size == 1
-        and evened[0].text == "Evened out to be easy to cut. It's now {box.top} mm high."
-    }
-  }
-
-  crowding: List<Note> = if in_moons_way(design).has(owner) {
-    [Note { text: "In the way of the moon, so that's omitted." }]
-  } else {
-    []
-  }
-
+  (evened, crowding) = (on_evening(fittings), on_crowding(boxes, design))
   support = support_of(owner, design, plan) else {
-    hidden = Note { text: "Hidden inside other buildings. Make it taller or deeper." }
-    return [hidden] + evened + crowding
+    hidden = Text("Hidden inside other buildings. Make it taller or deeper.")
+    return as_warnings([hidden] + evened + crowding)
   }
 
-  warnings =
-    (trims(owner, design, plan) + omissions(owner, design, plan)).map(text => Note { text })
-  [Note { text: support, is_warning: false }] + evened + warnings + crowding
+  losses = on_trimming(owner, fittings, plan) + on_omissions(owner, design, plan)
+  [Note { text: support, is_warning: false }] + as_warnings(evened + losses + crowding)
 }
 
 spec fn is_highest(box: Volume, boxes: [Volume]) -> Bool {
@@ -73,33 +52,69 @@ spec fn is_far_below(box: Volume, design: Design) -> Bool {
   }
 }
 
-// An edge moves by a square of the grid at most, but a whole tier may be dropped.
-fn note_on_evening(before: [Volume], after: [Volume]) -> Text {
-  height = highest_roof(after)
-  if highest_roof(before) - height <= grid { return "Evened out to be easy to cut." }
-  "Evened out to be easy to cut. It's now {height} mm high."
+// What `notes_on` claims of the whole design can be seen in one building's fittings.
+proof fn fittings_show_the_drop(owner: Int, design: Design) {
+  spec fittings = design.fittings_of(owner)
+
+  require 0 <= owner < design.buildings.size
+
+  claim every box in design.boxes() {
+    if box.owner == owner and is_highest(box, design.boxes()) and is_far_below(box, design) {
+      boxes_of(fittings).has(box)
+        and (every other in boxes_of(fittings) { other.top <= box.top })
+        and any fitting in fittings { fitting.trimmed.top - box.top > 3 }
+    }
+  }
 }
 
-fn highest_roof(boxes: [Volume]) -> Int {
-  claim every box in boxes { box.top <= result }
-  claim any box in boxes { box.top == result }
+fn as_warnings(texts: [Text]) -> List<Note> {
+  claim every text in texts {
+    any note in result { note.text == text }
+  }
 
-  boxes.map(box => box.top).max() else panic("there's no roof")
+  texts.map(text => Note { text })
+}
+
+fn on_evening(fittings: [Fitting]) -> List<Text> {
+  claim every box in boxes_of(fittings) {
+    if (every other in boxes_of(fittings) { other.top <= box.top })
+        and any fitting in fittings { fitting.trimmed.top - box.top > 3 } {
+      result.size == 1 and result[0] == "Evened out to be easy to cut. It's now {box.top} mm high."
+    }
+  }
+
+  if not fittings.any(fitting => fitting.was_evened()) { return [] }
+
+  // An edge moves by a square of the grid at most, but a whole tier may be dropped.
+  if highest_roof(fittings.map(fitting => fitting.trimmed)) is some(before)
+      and highest_roof(boxes_of(fittings)) is some(now)
+      and before - now > grid {
+    return ["Evened out to be easy to cut. It's now {now} mm high."]
+  }
+
+  ["Evened out to be easy to cut."]
+}
+
+fn on_crowding(boxes: [Volume], design: Design) -> List<Text> {
+  if not design.has_moon or in_moons_way(boxes, design).is_empty() { return [] }
+  ["In the way of the moon, so that's omitted."]
 }
 
 // Returns none unless the moon was asked for and omitted.
 pub fn note_on_moon(design: Design) -> Text? {
-  names = in_moons_way(design).map(owner => design.name_of(owner))
+  if not design.has_moon { return none }
+  names = in_moons_way(design.boxes(), design).map(owner => design.name_of(owner))
   if names.is_empty() { return none }
   "The moon is omitted, to leave no strip under {design.thinnest_strip()} mm. Lower or move {in_words(names)}."
 }
 
-fn in_moons_way(design: Design) -> List<Int> {
-  if not design.has_moon { return [] }
-  boxes = design.boxes().filter(box => crowds_moon(box, design.card, design.thinnest_strip()))
+// The owners of those boxes that leave no room for the moon.
+fn in_moons_way(boxes: [Volume], design: Design) -> List<Int> {
   var owners = List<Int>()
   for box in boxes {
-    if not owners.has(box.owner) { owners.push(box.owner) }
+    if crowds_moon(box, design.card, design.thinnest_strip()) and not owners.has(box.owner) {
+      owners.push(box.owner)
+    }
   }
 
   owners
@@ -138,15 +153,10 @@ fn in_words(take names: List<Text>) -> Text {
   if names.is_empty() { last } else { "{names.join(", ")} and {last}" }
 }
 
-fn trims(owner: Int, design: Design, plan: Plan) -> List<Text> {
-  evening = design.evening()
-  var lost_height = 0, lost_width = 0
-  for wanted in massing.volumes(design.buildings[owner], owner) {
-    kept = design.trim(wanted) else continue
-    if evening.of(kept) is none { continue }
-    lost_height = max(lost_height, wanted.top - kept.top)
-    lost_width = max(lost_width, (wanted.right - wanted.left) - (kept.right - kept.left))
-  }
+fn on_trimming(owner: Int, fittings: [Fitting], plan: Plan) -> List<Text> {
+  built = fittings.filter(fitting => fitting.box is not none)
+  lost_height = built.map(fitting => fitting.lost_height()).max() else 0
+  lost_width = built.map(fitting => fitting.lost_width()).max() else 0
 
   var found = List<Text>()
   if lost_height > 0 {
@@ -164,7 +174,7 @@ fn trims(owner: Int, design: Design, plan: Plan) -> List<Text> {
   found
 }
 
-fn omissions(owner: Int, design: Design, plan: Plan) -> List<Text> {
+fn on_omissions(owner: Int, design: Design, plan: Plan) -> List<Text> {
   building = design.buildings[owner]
   var found = List<Text>()
   for role in Role.all {

@@ -2,6 +2,7 @@
 import ./cutout { Cutout }
 import ./design { Design }
 import ./facade { Facade, facades }
+import ./fitting { boxes_of }
 import ./moon { moon }
 import ./sheet { Sheet }
 
@@ -61,15 +62,15 @@ pub fn Plan.of_buildings(design: Design) -> Plan {
 
   // Each proposal is either cut or listed as omitted, just once, and nothing else is.
   claim every cutout: Cutout {
-    result.tally(cutout) == proposals(facades(design, design.boxes(), uncut)).count_of(cutout)
+    result.tally(cutout) == proposals(facades(design, design.fittings(), uncut)).count_of(cutout)
   }
 
   // None of them is in the backdrop.
   claim every cutout in result.sheet.cutouts { cutout.front > 0 }
 
-  boxes = design.boxes()
-  bare = Sheet(design.card, design.reach(), design.thinnest_strip(), boxes)
-  all = facades(design, boxes, bare)
+  fittings = design.fittings()
+  bare = Sheet(design.card, design.reach(), design.thinnest_strip(), boxes_of(fittings))
+  all = facades(design, fittings, bare)
   var plan = Plan { sheet: bare }
   for i, facade in all {
     invariant every cutout: Cutout { plan.tally(cutout) == proposals(all[..i]).count_of(cutout) }

@@ -123,7 +123,8 @@ test "whichever half of a pair is held, by a wall or a roof, its outer edge foll
     pair = Design { buildings: [Building { ..single, has_twin: true }] }
     for (side, is_by_roof) in [(-1, false), (-1, true), (1, false), (1, true)] {
       show(tab, pair)
-      before = pair.wanted_volumes().max_by(volume => (volume.top, volume.right)) else panic("it's blank")
+      before =
+        pair.wanted_volumes().max_by(volume => (volume.top, volume.right)) else panic("it's blank")
       x = F64(side * (before.right - 3))
       (up, forward) = if is_by_roof { (30.0, 9.0) } else { (24.0, F64(before.front)) }
       (from, to) = (Camera {}.project(x, up, forward), Camera {}.project(x + 6.0, up, forward))
@@ -133,7 +134,8 @@ test "whichever half of a pair is held, by a wall or a roof, its outer edge foll
       tab.pointer_up()
 
       moved = pair.buildings[0].turned(:position, tab.value("Position").to_int() else 0)
-      after = Design { buildings: [moved] }.wanted_volumes().max_by(volume => (volume.top, volume.right))
+      after =
+        Design { buildings: [moved] }.wanted_volumes().max_by(volume => (volume.top, volume.right))
       expect (position, side, after?.right) == (position, side, before.right + 6 * side)
     }
   }

@@ -14,7 +14,7 @@ pub fn skyline(design: Design) -> List<Text> {
   // Windows are most of the work in a plan.
   buildings = design.buildings.map(building => Building { ..building, windows: :blank })
   sheet = Plan(Design { ..design, buildings, has_moon: false }).sheet
-  boxes = facades(design, design.boxes(), sheet).map(facade => facade.box)
+  boxes = facades(design, design.fittings(), sheet).map(facade => facade.box)
   var layers = Map<Int, List<Polygon>>()
   for box in boxes.sorted_by(box => box.front) {
     layers.get_or_insert(box.front, []).push(wall(box))

@@ -8,6 +8,8 @@ import ./card { Card, grid }
 pub data Volume { owner: Int, left: Int, right: Int, top: Int, front: Int }
   where left < right and top >= grid and front >= grid
 
+pub fn Volume.width(self) -> Int { @right - @left }
+
 // Shutting the card flattens a volume until its top front edge is `top + front` from the spine, and
 // `reach` is the most that may be.
 pub spec fn Volume.fits(self, card: Card, reach: Int) -> Bool {
@@ -70,4 +72,13 @@ pub fn Volume.with_twin(self) -> List<Volume> {
 
   half = max(-@left, @right)
   [Volume { ..self, left: -half, right: half }]
+}
+
+pub fn highest_roof(volumes: [Volume]) -> Int? {
+  claim (result is none) == volumes.is_empty()
+  claim if result is some(roof) {
+    (every volume in volumes { volume.top <= roof }) and any volume in volumes { volume.top == roof }
+  }
+
+  volumes.map(volume => volume.top).max()
 }

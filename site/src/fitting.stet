@@ -1,0 +1,19 @@
+// What becomes of each volume that a building asks for. `Design.fit` works this out, and all else
+// reads it from a Fitting.
+import ./volume { Volume }
+
+// The dials ask for `wanted`, and the card has room for `trimmed`. `box` is what's built once
+// that's been evened out, or none if it was evened away.
+pub data Fitting { wanted: Volume, trimmed: Volume, box: Volume? }
+
+// How much height and width the trimming took.
+pub fn Fitting.lost_height(self) -> Int { @wanted.top - @trimmed.top }
+pub fn Fitting.lost_width(self) -> Int { @wanted.width() - @trimmed.width() }
+
+pub fn Fitting.was_evened(self) -> Bool { @box != @trimmed }
+
+pub fn boxes_of(fittings: [Fitting]) -> List<Volume> { fittings.filter_map(fitting => fitting.box) }
+
+pub fn owned_by(owner: Int, fittings: [Fitting]) -> List<Fitting> {
+  fittings.filter(fitting => fitting.wanted.owner == owner)
+}
