@@ -7,22 +7,16 @@ import ./fitting { Fitting, boxes_of, owned_by }
 import ./sheet { Sheet }
 import ./strip { Block }
 import ./volume { Volume }
+import ./wall { Wall, is_inside, outermost }
 
 // Nothing smaller than this is worth cutting.
 const smallest = 4
 const lowest_crown = 3
 
-// The front of one box, on the sheet that it was settled into. Evening out can put two tiers in one
-// wall. `wall` is then the bounds of both, and the upper one's `floor` is the top of the lower.
-pub data Facade {
-  sheet: read Sheet,
-  building: Building,
-  box: Volume,
-  wall: Volume,
-  floor: Int,
-  is_top: Bool,
-}
+// The front of one box, on the sheet that it was settled into. It may share its `wall` with another.
+pub data Facade { sheet: read Sheet, building: Building, box: Volume, wall: Wall, is_crowned: Bool }
 
+// A box that's inside another has none, since its cutouts would only be in the way.
 pub fn facades(design: Design, fittings: [Fitting], sheet: Sheet) -> List<Facade> {
   // Every box has a facade, unless it's inside another of its own building's.
   claim every box in boxes_of(fittings) {
@@ -47,8 +41,7 @@ pub fn facades(design: Design, fittings: [Fitting], sheet: Sheet) -> List<Facade
         any facade in found { facade.box == earlier }
       }
 
-      (wall, floor) = wall_and_floor(box, own)
-      found.push(Facade { sheet, building, box, wall, floor, is_top: box.top == roof })
+      found.push(Facade { sheet, building, box, wall: Wall(box, own), is_crowned: box.top == roof })
     }
   }
 
@@ -59,43 +52,6 @@ pub spec fn is_faced(box: Volume, boxes: [Volume], all: [Facade]) -> Bool {
   (any facade in all { facade.box == box }) or any other in boxes {
     other != box and other.owner == box.owner and is_inside(box, other)
   }
-}
-
-fn wall_and_floor(box: Volume, own: [Volume]) -> (Volume, Int) {
-  var wall = box, floor = 0
-  for other in own {
-    is_flush = other.front == box.front and other.left < box.right and box.left < other.right
-    if not is_flush { continue }
-    (left, right) = (min(wall.left, other.left), max(wall.right, other.right))
-    wall = Volume { ..wall, left, right, top: max(wall.top, other.top) }
-    if other.top < box.top { floor = other.top }
-  }
-
-  (wall, floor)
-}
-
-// Evening out can leave a tier inside another, where its cutouts would only be in the way.
-fn outermost(boxes: [Volume]) -> List<Volume> {
-  claim every box in result { boxes.has(box) }
-  claim every box in boxes {
-    result.has(box) != any other in boxes { other != box and is_inside(box, other) }
-  }
-
-  var distinct = List<Volume>()
-  for i, box in boxes {
-    invariant every other: Volume { distinct.has(other) == boxes[..i].has(other) }
-
-    if not distinct.has(box) { distinct.push(box) }
-  }
-
-  distinct.filter(box => not distinct.any(other => other != box and is_inside(box, other)))
-}
-
-fn is_inside(box: Volume, other: Volume) -> Bool {
-  other.left <= box.left
-    and box.right <= other.right
-    and box.top <= other.top
-    and box.front <= other.front
 }
 
 // A window's shape, and its height in halves of its width.
@@ -125,9 +81,7 @@ pub fn Facade.windows(self) -> List<Cutout> {
   var found = List<Cutout>()
   for row in 0..rows {
     sill = first_sill + row * (height + gap)
-
-    // Tiers that share a wall share its rows, and each goes to the lowest that's tall enough.
-    if not (@floor < min(sill + height + gap, @wall.top) <= @box.top) { continue }
+    if not @has_row(sill + height) { continue }
     for x in columns {
       if @shows(x, sill + height / 2) {
         found.push(@cutout(:window, shape, x, width, sill, height))
@@ -137,6 +91,10 @@ pub fn Facade.windows(self) -> List<Cutout> {
 
   found
 }
+
+// Boxes that share a wall share its rows. Each goes to the lowest box that has a strip to spare
+// above the row's `head`.
+fn Facade.has_row(self, head: Int) -> Bool { @wall.roof_over(head + @sheet.gap) == @box.top }
 
 // A cutout that overhangs its tier could crowd out its twin's, so it moves away from the middle.
 fn Facade.clear_of_twin(self, x: Int, width: Int) -> Int {

@@ -24,7 +24,7 @@ pub spec fn proposals(all: [Facade]) -> [Cutout] {
 }
 
 pub spec fn proposals_on(facade: Facade) -> [Cutout] {
-  facade.doorways() + facade.windows() + if facade.is_top { facade.crowns() } else { [] }
+  facade.doorways() + facade.windows() + if facade.is_crowned { facade.crowns() } else { [] }
 }
 
 // How many times a cutout has been either cut or omitted.
@@ -93,7 +93,7 @@ fn Plan.decorate(edit self, facade: Facade) {
     @crowded_arcades.add(facade.box.owner)
   }
 
-  if not facade.is_top { return }
+  if not facade.is_crowned { return }
   @cut_or_omit(facade.crowns())
   if facade.would_crown_poke_out() { @trimmed_crowns.add(facade.box.owner) }
 }
