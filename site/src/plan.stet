@@ -1,10 +1,13 @@
 // Turns a design into a sheet, and remembers what had to be left out.
+import ./crowns { crowns_on, would_crown_poke_out }
 import ./cutout { Cutout }
 import ./design { Design }
+import ./doorways { doorways_on, is_crowded_arcade }
 import ./facade { Facade, facades }
 import ./fitting { boxes_of }
 import ./moon { moon }
 import ./sheet { Sheet }
+import ./windows { windows_on }
 
 // `trimmed_crowns` has the buildings whose crowns would have poked out of the shut card, and
 // `crowded_arcades` has those that are too narrow for all of their arches.
@@ -24,7 +27,7 @@ pub spec fn proposals(all: [Facade]) -> [Cutout] {
 }
 
 pub spec fn proposals_on(facade: Facade) -> [Cutout] {
-  facade.doorways() + facade.windows() + if facade.is_crowned { facade.crowns() } else { [] }
+  doorways_on(facade) + windows_on(facade) + crowns_on(facade)
 }
 
 // How many times a cutout has been either cut or omitted.
@@ -88,14 +91,9 @@ fn Plan.decorate(edit self, facade: Facade) {
 
   claim every cutout in @sheet.cutouts { (old @sheet.cutouts).has(cutout) or cutout.front > 0 }
 
-  @cut_or_omit(facade.doorways() + facade.windows())
-  if facade.building.kind == :arch and facade.arch_count() < facade.building.parts {
-    @crowded_arcades.add(facade.box.owner)
-  }
-
-  if not facade.is_crowned { return }
-  @cut_or_omit(facade.crowns())
-  if facade.would_crown_poke_out() { @trimmed_crowns.add(facade.box.owner) }
+  @cut_or_omit(doorways_on(facade) + windows_on(facade) + crowns_on(facade))
+  if is_crowded_arcade(facade) { @crowded_arcades.add(facade.box.owner) }
+  if would_crown_poke_out(facade) { @trimmed_crowns.add(facade.box.owner) }
 }
 
 fn Plan.cut_or_omit(edit self, cutouts: [Cutout]) {
