@@ -1,6 +1,16 @@
 import test_tabs { BrowserTab, css, open_tab, role }
+import ./building { Building }
+import ./cutout { Cutout }
 import ./design { Design }
 import ./link
+import ./plan { Plan }
+
+// Each cutout's left, right, sill and top, as the card stands.
+pub fn standing(cutouts: [Cutout]) -> List<(Int, Int, Int, Int)> {
+  cutouts.map(cutout => (cutout.left, cutout.right, cutout.low + cutout.front, cutout.top()))
+}
+
+pub fn easy_plan(buildings: List<Building>) -> Plan { Plan(Design { is_easy_to_cut: true, buildings }) }
 
 pub fn set(tab: BrowserTab, settings: [(Str, Str)]) {
   for (label, setting) in settings { tab.type(label, setting) }

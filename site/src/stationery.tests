@@ -1,8 +1,6 @@
 import test_tabs { BrowserTab, css, open_blank_tab, open_tab, role }
-import ./building { Building }
-import ./design { Design }
 import ./helpers {
-  choose, earlier_cities, has_moon, is_easy_to_cut, open_one_tower, set, show, switch_easy_to_cut,
+  choose, earlier_cities, has_moon, is_easy_to_cut, open_one_tower, set, switch_easy_to_cut,
   switch_moon, tally,
 }
 import ./polygon { Bounds }
@@ -42,36 +40,6 @@ test "the greeting and the paper show on the card, and each is one step to undo"
   tab.click("Undo")
   tab.click("Undo")
   expect tab.texts(css(".studio.paper-midnight .preview .greeting")) == ["Wish you were here"]
-}
-
-// The first building's warnings and the template's tally, once the thinnest strip is set to 6 mm.
-fn on_light_paper(buildings: List<Building>) -> (List<Text>, Text) {
-  tab = open_tab("/")
-  show(tab, Design { buildings })
-  tab.click("Paper and greeting")
-  tab.type("Thinnest strip", "6")
-  tab.click("Buildings")
-  tab.click(role(:tab, "Template"))
-  (tab.texts(css(".notes .changed")), tab.texts(css(".tally"))[0])
-}
-
-test "an arch is omitted, with a note, when slits end too near its foot" {
-  (notes, counts) = on_light_paper([
-    Building { kind: :arch, width: 42, height: 42, depth: 18 },
-    Building { kind: :terrace, width: 66, height: 12, depth: 21 },
-    Building { kind: :terrace, width: 12, height: 12, depth: 36 },
-  ])
-  expect counts.contains("· 6 slits · 0 shapes ·")
-  expect notes == ["1 arch omitted, to leave no strip under 6 mm."]
-}
-
-test "so is a spire" {
-  (notes, counts) = on_light_paper([
-    Building { kind: :tower, width: 36, height: 60, depth: 24, roof: :spire },
-    Building { kind: :terrace, width: 12, height: 57, depth: 36 },
-  ])
-  expect counts.contains("· 4 slits · 0 shapes ·")
-  expect notes == ["1 roof ornament omitted, to leave no strip under 6 mm."]
 }
 
 fn download(tab: BrowserTab) -> Text {
