@@ -4,7 +4,7 @@ import test_tabs { BrowserTab, css, open_tab, wait }
 import ./building { Building }
 import ./cities { City }
 import ./design { Design, max_buildings, max_greeting }
-import ./helpers { show }
+import ./helpers { code_in, show }
 import ./link
 import ./sharing { Copier }
 
@@ -22,8 +22,6 @@ GrudgingCopier is Copier {
 }
 
 with test_tabs, Copier = GrudgingCopier {}
-
-fn code_in(words: Str) -> Text { (words.cut('#').1 else "").cut(' ').0 }
 
 const notice = css(":has(> [aria-label=Dismiss])", showing: "wouldn't copy the link")
 

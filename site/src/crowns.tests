@@ -1,7 +1,7 @@
 import test_tabs { open_tab }
 import ./building { Building }
 import ./design { Design }
-import ./helpers { easy_plan, standing, switch_easy_to_cut, tally, warnings }
+import ./helpers { easy_plan, flip, standing, tally, warnings }
 import ./pattern { svg_file }
 import ./plan { Plan }
 import ./template { fold_lines }
@@ -39,7 +39,7 @@ test "a terrace whose upper level is off the side has a gable only if it's easy 
   expect tally(tab) == "2 slits · 0 shapes · 5 folds"
   expect warnings(tab)
     == [narrowed, "No roof ornaments, because their places are covered or off the card."]
-  switch_easy_to_cut(tab)
+  flip(tab, "Easy to cut")
   expect tally(tab) == "2 slits · 1 shape · 6 folds" and warnings(tab) == [narrowed]
 }
 

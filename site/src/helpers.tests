@@ -4,6 +4,7 @@ import ./cutout { Cutout }
 import ./design { Design }
 import ./link
 import ./plan { Plan }
+import ./tracing { trace_file }
 
 // Each cutout's left, right, sill and top, as the card stands.
 pub fn standing(cutouts: [Cutout]) -> List<(Int, Int, Int, Int)> {
@@ -30,11 +31,17 @@ pub fn open_one_tower() -> BrowserTab {
 
 pub fn show(tab: BrowserTab, design: Design) { tab.visit("/#{link.encode(design)}") }
 
+// The code of the link that's in these words.
+pub fn code_in(words: Str) -> Text { (words.cut('#').1 else "").cut(' ').0 }
+
+pub fn copy_code(tab: BrowserTab) -> Text {
+  tab.click("Copy link")
+  code_in(tab.copied() else panic("no link was copied"))
+}
+
 // The city that's on the screen.
 pub fn shown_city(tab: BrowserTab) -> Design {
-  tab.click("Copy link")
-  (_, code) = (tab.copied() else "").cut('#')
-  link.decode(code else "") else panic("no link was copied")
+  link.decode(copy_code(tab)) else panic("the link that was copied is damaged")
 }
 
 pub fn choose(tab: BrowserTab, item: Str) {
@@ -49,26 +56,6 @@ pub fn earlier_cities(tab: BrowserTab) -> List<Text> {
   names
 }
 
-pub fn switch_easy_to_cut(tab: BrowserTab) {
-  tab.click("Paper and greeting")
-  tab.click("Easy to cut")
-}
-
-pub fn is_easy_to_cut(tab: BrowserTab) -> Bool {
-  tab.click("Paper and greeting")
-  tab.is_checked("Easy to cut")
-}
-
-pub fn switch_moon(tab: BrowserTab) {
-  tab.click("Paper and greeting")
-  tab.click("Moon")
-}
-
-pub fn has_moon(tab: BrowserTab) -> Bool {
-  tab.click("Paper and greeting")
-  tab.is_checked("Moon")
-}
-
 // What the Template tab counts, after the size of the sheet.
 pub fn tally(tab: BrowserTab) -> Text {
   tab.click(role(:tab, "Template"))
@@ -79,4 +66,26 @@ pub fn tally(tab: BrowserTab) -> Text {
 pub fn warnings(tab: BrowserTab) -> List<Text> {
   tab.click("Buildings")
   tab.texts(css(".notes .changed"))
+}
+
+pub const switches: List<Text> = ["Moon", "Easy to cut"]
+
+pub fn flip(tab: BrowserTab, switch: Str) {
+  tab.click("Paper and greeting")
+  tab.click(switch)
+}
+
+pub fn switches_on(tab: BrowserTab) -> List<Text> {
+  tab.click("Paper and greeting")
+  switches.filter(switch => tab.is_checked(switch))
+}
+
+pub fn download(tab: BrowserTab) -> Text {
+  tab.click(role(:tab, "Template"))
+  tab.click("SVG for a cutting machine")
+  tab.downloads().last()?.text() else panic("nothing was downloaded")
+}
+
+pub fn slit_places(tab: BrowserTab) -> List<Int> {
+  trace_file(download(tab), :front).slits.map(slit => slit.x)
 }

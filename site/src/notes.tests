@@ -4,7 +4,7 @@ import ./card { Card }
 import ./cities { City }
 import ./design { Design }
 import ./evening_model { expected_boxes }
-import ./helpers { switch_easy_to_cut, tally }
+import ./helpers { flip, tally }
 import ./moon { moon }
 import ./plan { Plan }
 
@@ -185,7 +185,7 @@ test "the note on the moon names the buildings that are within the thinnest stri
   expect tab.texts(hint) == ["{omitted} 4 mm. Lower or move Tower 1, Terrace 1 and Tower 2."]
   tab.type("Thinnest strip", "2")
   expect tab.texts(hint) == ["{omitted} 2 mm. Lower or move Tower 1 and Terrace 1."]
-  switch_easy_to_cut(tab)
+  flip(tab, "Easy to cut")
   expect tab.texts(hint) == ["{omitted} 6 mm. Lower or move Tower 1, Terrace 1 and Tower 2."]
 }
 

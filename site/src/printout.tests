@@ -3,7 +3,7 @@ import ./building { Building }
 import ./card { Card }
 import ./cities { City }
 import ./design { Design, max_greeting }
-import ./helpers { choose, is_easy_to_cut, open_one_tower, set, show }
+import ./helpers { choose, open_one_tower, set, show, switches_on }
 import ./paper_model { expect_card_of }
 import ./tracing { trace, trace_file }
 
@@ -92,7 +92,7 @@ test "narrow places are tinted on the screen alone, until the button evens them 
   expect tab.texts(css(".notes .changed")) == ["Evened out to be easy to cut."]
   expect ["Width", "Height", "Depth", "Tiers"].map(dial => tab.value(dial))
     == ["36", "90", "24", "3"]
-  expect is_easy_to_cut(tab)
+  expect switches_on(tab) == ["Easy to cut"]
   tab.click("Undo")
   expect tints(tab) == 6
 }

@@ -3,7 +3,7 @@ import test_tabs { BrowserTab, css, open_tab }
 import ./building { Building }
 import ./cities { City }
 import ./design { Design }
-import ./helpers { earlier_cities }
+import ./helpers { copy_code, earlier_cities }
 import ./link
 
 with test_tabs
@@ -12,11 +12,10 @@ with test_tabs
 fn friend_with_link() -> BrowserTab {
   sender = open_tab("/")
   sender.type("Height", "45")
-  sender.click("Copy link")
-  (_, code) = (sender.copied() else "").cut('#')
+  code = copy_code(sender)
   friend = open_tab("/", browser: "friend")
   friend.type("Height", "72")
-  friend.visit("/#{code else ""}")
+  friend.visit("/#{code}")
   friend
 }
 

@@ -1,5 +1,5 @@
 import test_tabs { css, open_tab }
-import ./helpers { open_one_tower, set, switch_easy_to_cut, warnings }
+import ./helpers { flip, open_one_tower, set, warnings }
 
 with test_tabs
 
@@ -30,7 +30,7 @@ test "a spire that's trimmed stops 3 mm short of the edge, or 6 mm if it's easy 
   expect tab.texts(css("tbody tr")) == ["1. Tower 1 75 18 93"]
   expect tab.texts(css(".spare")) == ["Shut, these blocks stop 3 mm short of the edge."]
   expect warnings(tab) == [trimmed]
-  switch_easy_to_cut(tab)
+  flip(tab, "Easy to cut")
   expect tab.texts(css(".spare")) == ["Shut, these blocks stop 6 mm short of the edge."]
   expect warnings(tab) == [trimmed]
 }

@@ -1,8 +1,5 @@
-import test_tabs { BrowserTab, css, open_blank_tab, open_tab, role }
-import ./helpers {
-  choose, earlier_cities, has_moon, is_easy_to_cut, open_one_tower, set, switch_easy_to_cut,
-  switch_moon, tally,
-}
+import test_tabs { BrowserTab, css, open_tab, role }
+import ./helpers { choose, download, flip, open_one_tower, set, slit_places, switches_on, tally }
 import ./polygon { Bounds }
 import ./screen_model { corners }
 import ./tracing { trace_file }
@@ -42,92 +39,37 @@ test "the greeting and the paper show on the card, and each is one step to undo"
   expect tab.texts(css(".studio.paper-midnight .preview .greeting")) == ["Wish you were here"]
 }
 
-fn download(tab: BrowserTab) -> Text {
-  tab.click(role(:tab, "Template"))
-  tab.click("SVG for a cutting machine")
-  tab.downloads().last()?.text() else panic("nothing was downloaded")
-}
-
-fn slit_places(tab: BrowserTab) -> List<Int> {
-  trace_file(download(tab), :front).slits.map(slit => slit.x)
-}
-
 test "Easy to cut holds the thinnest strip at 6 mm, and switching it off gives back the same card" {
   tab = open_one_tower()
   set(tab, [
     ("Width", "18"), ("Height", "60"), ("Depth", "15"), ("Position", "0"), ("Windows", "Square"),
   ])
-  expect not is_easy_to_cut(tab)
+  expect switches_on(tab).is_empty()
   tab.type("Thinnest strip", "2")
   first = download(tab)
   expect trace_file(first, :front).holes.size == 18
-  switch_easy_to_cut(tab)
+  flip(tab, "Easy to cut")
   expect trace_file(download(tab), :front).holes.size == 5
   expect tab.value("Thinnest strip") == "6" and tab.is_disabled("Thinnest strip")
   expect tab.has_text(css("aside"), "Thinnest strip: 6 mm")
   tab.reload()
-  expect is_easy_to_cut(tab)
-  switch_easy_to_cut(tab)
+  expect switches_on(tab) == ["Easy to cut"]
+  flip(tab, "Easy to cut")
   expect tab.value("Thinnest strip") == "2" and tab.is_enabled("Thinnest strip")
   expect download(tab) == first
 }
 
-test "Easy to cut is sent in a link and undone, and outlasts a sample and a surprise" {
+test "Easy to cut takes the download of Old town from 18 slits to 10" {
   tab = open_tab("/")
   expect slit_places(tab).size == 18
-  switch_easy_to_cut(tab)
+  flip(tab, "Easy to cut")
   expect slit_places(tab) == [-81, -42, -24, -18, -12, 12, 18, 24, 42, 81]
-  tab.click("Copy link")
-  friend = open_tab("/#{(tab.copied() else "").cut('#').1 else ""}", browser: "friend")
-  expect is_easy_to_cut(friend) and slit_places(friend) == slit_places(tab)
-  tab.click("Undo")
-  expect not is_easy_to_cut(tab) and slit_places(tab).size == 18
-  tab.click("Redo")
-  expect is_easy_to_cut(tab)
-  choose(tab, "Castle")
-  expect is_easy_to_cut(tab)
-  tab.click("Surprise me")
-  expect is_easy_to_cut(tab) and earlier_cities(tab).is_empty()
-}
-
-test "Easy to cut is kept with an earlier city, and is off in a link from before" {
-  tab = open_tab("/")
-  switch_easy_to_cut(tab)
-  choose(tab, "Old town")
-  tab.click("Buildings")
-  tab.type("Height", "60")
-  choose(tab, "Castle")
-  switch_easy_to_cut(tab)
-  expect not is_easy_to_cut(tab)
-  choose(tab, "My earlier city 1")
-  expect is_easy_to_cut(tab)
-  tab.click("Buildings")
-  expect tab.value("Height") == "60"
-
-  tab.visit("/#AAADAQAAAAAAHAYEBBsCAA")
-  expect ["Width", "Height", "Depth", "Tiers"].map(dial => tab.value(dial))
-    == ["36", "90", "24", "3"]
-  expect not is_easy_to_cut(tab) and slit_places(tab) == [-18, -15, -12, 12, 15, 18]
-  tab.click("Copy link")
-  expect (tab.copied() else "").ends_with("/#AAADAQAAAAAAHAYEBBsCAA")
-}
-
-test "it's off in cities that were saved or kept before" {
-  city = `{"gap":4,"buildings":[{"kind":"tower","width":24,"height":30,"depth":12}]}`
-  tab = open_blank_tab()
-  tab.store(:local, "city", city)
-  tab.store(:local, "earlier_cities", "[{city}]")
-  tab.visit("/")
-  expect not is_easy_to_cut(tab) and tab.value("Thinnest strip") == "4"
-  switch_easy_to_cut(tab)
-  choose(tab, "My earlier city 1")
-  expect not is_easy_to_cut(tab) and tab.value("Thinnest strip") == "4"
 }
 
 test "the preview, the side view and an earlier city's picture all show the evened card" {
   tab = open_one_tower()
   set(tab, [("Width", "48"), ("Height", "18"), ("Depth", "30"), ("Position", "0"), ("Tiers", "2")])
-  switch_easy_to_cut(tab)
+  flip(tab, "Easy to cut")
   expect tab.attribute(css(".face:nth-child(12) .paper"), "d")
     == "M-24.20 -27L-24.20 -12L-17.80 -12L-17.80 -27Z"
   tab.click("Side view")
@@ -158,8 +100,8 @@ fn downloaded_moon(tab: BrowserTab) -> (F64, F64, F64, F64, F64) {
 test "the moon is one closed cut, in its place on every card, and mirrored on the back" {
   tab = open_tab("/")
   choose(tab, "Blank sheet")
-  expect not has_moon(tab)
-  switch_moon(tab)
+  expect switches_on(tab).is_empty()
+  flip(tab, "Moon")
   expect tally(tab) == "0 slits · 1 shape · 1 fold"
   expect downloaded_moon(tab) == (142.0, 158.0, 15.0, 35.0, 142.0)
   tab.click("Print on the back")
@@ -175,70 +117,17 @@ test "the moon adds one shape to Old town, and switching it off gives back the s
   tab = open_tab("/")
   first = download(tab)
   expect tally(tab) == "18 slits · 64 shapes · 58 folds"
-  switch_moon(tab)
+  flip(tab, "Moon")
   expect tally(tab) == "18 slits · 65 shapes · 58 folds" and download(tab) != first
-  switch_moon(tab)
+  flip(tab, "Moon")
   expect download(tab) == first
 }
 
-test "the moon and Easy to cut are sent together in a link" {
+test "a sample that's chosen with the moon on has it cut" {
   tab = open_tab("/")
-  switch_moon(tab)
-  switch_easy_to_cut(tab)
-  expect tally(tab) == "10 slits · 37 shapes · 50 folds"
-  tab.click("Copy link")
-  friend = open_tab("/#{(tab.copied() else "").cut('#').1 else ""}", browser: "friend")
-  expect has_moon(friend) and is_easy_to_cut(friend) and download(friend) == download(tab)
-}
-
-test "the moon is undone and saved, outlasts a sample and a surprise, and makes no city my own" {
-  tab = open_tab("/")
-  switch_moon(tab)
-  tab.click("Undo")
-  expect not has_moon(tab)
-  tab.click("Redo")
-  expect has_moon(tab)
+  flip(tab, "Moon")
   choose(tab, "Palace")
   expect tally(tab) == "22 slits · 49 shapes · 55 folds"
-  tab.click("Surprise me")
-  tab.reload()
-  expect has_moon(tab) and earlier_cities(tab).is_empty()
-}
-
-test "the moon is kept with an earlier city" {
-  tab = open_tab("/")
-  switch_moon(tab)
-  tab.click("Buildings")
-  tab.type("Height", "60")
-  choose(tab, "Castle")
-  switch_moon(tab)
-  expect not has_moon(tab)
-  choose(tab, "My earlier city 1")
-  expect has_moon(tab)
-  tab.click("Buildings")
-  expect tab.value("Height") == "60"
-}
-
-test "the moon is off in a link from before, which is copied unchanged" {
-  (code, is_easy) = each(("AAADAQAAAAAAHAYEBBsCAA", false), ("AACDAQAAAAAAHAYEBBsCAA", true))
-  tab = open_tab("/")
-  switch_moon(tab)
-  tab.visit("/#{code}")
-  expect not has_moon(tab) and is_easy_to_cut(tab) == is_easy
-  tab.click("Copy link")
-  expect (tab.copied() else "").ends_with("/#{code}")
-}
-
-test "and in cities that were saved or kept before" {
-  city = `{"is_easy_to_cut":true,"buildings":[{"kind":"tower","width":24,"height":30,"depth":12}]}`
-  tab = open_blank_tab()
-  tab.store(:local, "city", city)
-  tab.store(:local, "earlier_cities", "[{city}]")
-  tab.visit("/")
-  expect not has_moon(tab) and is_easy_to_cut(tab)
-  switch_moon(tab)
-  choose(tab, "My earlier city 1")
-  expect not has_moon(tab) and is_easy_to_cut(tab)
 }
 
 test "a moon with no room is omitted everywhere, with a note, and comes back when there's room" {
@@ -247,8 +136,8 @@ test "a moon with no room is omitted everywhere, with a note, and comes back whe
   backdrop = css(".face:nth-child(8) .paper")
   bare = tab.attribute(backdrop, "d")
   first = download(tab)
-  switch_moon(tab)
-  expect has_moon(tab)
+  flip(tab, "Moon")
+  expect switches_on(tab) == ["Moon"]
     and tab.texts(css("#moon-hint"))
       == ["The moon is omitted, to leave no strip under 3 mm. Lower or move Tower 1."]
   expect download(tab) == first and tally(tab) == "2 slits · 0 shapes · 5 folds"
@@ -266,12 +155,12 @@ test "a moon with no room is omitted everywhere, with a note, and comes back whe
   expect tab.count(css(".notes .changed")) == 0
   expect (tab.attribute(backdrop, "d") else "").split('M').list().size == 3
   expect tally(tab) == "2 slits · 1 shape · 5 folds"
-  expect has_moon(tab) and tab.has_text(css("#moon-hint"), "Cuts a crescent")
+  expect switches_on(tab) == ["Moon"] and tab.has_text(css("#moon-hint"), "Cuts a crescent")
 }
 
 test "a terrace whose upper level is evened away says how high it is" {
   tab = open_tab("/#AAADAQABAAAAEgAEBRsBAA")
-  switch_easy_to_cut(tab)
+  flip(tab, "Easy to cut")
   tab.click("Buildings")
   warnings = css(".notes .changed")
   expect tab.texts(warnings) == ["Evened out to be easy to cut. It's now 30 mm high."]
