@@ -4,7 +4,7 @@ import ./card { Card }
 import ./cities { City }
 import ./design { Design }
 import ./evening_model { expected_boxes }
-import ./helpers { flip, tally }
+import ./helpers { flip, set, tally, warnings }
 import ./moon { moon }
 import ./plan { Plan }
 
@@ -104,6 +104,16 @@ test "a building is told its height just when evening out took more than 3 mm of
       expect told.is_empty()
     }
   }
+}
+
+test "a terrace whose upper level is evened away says how high it is" with test_tabs {
+  tab = open_tab("/#AAADAQABAAAAEgAEBRsBAA")
+  flip(tab, "Easy to cut")
+  expect warnings(tab) == ["Evened out to be easy to cut. It's now 30 mm high."]
+  tab.type("Height", "120")
+  expect warnings(tab) == ["Evened out to be easy to cut. It's now 60 mm high."]
+  set(tab, [("Height", "60"), ("Depth", "12")])
+  expect warnings(tab) == ["Evened out to be easy to cut."]
 }
 
 test "trimming isn't called evening out, nor the other way round" {
