@@ -12,24 +12,27 @@ const tower = Building { kind: :tower, width: 24, height: 60, depth: 15 }
 const terrace = Building { kind: :terrace, width: 60, height: 18, depth: 30 }
 const gate = Building { kind: :arch, width: 72, height: 36, depth: 12 }
 
-fn notes_on_first(buildings: List<Building>) -> List<Text> {
-  design = Design { card: :a6, buildings }
-  notes_on(0, design, Plan(design)).map(note => note.text)
+// Each building's notes.
+fn notes_in(card: Card, buildings: List<Building>, is_easy: Bool = false) -> List<List<Text>> {
+  design = Design { card, is_easy_to_cut: is_easy, buildings }
+  plan = Plan(design)
+  List.filled_by(buildings.size, owner => notes_on(owner, design, plan).map(note => note.text))
 }
 
 test "a building is told what it stands and leans on" {
-  expect notes_on_first([tower, terrace]) == ["Stands on Terrace 1. Leans on the backdrop."]
-  expect notes_on_first([terrace, tower])
+  expect notes_in(:a6, [tower, terrace])[0] == ["Stands on Terrace 1. Leans on the backdrop."]
+  expect notes_in(:a6, [terrace, tower])[0]
     == ["Stands on the ground. Leans on the backdrop and Tower 1."]
 }
 
 test "a building that can't be seen is told why" {
-  expect notes_on_first([Building { ..tower, height: 18 }, terrace])[0].starts_with("Hidden inside")
-  expect notes_on_first([Building { ..tower, position: 78 }])[0].starts_with("Off the side")
+  expect notes_in(:a6, [Building { ..tower, height: 18 }, terrace])[0][0]
+    .starts_with("Hidden inside")
+  expect notes_in(:a6, [Building { ..tower, position: 78 }])[0][0].starts_with("Off the side")
 }
 
 test "a building is told how much it was trimmed" {
-  expect notes_on_first([Building { ..tower, height: 99, position: 60, roof: :spire }])[1..] == [
+  expect notes_in(:a6, [Building { ..tower, height: 99, position: 60, roof: :spire }])[0][1..] == [
     "Lowered by 12 mm to stay inside the shut card.",
     "Narrowed by 6 mm to keep clear of the card's edge.",
     "Roof ornaments trimmed or left off, or they'd poke out.",
@@ -38,33 +41,24 @@ test "a building is told how much it was trimmed" {
 
 test "a building is told what there was no room for" {
   slim = Building { ..tower, width: 12, height: 30, windows: :square, window_width: 8 }
-  expect notes_on_first([slim])[1..] == ["2 windows omitted, to leave no strip under 3 mm."]
-  expect notes_on_first([Building { ..tower, parts: 6 }])[1..] == ["Too small for all 6 tiers."]
+  expect notes_in(:a6, [slim])[0][1..] == ["2 windows omitted, to leave no strip under 3 mm."]
+  expect notes_in(:a6, [Building { ..tower, parts: 6 }])[0][1..] == ["Too small for all 6 tiers."]
 }
 
 test "a spire with no roof to be cut from, and no room to stand, is missed" {
   tallest = Building { ..tower, width: 36, height: 99, depth: 6, parts: 2, roof: :spire }
-  expect notes_on_first([tallest])[1..]
+  expect notes_in(:a6, [tallest])[0][1..]
     == ["Roof ornaments trimmed or left off, or they'd poke out."]
 }
 
 test "an arch that was raised over a step, and then omitted, is still called an arch" {
   step = Building { kind: :stairs, width: 12, height: 30, depth: 24 }
-  expect notes_on_first([gate, step])[1..] == ["1 arch omitted, to leave no strip under 3 mm."]
+  expect notes_in(:a6, [gate, step])[0][1..] == ["1 arch omitted, to leave no strip under 3 mm."]
 }
 
 test "a gate is told why it has no arch, when a tower stands before the middle of it" {
-  expect notes_on_first([gate, Building { ..tower, width: 12 }])[1..]
+  expect notes_in(:a6, [gate, Building { ..tower, width: 12 }])[0][1..]
     == ["No arches, because their places are covered or off the card."]
-}
-
-// Each building's notes, on a card that's easy to cut.
-fn easy_notes(card: Card, buildings: List<Building>) -> List<List<Text>> {
-  design = Design { card, is_easy_to_cut: true, buildings }
-  List.filled_by(
-    buildings.size,
-    owner => notes_on(owner, design, Plan(design)).map(note => note.text),
-  )
 }
 
 const alone = "Stands on the ground. Leans on the backdrop."
@@ -73,14 +67,14 @@ const evened = "Evened out to be easy to cut."
 test "only a building that was evened out is told so, even if it's hidden" {
   left = Building { ..tower, position: -36, height: 45 }
   right = Building { ..tower, position: 39, height: 48, depth: 18 }
-  expect easy_notes(:large, [left, right]) == [[alone], [alone, evened]]
-  expect easy_notes(:large, [tower, Building { ..tower, height: 63 }])
+  expect notes_in(:large, [left, right], is_easy: true) == [[alone], [alone, evened]]
+  expect notes_in(:large, [tower, Building { ..tower, height: 63 }], is_easy: true)
     == [[alone], ["Hidden inside other buildings. Make it taller or deeper.", evened]]
 }
 
 test "no building in a sample is evened out enough to be told its height" {
   sample = each(City.all).design()
-  for notes in easy_notes(sample.card, sample.buildings) {
+  for notes in notes_in(sample.card, sample.buildings, is_easy: true) {
     expect notes.all(note => note == evened or not note.starts_with(evened))
   }
 }
@@ -94,7 +88,7 @@ test "a building is told its height just when evening out took more than 3 mm of
     city.buildings.map(it => if is_shallow { it.turned(:depth, it.depth / 6) } else { it })
   design = Design { ..city, is_easy_to_cut: true, buildings }
   (before, after) = (design.trimmed_volumes(), expected_boxes(design))
-  for owner, notes in easy_notes(design.card, buildings) {
+  for owner, notes in notes_in(design.card, buildings, is_easy: true) {
     told = notes.filter(note => note.contains("mm high"))
     was = before.filter(box => box.owner == owner).map(box => box.top).max() else 0
     if after.filter(box => box.owner == owner).map(box => box.top).max() is some(now)
@@ -119,22 +113,23 @@ test "a terrace whose upper level is evened away says how high it is" with test_
 test "trimming isn't called evening out, nor the other way round" {
   tallest = Building { ..tower, height: 120, depth: 24 }
   lowered = "Lowered by 45 mm to stay inside the shut card."
-  expect easy_notes(:a6, [tallest]) == [[alone, lowered]]
-  expect easy_notes(:a6, [tallest, Building { ..tower, position: 42, height: 72 }])[0]
+  expect notes_in(:a6, [tallest], is_easy: true) == [[alone, lowered]]
+  expect notes_in(:a6, [tallest, Building { ..tower, position: 42, height: 72 }], is_easy: true)[0]
     == [alone, evened, lowered]
 }
 
 test "a building that's evened away is told just that, unless it was off the card already" {
   sliver = Building { kind: :terrace, position: 57, width: 12, height: 30, depth: 12, roof: :dome }
-  expect easy_notes(:square, [sliver]) == [["Too small to cut easily."]]
-  expect easy_notes(:square, [Building { ..sliver, position: 60 }])
+  expect notes_in(:square, [sliver], is_easy: true) == [["Too small to cut easily."]]
+  expect notes_in(:square, [Building { ..sliver, position: 60 }], is_easy: true)
     == [["Off the side of this card. Move it toward the middle."]]
 }
 
 test "what's omitted from a card that's easy to cut is put down to its own limits" {
   slim = Building { ..tower, width: 12, height: 18, windows: :square }
-  expect easy_notes(:a6, [slim]) == [[alone, "1 window omitted, to leave no strip under 6 mm."]]
-  expect easy_notes(:a6, [Building { ..tower, height: 84, roof: :spire }])
+  expect notes_in(:a6, [slim], is_easy: true)
+    == [[alone, "1 window omitted, to leave no strip under 6 mm."]]
+  expect notes_in(:a6, [Building { ..tower, height: 84, roof: :spire }], is_easy: true)
     == [[alone, "Roof ornaments trimmed or left off, or they'd poke out."]]
 }
 

@@ -12,18 +12,25 @@ import ./tracing { number }
 
 with test_tabs
 
-// Points at a place that's `x` from the middle and `up` from the ground, in the tower's front.
-fn point_at(tab: BrowserTab, x: F64, up: F64) {
-  point = Camera {}.project(x, up, 12.0)
-  tab.point_at(css(".preview"), point.x, point.y)
+// A place that's `x` from the middle and `up` from the ground, in the tower's front.
+fn on_front(x: F64, up: F64) -> Point { Camera {}.project(x, up, 12.0) }
+
+fn point_at(tab: BrowserTab, point: Point) { tab.point_at(css(".preview"), point.x, point.y) }
+
+fn drag_through(tab: BrowserTab, path: [Point]) {
+  point_at(tab, path[0])
+  tab.pointer_down()
+  for point in path[1..] { point_at(tab, point) }
+  tab.pointer_up()
 }
 
 fn drag(tab: BrowserTab, from: F64, to: F64, rise: F64 = 0.0) {
-  point_at(tab, from, 15.0)
-  tab.pointer_down()
-  point_at(tab, (from + to) / 2.0, 15.0)
-  point_at(tab, to, 15.0 + rise)
-  tab.pointer_up()
+  halfway = (from + to) / 2.0
+  drag_through(tab, [on_front(from, 15.0), on_front(halfway, 15.0), on_front(to, 15.0 + rise)])
+}
+
+fn drag_6_mm_right(tab: BrowserTab, x: F64, up: F64, forward: F64) {
+  drag_through(tab, [x, x + 6.0].map(across => Camera {}.project(across, up, forward)))
 }
 
 test "the preview has the tower's front and roof, and the holes that they leave" {
@@ -90,7 +97,7 @@ test "the greeting lies on the ground, 14 mm from the edge" {
 test "a building follows the pointer across and up, as one step to undo" {
   tab = open_one_tower()
   drag(tab, 30.0, -12.0, rise: 21.0)
-  point_at(tab, 60.0, 60.0)
+  point_at(tab, on_front(60.0, 60.0))
   expect (tab.value("Position"), tab.value("Height")) == ("-12", "51")
   tab.click("Undo")
   expect (tab.value("Position"), tab.value("Height")) == ("30", "30")
@@ -127,11 +134,7 @@ test "whichever half of a pair is held, by a wall or a roof, its outer edge foll
         pair.wanted_volumes().max_by(volume => (volume.top, volume.right)) else panic("it's blank")
       x = F64(side * (before.right - 3))
       (up, forward) = if is_by_roof { (30.0, 9.0) } else { (24.0, F64(before.front)) }
-      (from, to) = (Camera {}.project(x, up, forward), Camera {}.project(x + 6.0, up, forward))
-      tab.point_at(css(".preview"), from.x, from.y)
-      tab.pointer_down()
-      tab.point_at(css(".preview"), to.x, to.y)
-      tab.pointer_up()
+      drag_6_mm_right(tab, x, up, forward)
 
       moved = pair.buildings[0].turned(:position, tab.value("Position").to_int() else 0)
       after =
@@ -156,11 +159,7 @@ test "a pair that's evened out follows the pointer too, by either tier of a wall
     (24.0, 27.0, 6.0, "-3"),
   ] {
     show(tab, Design { is_easy_to_cut: true, buildings: [other, pair] })
-    (from, to) = (Camera {}.project(x, up, forward), Camera {}.project(x + 6.0, up, forward))
-    tab.point_at(css(".preview"), from.x, from.y)
-    tab.pointer_down()
-    tab.point_at(css(".preview"), to.x, to.y)
-    tab.pointer_up()
+    drag_6_mm_right(tab, x, up, forward)
     expect tab.texts(css("aside h2")) == ["Terrace 1"]
     expect (tab.value("Position"), tab.value("Height")) == (position, "30")
   }
@@ -197,11 +196,11 @@ test "the arrow keys look around the card, just as far as dragging does" {
 
 test "a touch that's interrupted lets go" {
   tab = open_one_tower()
-  (from, to) = (Camera {}.project(30.0, 15.0, 12.0), Camera {}.project(45.0, 15.0, 12.0))
+  (from, to) = (on_front(30.0, 15.0), on_front(45.0, 15.0))
   tab.finger_down(css(".preview"), from.x, from.y)
   tab.finger_move(css(".preview"), to.x, to.y)
   tab.cancel_touch()
-  point_at(tab, -40.0, 15.0)
+  point_at(tab, on_front(-40.0, 15.0))
   expect tab.value("Position") == "45"
 }
 
@@ -260,11 +259,11 @@ test "the far side of the card is painted first, whichever side that is" {
 test "a building that's undone in the middle of a drag takes no other with it" {
   tab = open_one_tower()
   tab.click("Add tower")
-  point_at(tab, 0.0, 15.0)
+  point_at(tab, on_front(0.0, 15.0))
   tab.pointer_down()
   expect tab.texts(css("aside h2")) == ["Tower 2"]
   tab.press("ctrl+z")
-  point_at(tab, -30.0, 15.0)
+  point_at(tab, on_front(-30.0, 15.0))
   tab.pointer_up()
   expect tab.texts(css(".picker button")) == ["Tower 1"] and tab.value("Position") == "30"
 }

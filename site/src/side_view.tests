@@ -1,7 +1,12 @@
-import test_tabs { css, open_tab }
+import test_tabs { BrowserTab, css, open_tab }
 import ./helpers { flip, open_one_tower, set, warnings }
+import ./screen_model { corners }
 
 with test_tabs
+
+fn drawn(tab: BrowserTab, path: Str) -> List<(F64, F64)> {
+  corners(tab.attribute(css(path), "d") else "").map(point => (point.x, point.y))
+}
 
 test "a tower on a terrace is measured block by block, and lies flat when shut" {
   tab = open_one_tower()
@@ -10,16 +15,16 @@ test "a tower on a terrace is measured block by block, and lies flat when shut" 
   tab.click("Side view")
   expect tab.texts(css("tbody tr")) == ["1. Terrace 1 9 15 24", "2. Tower 1 21 12 33"]
   expect tab.texts(css(".spare")) == ["Shut, these blocks stop 85 mm short of the edge."]
-  expect corners(tab.attribute(css(".selected .paper"), "d")) == [(27, 0), (27, -9), (12, -9)]
+  expect drawn(tab, ".selected .paper") == [(27.0, 0.0), (27.0, -9.0), (12.0, -9.0)]
   tab.type("Opening", "0")
-  expect corners(tab.attribute(css(".selected .paper"), "d")) == [(27, 0), (36, 0), (21, 0)]
+  expect drawn(tab, ".selected .paper") == [(27.0, 0.0), (36.0, 0.0), (21.0, 0.0)]
 }
 
 test "a spire is drawn, and counts toward the room that's needed" {
   tab = open_one_tower()
   tab.type("Roof", "Spire")
   tab.click("Side view")
-  expect corners(tab.attribute(css(".crown"), "d")) == [(12, -30), (12, -39)]
+  expect drawn(tab, ".crown") == [(12.0, -30.0), (12.0, -39.0)]
   expect tab.texts(css(".spare")) == ["Shut, these blocks stop 76 mm short of the edge."]
 }
 
@@ -40,12 +45,4 @@ test "a blank sheet has nothing to measure" {
   tab.click("Side view")
   tab.click("Remove Tower 1")
   expect tab.is_visible("There are no blocks yet.") and tab.count(css(".spare")) == 0
-}
-
-fn corners(path: Text?) -> List<(Int, Int)> {
-  numbers = (path else "").replace("M", "").replace("L", " ").words().list().map(word => {
-    word.to_float()?.round().to_int() else panic("{word} isn't a number")
-  })
-
-  List.filled_by(numbers.size / 2, i => (numbers[2 * i], numbers[2 * i + 1]))
 }
