@@ -36,7 +36,7 @@ fn expect_notice(tab: BrowserTab, city: Design, width: Int, height: Int) {
   }
 }
 
-test "there's one notice, which has the latest link, fits the screen and closes" {
+test "a refused copy gives one notice, which has the latest link, fits the screen and closes" {
   (width, height) = each((1300, 800), (390, 844))
   tower = Building { kind: :tower, width: 12, height: 30, depth: 6 }
   largest = Design {

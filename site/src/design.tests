@@ -23,7 +23,7 @@ test "a tower that's easy to cut loses the tier that's only 3 mm in from the fir
   expect slits_and_folds(design) == (6, 13) and slits_and_folds(easy(design)) == (4, 9)
 }
 
-test "eight steps of 3 mm become four of 6" {
+test "Easy to cut makes eight steps of 3 mm into four of 6" {
   stairs = Building { kind: :stairs, width: 72, height: 24, depth: 30, parts: 8 }
   design = Design { buildings: [stairs] }
   expect slits_and_folds(design) == (16, 33) and slits_and_folds(easy(design)) == (8, 17)
@@ -33,14 +33,14 @@ test "eight steps of 3 mm become four of 6" {
     == [(6, 27), (12, 21), (18, 15), (24, 9)]
 }
 
-test "Old town's 18 slits become 10" {
+test "Easy to cut makes Old town's 18 slits into 10" {
   design = City.old_town.design()
   expect Plan(design).sheet.slits.size == 18
   expect Plan(easy(design)).sheet.slits.map(slit => slit.x)
     == [-81, -42, -24, -18, -12, 12, 18, 24, 42, 81]
 }
 
-test "a box that's hidden counts too" {
+test "a hidden building's edges count when the others are evened out" {
   tower = Building { kind: :tower, width: 36, height: 60, depth: 24 }
   hidden = Building { ..tower, width: 30, height: 57, depth: 21 }
   expect sizes(easy(Design { buildings: [tower, hidden] }))[0] == (30, 57, 21)

@@ -119,12 +119,12 @@ test "a link that has already been sent still reads the same" {
     == Design { card: :a6, paper: :pine, gap: 4, greeting: "Hi", buildings: [tower] }
 }
 
-test "so does one with Easy to cut, which also has its maker's own thinnest strip" {
+test "a link that was sent with Easy to cut still has that, and its maker's own thinnest strip" {
   expect decode(codec.base64_url([0, 0, 130, 0, 0]))
     == Design { gap: 2, is_easy_to_cut: true, buildings: [] }
 }
 
-test "so does one with the moon, whether or not it's easy to cut" {
+test "a link that was sent with the moon still has it, whether or not it's easy to cut" {
   (byte, is_easy_to_cut) = each((u8(70), false), (u8(198), true))
   expect decode(codec.base64_url([0, 0, byte, 0, 0]))
     == Design { gap: 6, is_easy_to_cut, has_moon: true, buildings: [] }

@@ -103,7 +103,7 @@ test "a building follows the pointer across and up, as one step to undo" {
   expect (tab.value("Position"), tab.value("Height")) == ("30", "30")
 }
 
-test "a twin follows the pointer too" {
+test "a twin that's dragged follows the pointer" {
   tab = open_one_tower()
   tab.click("Mirror twin")
   drag(tab, -30.0, -48.0)
@@ -144,7 +144,7 @@ test "whichever half of a pair is held, by a wall or a roof, its outer edge foll
   }
 }
 
-test "a pair that's evened out follows the pointer too, by either tier of a wall that they share" {
+test "a pair that's evened out follows the pointer, by either tier of a wall that they share" {
   // The first pulls the pair's walls back to 12 mm, and its top down to 27. The pair's lower level
   // is right of the middle, and its upper one leans across.
   other = Building { kind: :tower, position: 72, width: 12, height: 27, depth: 12 }

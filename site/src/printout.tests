@@ -144,7 +144,7 @@ test "on the back, the template is mirrored, its folds swap, and it has no greet
   expect tab.count(css(".greeting")) == 0
 }
 
-test "the download has the same lines, at their true size" {
+test "the download has the printout's lines, at their true size" {
   tab = open_one_tower()
   tab.click(role(:tab, "Template"))
   if each(false, true) { tab.click("Print on the back") }

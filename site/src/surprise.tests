@@ -12,4 +12,6 @@ test "a made-up city fits its card, and shows every building" (seed: u32, card: 
   expect is_whole(Design { card, buildings: invent_city(Int(seed), card) })
 }
 
-test "so does each city to start from" { expect is_whole(each(City.all).design()) }
+test "each city to start from fits its card, and shows every building" {
+  expect is_whole(each(City.all).design())
+}

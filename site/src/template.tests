@@ -34,7 +34,7 @@ test "any template, cut and folded as it says, makes a card that works" (design:
   try_on_paper(design)
 }
 
-test "so does that of a crowded city, on a card that may be too small" (
+test "a crowded city makes a card that works, even on a card that's too small for it" (
   seed: u32,
   choices: Design,
 ) {
@@ -43,7 +43,7 @@ test "so does that of a crowded city, on a card that may be too small" (
   try_on_paper(Design { ..choices, buildings: crowd[..min(crowd.size, max_buildings)] })
 }
 
-test "so does that of each city to start from, on each card" {
+test "each city to start from makes a card that works, in every size" {
   try_on_paper(Design {
     ..each(City.all).design(),
     card: each(Card.all),
@@ -55,7 +55,7 @@ test "so does that of each city to start from, on each card" {
 type Squares = Int where 1 <= it <= 3
 
 // Cities that are drawn freely seldom have a ledge this narrow with something standing before it.
-test "so does that of a gate, with a narrow ledge below its arches and another below its roof" (
+test "a gate with a narrow ledge below its arches or its roof makes a card that works" (
   gap: Gap,
   roof: Roof,
   arches: Squares,
@@ -96,14 +96,26 @@ fn scattered_city(seed: Int) -> Design {
   Design { card: Card.all[dice.below(Card.all.size)], gap: 2 + dice.below(5), buildings }
 }
 
-test "the templates are as they were before there was Easy to cut" {
+// The next two tests pin what people download and send, by a hash of many cities' files. If one
+// fails, some city's lines or link have changed. To see which, try their files against the last
+// commit's, with a line such as this one:
+//
+//     stet eval site/src/template.stet --since HEAD \
+//       'svg_file(Plan(scattered_city(each(0..200))).sheet, :front)'
+//
+// - If a link has changed, mend the code. Links that were sent, and the fingerprints of surprises,
+//   depend on every byte.
+// - If a template has changed by accident, mend the code.
+// - If you meant to change the templates, the samples or `scattered_city`, check that the other
+//   tests here pass. Then copy in the new hash from the failure, and say why in the commit.
+test "with both switches off, the templates of the samples and 200 other cities are unchanged" {
   set_time_limit(120s)
   designs = City.all.map(city => city.design()) + List.filled_by(200, seed => scattered_city(seed))
   files = designs.map(design => svg_file(Plan(design).sheet, :front))
   expect fnv.hash_64(files.join("")).hex(16) == "0455c8b8bbfb530c"
 }
 
-test "with no moon, the templates and the links are as they were before there was one" {
+test "with no moon, the links and back templates of the samples and 100 other cities are unchanged" {
   set_time_limit(120s)
   var sent = ""
   for city in City.all.map(city => city.design())

@@ -44,7 +44,7 @@ test "a swipe up from a dial only scrolls" {
   expect tab.value("Height") == "90"
 }
 
-test "so does one from the opening slider or the thinnest strip" {
+test "a swipe up from the opening slider or the thinnest strip only scrolls" {
   tab = open_phone()
   expect stroke(tab, "Opening", 2, up)
   expect tab.value("Opening") == "90" and tab.texts(css(".angle")) == ["90°"]
