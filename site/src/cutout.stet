@@ -11,7 +11,7 @@ pub type Shape = square | arched | pointed | round | gable | spire | dome | cres
 
 // `left`, `right`, `low` and `high` are its bounds on the flat sheet. `front` is how far from the
 // backdrop the wall that it belongs to stands. A doorway that `is_raised` is cut as a window.
-// One that's in the backdrop has no owner.
+// The backdrop is the one wall that has no owner.
 pub data Cutout {
   owner: Int?,
   role: Role,
@@ -22,7 +22,13 @@ pub data Cutout {
   low: Int,
   high: Int,
   is_raised: Bool = false,
-} where left < right and low < high
+} where left < right and low < high and (owner is none) == (front == 0)
+
+pub fn Cutout.in_backdrop(shape: Shape, left: Int, right: Int, low: Int, high: Int) -> Cutout {
+  Cutout { owner: none, role: :window, shape, front: 0, left, right, low, high }
+}
+
+pub fn Cutout.is_in_backdrop(self) -> Bool { @owner is none }
 
 // Whether it comes closer than `gap` to the part of the sheet between `left` and `right`.
 pub fn Cutout.is_near(self, left: Int, right: Int, gap: Int) -> Bool {
@@ -45,7 +51,7 @@ pub fn Cutout.is_held_by(self, block: Block, gap: Int) -> Bool {
 // Whether it's a window in a strip's backdrop, with `gap` of paper below and above it.
 pub fn Cutout.is_in_sky_of(self, strip: Strip, leaf: Int, gap: Int) -> Bool {
   skyline = strip.blocks.last()?.upper_fold() else 0
-  @role == :window and @front == 0 and skyline + gap <= @low and @high + gap <= leaf
+  @role == :window and @is_in_backdrop() and skyline + gap <= @low and @high + gap <= leaf
 }
 
 // Whether no slit comes within `gap` below the foot of a doorway or a crown. That paper is past a
@@ -58,3 +64,6 @@ pub fn Cutout.has_clear_foot(self, slits: [Slit], gap: Int) -> Bool {
 
 // How far above the ground its top is while the card is open.
 pub fn Cutout.top(self) -> Int { @high + @front }
+
+// How far from the spine its top lies once the card is shut.
+pub fn Cutout.reach(self) -> Int { @top() + @front }

@@ -16,16 +16,7 @@ pub fn moon(card: Card) -> Cutout {
   claim result.role == :window and result.front == 0
 
   (right, high) = (card.half_width - from_right, card.leaf - from_top)
-  Cutout {
-    owner: none,
-    role: :window,
-    shape: :crescent,
-    front: 0,
-    left: right - width,
-    right,
-    low: high - height,
-    high,
-  }
+  Cutout.in_backdrop(:crescent, right - width, right, high - height, high)
 }
 
 // A box's paper runs up the sheet as far as the box is high.

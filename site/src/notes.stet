@@ -202,7 +202,7 @@ fn on_omissions(owner: Int, design: Design, plan: Plan) -> List<Text> {
 }
 
 fn is_trimmed_away(cutout: Cutout, design: Design) -> Bool {
-  cutout.role == :crown and cutout.top() + cutout.front > design.reach()
+  cutout.role == :crown and cutout.reach() > design.reach()
 }
 
 // To its maker, a raised doorway is still an arch.

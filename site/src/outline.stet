@@ -80,17 +80,7 @@ test "every shape stays within its bounds" (shape: Shape, width: u8, height: u8)
 
 test "a crescent just fills its bounds, and only its two horns reach the left" {
   bounds = Bounds { left: 0.0, right: 16.0, low: 0.0, high: 20.0 }
-  edge = outline(Cutout {
-    owner: none,
-    role: :window,
-    shape: :crescent,
-    front: 0,
-    left: 0,
-    right: 16,
-    low: 0,
-    high: 20,
-  })
-
+  edge = outline(Cutout.in_backdrop(:crescent, 0, 16, 0, 20))
   expect Bounds.around(edge) == bounds
   expect edge.filter(point => point.x == 0.0) == [Point(0.0, 18.0), Point(0.0, 2.0)]
   expect edge.filter(point => point.y == 10.0) == [Point(8.0, 10.0), Point(16.0, 10.0)]

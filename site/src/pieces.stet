@@ -13,6 +13,7 @@ const leaf_overlap = 0.5
 
 // The rings of its holes run the other way round from the rest, so that they cancel when filled.
 // `tip` is how far up the sheet it reaches with its crowns, and `rims` are its cutouts' edges.
+// `has_moon` if any of those is in the backdrop, where nothing but the moon is cut.
 pub data Piece {
   panel: Panel,
   left: Int,
@@ -21,6 +22,7 @@ pub data Piece {
   tip: F64,
   rings: List<Polygon>,
   rims: List<Polygon>,
+  has_moon: Bool,
 }
 
 // A list for each strip, from the ground to the backdrop.
@@ -36,7 +38,7 @@ fn piece(strip: Strip, panel: Panel, cutouts: [Cutout]) -> Piece {
   (left, right) = (F64(strip.left) - overlap, F64(strip.right) + overlap)
   bounds = Bounds { left, right, low: F64(panel.low), high: F64(panel.high) }
   var rings: List<Polygon> = [bounds.corners()]
-  var rims = List<Polygon>(), tip = panel.high
+  var rims = List<Polygon>(), tip = panel.high, has_moon = false
   for cutout in cutouts {
     is_hole = panel.low <= cutout.low < panel.high
     is_crown = cutout.role == :crown and cutout.low == panel.high
@@ -45,9 +47,10 @@ fn piece(strip: Strip, panel: Panel, cutouts: [Cutout]) -> Piece {
     rings.push(if is_hole { ring.reversed() } else { ring })
     rims.append(rim(ring, bounds))
     tip = max(tip, cutout.high)
+    if cutout.is_in_backdrop() { has_moon = true }
   }
 
-  Piece { panel, left: strip.left, right: strip.right, bounds, tip: F64(tip), rings, rims }
+  Piece { panel, left: strip.left, right: strip.right, bounds, tip: F64(tip), rings, rims, has_moon }
 }
 
 // The sides of a cropped ring that a knife made, which leaves out those along the panel's edges.

@@ -3,7 +3,7 @@ import ./sheet { is_held }
 
 // The moon has no twin.
 fn cut_in_buildings(design: Design) -> List<Cutout> {
-  Plan(design).sheet.cutouts.filter(cutout => cutout.owner is not none)
+  Plan(design).sheet.cutouts.filter(cutout => not cutout.is_in_backdrop())
 }
 
 test "a city of twins is symmetrical, down to its windows" (design: Design) {

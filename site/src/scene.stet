@@ -25,7 +25,7 @@ fn face(piece: Piece, casters: [Piece], cuts: [Slit], folds: [Fold]) -> Face {
     paper: closed_path(piece.rings),
     shadows: closed_path(shadows_on(piece, casters)),
     edges: rims + slit_edges(piece, cuts) + folded_edges(piece, folds),
-    has_moon: piece.panel.plane == :upright(0) and piece.rings.size > 1,
+    has_moon: piece.has_moon,
   }
 }
 

@@ -134,7 +134,7 @@ pub fn Sheet.cut(edit self, cutout: Cutout) -> Bool {
 pub fn is_held(cutout: Cutout, strips: [Strip], card: Card, reach: Int, gap: Int) -> Bool {
   -card.half_span <= cutout.left
     and cutout.right <= card.half_span
-    and cutout.top() + cutout.front <= reach
+    and cutout.reach() <= reach
     and strips.all(strip => {
       not cutout.is_near(strip.left, strip.right, gap)
         or strip.blocks.any(block => cutout.is_held_by(block, gap))

@@ -69,8 +69,8 @@ view Measures() {
     columns,
     query: data_table.Query { page_size: 50 },
   )
-  live ridges = @strip.blocks.map(block => block.top + block.front)
-  live reach = (@ridges + @crowns.map(crown => crown.top() + crown.front)).max()
+  live reach =
+    (@strip.blocks.map(block => block.reach()) + @crowns.map(crown => crown.reach())).max()
 
   <div class="leaflet">
     <h2>"Why it shuts"</h2>

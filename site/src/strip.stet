@@ -11,6 +11,9 @@ pub data Block { owner: Int, base: Int, top: Int, back: Int, front: Int }
 pub fn Block.height(self) -> Int { @top - @base }
 pub fn Block.depth(self) -> Int { @front - @back }
 
+// How far from the spine its ridge lies once the card is shut.
+pub fn Block.reach(self) -> Int { @top + @front }
+
 // Where a block's three folds lie on the flat sheet. A place on the sheet is measured from the
 // spine, and is negative on the ground's side.
 pub fn Block.lower_fold(self) -> Int { @base - @front }
