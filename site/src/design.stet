@@ -36,6 +36,26 @@ pub data Design {
 pub Paper is Json
 pub Design is Json
 
+// The settings that are either on or off.
+pub table Switch | label: Str {
+  moon           | "Moon"
+  easy_to_cut    | "Easy to cut"
+}
+
+pub fn Design.is_on(self, switch: Switch) -> Bool {
+  match switch {
+    :moon => @has_moon
+    :easy_to_cut => @is_easy_to_cut
+  }
+}
+
+pub fn Design.switched(self, switch: Switch, is_on: Bool) -> Design {
+  match switch {
+    :moon => Design { ..self, has_moon: is_on }
+    :easy_to_cut => Design { ..self, is_easy_to_cut: is_on }
+  }
+}
+
 pub fn Design.wanted_volumes(self) -> List<Volume> {
   // Every building's volumes are here, and no others.
   claim every owner, building in @buildings {

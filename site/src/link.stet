@@ -3,31 +3,44 @@
 import codec
 import ./building { Building, Dial, Kind, Roof, Windows }
 import ./card { Card }
-import ./design { Design, Greeting, Paper, max_buildings }
+import ./design { Design, Greeting, Paper, Switch, max_buildings }
 import ./sheet { Gap }
 
 const header_size = 5
 const choices = 4
 const building_size = choices + Dial.all.size
 
-// Each switch adds one of these to the thinnest strip's byte, so that a link without it is as it
-// always was.
-const easy_flag = 128
-const moon_flag = 64
+// One byte of the header has the settings. The thinnest strip is in its low bits, and each switch
+// has a bit above those, which is clear in a link that's older than the switch.
+const gap_bits: u8 = 0b0011_1111
+
+table bit_of(switch: Switch) -> u8 {
+  :moon        => 0b0100_0000
+  :easy_to_cut => 0b1000_0000
+}
 
 pub fn encode(design: Design) -> Text {
   header: List<Int> = [
     Int(design.card),
     Int(design.paper),
-    design.gap
-      + (if design.is_easy_to_cut { easy_flag } else { 0 })
-      + (if design.has_moon { moon_flag } else { 0 }),
+    settings_of(design),
     design.buildings.size,
     design.greeting.size,
   ]
   numbers = header + design.buildings.flat_map(building => numbers_for(building))
   codec.base64_url(concat([numbers.map(number => u8(number)), design.greeting]))
 }
+
+fn settings_of(design: Design) -> u8 {
+  var settings = u8(design.gap)
+  for switch in Switch.all {
+    if design.is_on(switch) { settings |= bit_of(switch) }
+  }
+
+  settings
+}
+
+fn is_set(settings: u8, switch: Switch) -> Bool { (settings & bit_of(switch)) != 0 }
 
 fn numbers_for(building: Building) -> List<Int> {
   notches = Dial.all.map(dial => (building.reading(dial) - dial.low) / dial.step)
@@ -38,7 +51,7 @@ fn numbers_for(building: Building) -> List<Int> {
 // Returns none if the code was cut short, or isn't one of ours.
 pub fn decode(code: Str) -> Design? {
   bytes = try codec.from_base64(code)
-  [card, paper, gap, count, greeting_size, ..] = bytes else return none
+  [card, paper, settings, count, greeting_size, ..] = bytes else return none
   greeting_start = header_size + Int(count) * building_size
   if count > max_buildings or bytes.size != greeting_start + greeting_size { return none }
 
@@ -50,9 +63,9 @@ pub fn decode(code: Str) -> Design? {
   Design {
     card: try Card.all.get(card),
     paper: try Paper.all.get(paper),
-    gap: try Gap.of(gap % moon_flag),
-    is_easy_to_cut: gap >= easy_flag,
-    has_moon: gap % easy_flag >= moon_flag,
+    gap: try Gap.of(settings & gap_bits),
+    is_easy_to_cut: is_set(settings, :easy_to_cut),
+    has_moon: is_set(settings, :moon),
     greeting: try Greeting.of(try bytes[greeting_start..].utf8()),
     buildings,
   }

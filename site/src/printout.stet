@@ -139,7 +139,7 @@ view TintNotice() {
     <p>
       "The green tint marks paper under {easy_width} mm wide, which is hard to cut and fold. It won't be printed."
     </p>
-    <button class="small" on.click={studio.set_easy_to_cut(true)}>"Turn on Easy to cut"</button>
+    <button class="small" on.click={studio.set_switch(:easy_to_cut, true)}>"Turn on Easy to cut"</button>
   </div>
 }
 

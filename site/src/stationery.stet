@@ -1,9 +1,8 @@
 // The choices that are about the whole card.
 import ./card { Card, easy_width }
-import ./design { Design, Greeting, Paper, max_greeting }
+import ./design { Paper, Switch, max_greeting }
 import ./direction { direction_of }
 import ./notes { note_on_moon }
-import ./sheet { Gap }
 import ./slider { Slider }
 import ./studio
 
@@ -14,14 +13,24 @@ pub view Stationery() {
       dir={direction_of(studio.design.greeting)}
       maxlength={max_greeting}
       value="{studio.design.greeting}"
-      on.input={write_greeting(value)}
+      on.input={studio.set_greeting(value)}
       on.change={studio.end_gesture()}
     />
   </label>
   <Sizes/>
   <Papers/>
-  <Moon/>
-  <EasyToCut/>
+  <Toggle
+    switch={:moon}
+    hint_id="moon-hint"
+    hint="Cuts a crescent out of the sky, so the cover shows through."
+    omission={note_on_moon(studio.design)}
+    aria-live="polite"
+  />
+  <Toggle
+    switch={:easy_to_cut}
+    hint_id="easy-hint"
+    hint="Leaves no strip or fold under {easy_width} mm, by evening out the buildings. Your dials stay as they are."
+  />
   <label>
     "Thinnest strip: {studio.design.thinnest_strip()} mm"
     <Slider
@@ -30,7 +39,7 @@ pub view Stationery() {
       max="6"
       disabled={studio.design.is_easy_to_cut}
       reading={studio.design.thinnest_strip()}
-      on.slide={set_gap(value)}
+      on.slide={studio.set_gap(value)}
       on.finish={studio.end_gesture()}
     />
     <small>
@@ -39,54 +48,21 @@ pub view Stationery() {
   </label>
 }
 
-fn write_greeting(text: Str) {
-  greeting = Greeting.of(text) else return
-  studio.change(Design { ..studio.design, greeting }, part_of: :writing)
-}
-
-fn set_gap(millimeters: Int) {
-  gap = Gap.of(millimeters) else return
-  studio.change(Design { ..studio.design, gap }, part_of: :setting_gap)
-}
-
-view Moon() {
-  live omission = note_on_moon(studio.design)
-
+// If the card can't have what the switch asks for, `omission` says why in place of the hint.
+view Toggle(switch: Switch, hint_id: Literal, hint: Str, omission: Text? = none, ...small) {
   <div class="option">
     <label>
       <input
         type="checkbox"
         role="switch"
-        aria-describedby="moon-hint"
-        checked={studio.design.has_moon}
-        on.change={studio.change(Design { ..studio.design, has_moon: checked })}
+        aria-describedby={hint_id}
+        checked={studio.design.is_on(switch)}
+        on.change={studio.set_switch(switch, checked)}
       />
-      "Moon"
+      {switch.label}
     </label>
-    <small
-      id="moon-hint"
-      class={if @omission is none { "muted" } else { "omission" }}
-      aria-live="polite"
-    >
-      {@omission else "Cuts a crescent out of the sky, so the cover shows through."}
-    </small>
-  </div>
-}
-
-view EasyToCut() {
-  <div class="option">
-    <label>
-      <input
-        type="checkbox"
-        role="switch"
-        aria-describedby="easy-hint"
-        checked={studio.design.is_easy_to_cut}
-        on.change={studio.set_easy_to_cut(checked)}
-      />
-      "Easy to cut"
-    </label>
-    <small id="easy-hint" class="muted">
-      "Leaves no strip or fold under {easy_width} mm, by evening out the buildings. Your dials stay as they are."
+    <small id={hint_id} class={if omission is none { "muted" } else { "omission" }} ...>
+      {omission else hint}
     </small>
   </div>
 }
@@ -98,7 +74,7 @@ view Sizes() {
       <button
         aria-label={card.label}
         aria-pressed={studio.design.card == card}
-        on.click={studio.change(Design { ..studio.design, card })}
+        on.click={studio.set_card(card)}
       >
         {card.label}
         <small>"{card.width()} × {card.leaf} mm"</small>
@@ -116,7 +92,7 @@ view Papers() {
         aria-label={paper.label}
         data-tip={paper.label}
         aria-pressed={studio.design.paper == paper}
-        on.click={studio.change(Design { ..studio.design, paper })}
+        on.click={studio.set_paper(paper)}
       ></button>
     }
   </fieldset>

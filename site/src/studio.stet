@@ -4,11 +4,13 @@ import storage
 import extra/undo
 import widgets/toasts
 import ./building { Building, Dial, Kind }
+import ./card { Card }
 import ./cities { City }
-import ./design { Design, max_buildings }
+import ./design { Design, Greeting, Paper, Switch, max_buildings }
 import ./link
 import ./ownership { Surprises, is_own }
 import ./plan { Plan }
+import ./sheet { Gap }
 import ./shelf { Shelf }
 import ./siting { new_building }
 import ./surprise { invent_city }
@@ -43,7 +45,7 @@ pub live is_full = @design.buildings.size == max_buildings
 pub live can_undo = @linked is none and @history.can_undo()
 pub live can_redo = @linked is none and @history.can_redo()
 
-pub fn change(next: Design, part_of: Gesture? = none) {
+fn change(next: Design, part_of: Gesture? = none) {
   if next == @design { return }
   if @linked is not none {
     if not shelve_saved_city() { return }
@@ -100,7 +102,19 @@ pub fn remove_selected() {
   change(next)
 }
 
-pub fn set_easy_to_cut(is_easy_to_cut: Bool) { change(Design { ..@design, is_easy_to_cut }) }
+pub fn set_card(card: Card) { change(Design { ..@design, card }) }
+pub fn set_paper(paper: Paper) { change(Design { ..@design, paper }) }
+pub fn set_switch(switch: Switch, is_on: Bool) { change(@design.switched(switch, is_on)) }
+
+pub fn set_greeting(text: Str) {
+  greeting = Greeting.of(text) else return
+  change(Design { ..@design, greeting }, part_of: :writing)
+}
+
+pub fn set_gap(millimeters: Int) {
+  gap = Gap.of(millimeters) else return
+  change(Design { ..@design, gap }, part_of: :setting_gap)
+}
 
 // Puts a whole city in place of the one on the screen.
 fn replace_city(next: Design) {
@@ -114,13 +128,14 @@ fn replace_city(next: Design) {
   change(next)
 }
 
+// A sample brings its own size and paper, and leaves the other settings as they are.
 pub fn start_from(city: City) {
+  sample = city.design()
   replace_city(Design {
-    ..city.design(),
-    greeting: @design.greeting,
-    gap: @design.gap,
-    is_easy_to_cut: @design.is_easy_to_cut,
-    has_moon: @design.has_moon,
+    ..@design,
+    card: sample.card,
+    paper: sample.paper,
+    buildings: sample.buildings,
   })
 }
 
