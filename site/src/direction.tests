@@ -80,7 +80,8 @@ test "any greeting runs the way of its first letter, or left to right if it has 
   expect direction_of(greeting).name == (letters.first()?.way else "ltr")
 }
 
-test "the page goes by a greeting's first letter everywhere, and not by the browser's rule" with test_tabs {
+test "the page goes by a greeting's first letter everywhere, and not by the browser's rule"
+    with test_tabs {
   sign = each(Sign.all)
   for (letter, way) in [("", "ltr"), ("A", "ltr"), (Letter.hebrew.text, "rtl")] {
     expect directions(link.encode(Design { greeting: "{sign.text}{letter}!", buildings: [] }))

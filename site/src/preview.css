@@ -18,4 +18,4 @@
 .cover { fill: var(--cover); }
 .cover.ground { fill: color-mix(in oklab, var(--cover) 88%, black); filter: drop-shadow(-2px -4px 3px #0006); }
 
-.greeting { font-family: var(--font-heading); font-style: italic; text-anchor: middle; fill: var(--cover); }
+.greeting { fill: var(--cover); }

@@ -1,6 +1,6 @@
 // The folded card, standing on a table.
-import ./direction { direction_of }
 import ./folds { Plane }
+import ./greeting { Lettering }
 import ./grip
 import ./scene { Face, Scene }
 import ./studio
@@ -33,7 +33,11 @@ pub view Preview() {
     <Cover plane={:level(0)}/>
     if @sees_inside { <Cover plane={:upright(0)}/> }
     for i, face in @ground_faces key i { <PaperFace face={face} number={i}/> }
-    <Greeting/>
+    <Lettering
+      class="greeting"
+      transform="{grip.camera.transform(:level(0))} scale(1 -1)"
+      y={studio.design.greeting_line()}
+    />
     for i, face in @raised_faces key i { <PaperFace face={face} number={@ground_faces.size + i}/> }
     if not @sees_inside { <Cover plane={:upright(0)}/> }
   </svg>
@@ -84,16 +88,4 @@ view Cover(plane: Plane) {
     width={2 * @side}
     height={@leaf}
   />
-}
-
-view Greeting() {
-  <text
-    class="greeting"
-    transform="{grip.camera.transform(:level(0))} scale(1 -1)"
-    y={studio.design.greeting_line()}
-    direction={direction_of(studio.design.greeting)}
-    font-size={studio.design.greeting_size()}
-  >
-    {studio.design.greeting}
-  </text>
 }

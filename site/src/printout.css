@@ -12,7 +12,7 @@ path { fill: none; stroke-width: 0.25; }
 .tint { fill: var(--tint); }
 .ruler { stroke: #777; }
 .key { font: 3px var(--font-sans); fill: #1a1a1a; }
-.greeting { font-family: var(--font-heading); font-style: italic; text-anchor: middle; fill: #1a1a1a; }
+.greeting { fill: #1a1a1a; }
 
 .tally { color: var(--muted-foreground); font-size: 0.75rem; }
 .tint-notice { display: grid; justify-items: start; gap: 0.4rem; padding-left: 0.6rem; border-left: 0.5rem solid var(--tint); }

@@ -3,7 +3,7 @@ import browser
 import icons { Icon }
 import extra/zoomable { Zoomable }
 import ./card { easy_width }
-import ./direction { direction_of }
+import ./greeting { Lettering }
 import ./narrows { Patch, narrow_places }
 import ./outline { outline }
 import ./pattern { Side, Stroke }
@@ -68,15 +68,7 @@ view Template(shows_omitted: Bool, tinted: [Patch]) {
       />
     }
     if not @is_on_back {
-      <text
-        class="greeting"
-        x={@card.half_width}
-        y={@card.leaf + studio.design.greeting_line()}
-        direction={direction_of(studio.design.greeting)}
-        font-size={studio.design.greeting_size()}
-      >
-        {studio.design.greeting}
-      </text>
+      <Lettering class="greeting" x={@card.half_width} y={@card.leaf + studio.design.greeting_line()}/>
     }
     <g transform="translate(0 {2 * @card.leaf})"><Key/></g>
   </svg>

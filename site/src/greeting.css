@@ -1,0 +1,1 @@
+text { font-family: var(--font-heading); font-style: italic; text-anchor: middle; }
