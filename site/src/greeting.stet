@@ -4,7 +4,11 @@ import ./studio
 
 // The caller gives its place and its color.
 pub view Lettering(...text) {
-  <text direction={direction_of(studio.design.greeting)} font-size={studio.design.greeting_size()} ...>
+  <text
+    direction={direction_of(studio.design.greeting)}
+    font-size={studio.design.greeting_size()}
+    ...
+  >
     {studio.design.greeting}
   </text>
 }

@@ -11,7 +11,9 @@ pub fn standing(cutouts: [Cutout]) -> List<(Int, Int, Int, Int)> {
   cutouts.map(cutout => (cutout.left, cutout.right, cutout.low + cutout.front, cutout.top()))
 }
 
-pub fn easy_plan(buildings: List<Building>) -> Plan { Plan(Design { is_easy_to_cut: true, buildings }) }
+pub fn easy_plan(buildings: List<Building>) -> Plan {
+  Plan(Design { is_easy_to_cut: true, buildings })
+}
 
 pub fn set(tab: BrowserTab, settings: [(Str, Str)]) {
   for (label, setting) in settings { tab.type(label, setting) }

@@ -50,7 +50,16 @@ fn piece(strip: Strip, panel: Panel, cutouts: [Cutout]) -> Piece {
     if cutout.is_in_backdrop() { has_moon = true }
   }
 
-  Piece { panel, left: strip.left, right: strip.right, bounds, tip: F64(tip), rings, rims, has_moon }
+  Piece {
+    panel,
+    left: strip.left,
+    right: strip.right,
+    bounds,
+    tip: F64(tip),
+    rings,
+    rims,
+    has_moon,
+  }
 }
 
 // The sides of a cropped ring that a knife made, which leaves out those along the panel's edges.

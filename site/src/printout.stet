@@ -68,7 +68,11 @@ view Template(shows_omitted: Bool, tinted: [Patch]) {
       />
     }
     if not @is_on_back {
-      <Lettering class="greeting" x={@card.half_width} y={@card.leaf + studio.design.greeting_line()}/>
+      <Lettering
+        class="greeting"
+        x={@card.half_width}
+        y={@card.leaf + studio.design.greeting_line()}
+      />
     }
     <g transform="translate(0 {2 * @card.leaf})"><Key/></g>
   </svg>
@@ -131,7 +135,9 @@ view TintNotice() {
     <p>
       "The green tint marks paper under {easy_width} mm wide, which is hard to cut and fold. It won't be printed."
     </p>
-    <button class="small" on.click={studio.set_switch(:easy_to_cut, true)}>"Turn on Easy to cut"</button>
+    <button class="small" on.click={studio.set_switch(:easy_to_cut, true)}>
+      "Turn on Easy to cut"
+    </button>
   </div>
 }
 

@@ -77,7 +77,8 @@ pub fn Volume.with_twin(self) -> List<Volume> {
 pub fn highest_roof(volumes: [Volume]) -> Int? {
   claim (result is none) == volumes.is_empty()
   claim if result is some(roof) {
-    (every volume in volumes { volume.top <= roof }) and any volume in volumes { volume.top == roof }
+    (every volume in volumes { volume.top <= roof })
+      and any volume in volumes { volume.top == roof }
   }
 
   volumes.map(volume => volume.top).max()
