@@ -180,12 +180,7 @@ pub fn Design.fittings_of(self, owner: Int) -> List<Fitting> {
     }
   }
 
-  fittings = @fittings()
-  prove every fitting in fittings {
-    if fitting.box is some(box) { box.owner == fitting.wanted.owner }
-  }
-
-  owned_by(owner, fittings)
+  owned_by(owner, @fittings())
 }
 
 // The height of the roof that a building's crowns go on, given its own fittings. They belong to its

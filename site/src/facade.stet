@@ -26,21 +26,21 @@ pub fn facades(design: Design, fittings: [Fitting], sheet: Sheet) -> List<Facade
     boxes_of(fittings).has(facade.box) and design.buildings.get(facade.box.owner) == facade.building
   }
 
-  boxes = boxes_of(fittings)
   var found = List<Facade>()
   for owner, building in design.buildings {
-    own = outermost(boxes.filter(box => box.owner == owner))
-    roof = design.crowned_roof(building, owned_by(owner, fittings))
-    for i, box in own {
-      invariant every other in boxes {
-        if 0 <= other.owner < owner { is_faced(other, boxes, found) }
+    own = owned_by(owner, fittings)
+    (boxes, roof) = (outermost(boxes_of(own)), design.crowned_roof(building, own))
+    for i, box in boxes {
+      invariant every other in boxes_of(fittings) {
+        if 0 <= other.owner < owner { is_faced(other, boxes_of(fittings), found) }
       }
 
-      invariant every earlier in own[..i] {
+      invariant every earlier in boxes[..i] {
         any facade in found { facade.box == earlier }
       }
 
-      found.push(Facade { sheet, building, box, wall: Wall(box, own), is_crowned: box.top == roof })
+      wall = Wall(box, boxes)
+      found.push(Facade { sheet, building, box, wall, is_crowned: box.top == roof })
     }
   }
 

@@ -9,14 +9,19 @@ pub fn outermost(boxes: [Volume]) -> List<Volume> {
     result.has(box) != any other in boxes { other != box and is_inside(box, other) }
   }
 
-  var distinct = List<Volume>()
+  var found = List<Volume>()
   for i, box in boxes {
-    invariant every other: Volume { distinct.has(other) == boxes[..i].has(other) }
+    invariant every kept: Volume {
+      found.has(kept)
+        == (boxes[..i].has(kept)
+          and not any other in boxes { other != kept and is_inside(kept, other) })
+    }
 
-    if not distinct.has(box) { distinct.push(box) }
+    is_hidden = boxes.any(other => is_inside(box, other) and other != box)
+    if not is_hidden and not found.has(box) { found.push(box) }
   }
 
-  distinct.filter(box => not distinct.any(other => other != box and is_inside(box, other)))
+  found
 }
 
 pub fn is_inside(box: Volume, other: Volume) -> Bool {
@@ -36,9 +41,10 @@ pub type Wall {
 
 // The wall that a box is part of, among its building's `boxes`. That's usually its own front alone.
 pub fn Wall.new(box: Volume, boxes: [Volume]) -> Wall {
-  var wall = Wall { left: box.left, right: box.right, top: box.top, roofs: [box.top] }
+  var wall = Wall { left: box.left, right: box.right, top: box.top, roofs: [] }
   for other in boxes {
-    if other == box or not are_flush(box, other) { continue }
+    is_flush = other.front == box.front and other.left < box.right and box.left < other.right
+    if not is_flush { continue }
     wall.left = min(wall.left, other.left)
     wall.right = max(wall.right, other.right)
     wall.top = max(wall.top, other.top)
@@ -46,10 +52,6 @@ pub fn Wall.new(box: Volume, boxes: [Volume]) -> Wall {
   }
 
   wall
-}
-
-fn are_flush(a: Volume, b: Volume) -> Bool {
-  a.front == b.front and a.left < b.right and b.left < a.right
 }
 
 // The lowest roof that's at least this high, or else the highest that there is.
