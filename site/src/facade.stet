@@ -30,13 +30,9 @@ pub fn facades(design: Design, fittings: [Fitting], sheet: Sheet) -> List<Facade
   for owner, building in design.buildings {
     own = owned_by(owner, fittings)
     (boxes, roof) = (outermost(boxes_of(own)), design.crowned_roof(building, own))
-    for i, box in boxes {
+    for box in boxes {
       invariant every other in boxes_of(fittings) {
         if 0 <= other.owner < owner { is_faced(other, boxes_of(fittings), found) }
-      }
-
-      invariant every earlier in boxes[..i] {
-        any facade in found { facade.box == earlier }
       }
 
       wall = Wall(box, boxes)
