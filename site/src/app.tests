@@ -1,4 +1,6 @@
 import test_tabs { css, open_tab, role, wait }
+import ./helpers { choose, tally }
+import ./tracing { trace }
 
 with test_tabs
 
@@ -9,6 +11,33 @@ test "the card opens on arrival, and the button shuts it" {
   tab.click("Shut it")
   wait(2s)
   expect tab.value("Opening") == "0" and tab.is_visible("Open it")
+}
+
+test "the example in README.md goes as it says, from a blank sheet to the printout" {
+  tab = open_tab("/")
+  choose(tab, "Blank sheet")
+  tab.click("Add tower")
+  tab.type("Height", "72")
+  expect tab.texts(css(".notes li")) == ["Stands on the ground. Leans on the backdrop."]
+  tab.click(role(:tab, "Template"))
+  expect tab.texts(css(".tally")) == ["178 × 254 mm · 4 slits · 11 shapes · 10 folds"]
+  expect (tab.attribute(css(".tint"), "d") else "").split('Z').list().size == 3
+  tab.click("Turn on Easy to cut")
+  expect tally(tab) == "2 slits · 5 shapes · 6 folds" and tab.count(css(".tint")) == 0
+
+  tab.set_printing(true)
+  expect tab.texts(css(".printout text")) == [
+    "Wish you were here",
+    "Cut",
+    "Fold outward",
+    "Fold inward",
+    "This bar is 50 mm long at full size.",
+  ]
+  [cuts, outward, inward] = ["cut", "outward", "inward"].map(
+    name => tab.attribute(css(".printout [data-lines={name}]"), "d") else ""
+  ) else panic("there are three kinds of line")
+  printed = trace(cuts, outward, inward, :front)
+  expect (printed.slits.size, printed.holes.size, printed.folds.size) == (2, 5, 6)
 }
 
 test "the slider takes over from a card that's still swinging" {
