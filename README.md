@@ -84,7 +84,8 @@ These are proved of every design that has Easy to cut on.
   without ornaments, so long as any of it is left (`notes`).
 
 The list of earlier cities has a proof too (`shelf`). A city that's kept or put back is listed just
-once. Removing one takes out just that one, and the others always keep their numbers.
+once. Removing one takes out just that one, and the others always stay as they were, with their
+numbers.
 
 ## What's only tested
 
@@ -210,9 +211,9 @@ show it.
 
 ## For programmers
 
-The page is written in Stet, whose pages are experimental. `stet prove` proves the claims, and `stet
-test` runs the tests, some of which need Chromium. `stet release` writes site/dist, which has to be
-served at the top of a site.
+The page is written in Stet, whose pages are experimental. `stet prove` proves the claims, and
+`stet test` runs the tests, some of which need Chromium. `stet release` writes site/dist, which has
+to be served at the top of a site.
 
 A design becomes a card in four steps, and every change to it goes through `studio`.
 
